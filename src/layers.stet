@@ -1,0 +1,85 @@
+// One reinsurance layer: its terms, and how a year's losses use it up.
+import json { Json }
+import ./money { Amount, Money, fraction_of, max_amount }
+
+pub type Percent = Decimal(2)
+pub type Share = Percent where 0 < it <= 100
+pub type Price = Percent where it >= 0
+pub type Limit = Money where 0 < it <= max_amount
+
+pub data Layer {
+  name: Text,
+  attachment: Amount,  // The layer covers the part of a loss that's above this,
+  limit: Limit,        // up to this much.
+  premium: Amount,
+  share_percent: Share = 100,  // The insurer keeps the rest of the layer's slice.
+
+  // There's one for each time that the limit may be restored: its price, as a part of the premium.
+  reinstatement_percents: List<Price> = [],
+}
+  where reinstatement_percents.size < max_amount.units / limit.units,
+    "the limit and its reinstatements are too large to count"
+
+pub Layer is Json
+
+// The part of a loss that lies within the layer.
+pub fn Layer.slice(self, loss: Amount) -> Amount { min(max(loss - @attachment, 0), @limit) }
+
+// What the reinsurer pays for cover that's used. An odd part of a cent stays with the insurer.
+pub fn Layer.share_of(self, used: Amount) -> Amount {
+  fraction_of(used, @share_percent.units, 10_000)
+}
+
+// How much of the limit may be restored in a year.
+pub fn Layer.restorable(self) -> Amount { @limit * @reinstatement_percents.size }
+
+// What one loss took from a layer.
+pub data Hit {
+  used: Amount,  // This is the cover that it used, before the reinsurer's share is taken.
+  paid: Amount,
+}
+
+// A layer partway through a year.
+pub type Cover { pub readonly layer: Layer, pub readonly used: Amount, pub readonly paid: Amount }
+  // In a year, a layer pays no more than its limit, and that again for each reinstatement.
+  claim @paid <= @used
+  claim @used.units <= @layer.limit.units * (1 + @layer.reinstatement_percents.size)
+
+pub fn Cover.new(layer: Layer) -> Cover {
+  claim result.layer == layer and result.used == 0 and result.paid == 0
+
+  Cover { layer, used: 0, paid: 0 }
+}
+
+// Cover is restored as soon as it's used, for as long as the reinstatements last.
+pub fn Cover.restored(self) -> Amount {
+  claim result.units <= @layer.limit.units * @layer.reinstatement_percents.size
+  claim result <= @used
+
+  min(@used, @layer.restorable())
+}
+
+// The most that the next loss can use.
+pub fn Cover.available(self) -> Amount {
+  claim result.units == min(
+    @layer.limit.units,
+    @layer.limit.units * (1 + @layer.reinstatement_percents.size) - @used.units,
+  )
+
+  @layer.limit + @restored() - @used
+}
+
+pub fn Cover.absorb(edit self, loss: Amount) -> Hit {
+  // The layer pays its share of all of its slice that it has cover for.
+  claim result.used == min(max(loss - @layer.attachment, 0), (old self).available())
+  claim result.paid.units == result.used.units * @layer.share_percent.units / 10_000
+  claim result.paid <= result.used <= @layer.limit
+  claim @used == old @used + result.used and @paid == old @paid + result.paid
+  claim @layer == old @layer
+
+  used = min(@layer.slice(loss), @available())
+  paid = @layer.share_of(used)
+  @used += used
+  @paid += paid
+  Hit { used, paid }
+}

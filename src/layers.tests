@@ -1,0 +1,28 @@
+const fifty_over_ten = Layer { name: "first", attachment: 10, limit: 50, premium: 8 }
+
+fn payments(layer: Layer, losses: [Amount]) -> List<Amount> {
+  var cover = Cover.new(layer), paid = List<Amount>()
+  for loss in losses { paid.push(cover.absorb(loss).paid) }
+  paid
+}
+
+test "a layer pays only its slice" {
+  expect payments(fifty_over_ten, [0, 10, 10.01]) == [0, 0, 0.01]
+  expect payments(fifty_over_ten, [60]) == [50]
+  expect payments(fifty_over_ten, [max_amount]) == [50]
+}
+
+test "without reinstatements, the limit has to last the year" {
+  expect payments(fifty_over_ten, [40, 40, 40]) == [30, 20, 0]
+}
+
+test "a reinstatement restores one limit, a part at a time" {
+  layer = Layer { ..fifty_over_ten, reinstatement_percents: [100] }
+  expect payments(layer, [500, 500, 500]) == [50, 50, 0]
+  expect payments(layer, [30, 30, 30, 500, 500]) == [20, 20, 20, 40, 0]
+}
+
+test "a share is rounded down, and uses up the whole slice" {
+  layer = Layer { ..fifty_over_ten, share_percent: 50 }
+  expect payments(layer, [10.03, 500, 500]) == [0.01, 24.98, 0]
+}

@@ -18,7 +18,9 @@ pub data Layer {
   reinstatement_percents: List<Price> = [],
 }
   where reinstatement_percents.size < max_amount.units / limit.units,
-    "the limit and its reinstatements are too large to count"
+    "the limit and its reinstatements are too large to count",
+    premium_with_reinstatements(premium, reinstatement_percents) is not none,
+    "the premium and its reinstatements are too large to count"
 
 pub Layer is Json
 
@@ -32,6 +34,41 @@ pub fn Layer.share_of(self, used: Amount) -> Amount {
 
 // How much of the limit may be restored in a year.
 pub fn Layer.restorable(self) -> Amount { @limit * @reinstatement_percents.size }
+
+// Returns the premium and the price of every reinstatement, or none if that's too large to count.
+fn premium_with_reinstatements(premium: Amount, percents: [Price]) -> Amount? {
+  var total = premium
+  for percent in percents {
+    total = try Amount.of(total + try full_price(premium, percent))
+  }
+
+  total
+}
+
+fn full_price(premium: Amount, percent: Price) -> Amount? {
+  Amount.of(try premium.mul_div(percent.units, 10_000, :floor))
+}
+
+// The most that the layer can cost in a year.
+pub fn Layer.highest_cost(self) -> Amount {
+  premium_with_reinstatements(@premium, @reinstatement_percents)
+    else panic("a Layer's `where` checks this")
+}
+
+// The total that's due once this much cover has been used. Reinstatements are bought in order, and
+// a part of one costs that part of its price. Cover that can't be restored costs nothing.
+pub fn Layer.reinstatement_cost(self, used: Amount) -> Amount {
+  var cost: Amount = 0, left = used
+  for percent in @reinstatement_percents {
+    if left == 0 { break }
+    part = min(left, @limit)
+    price = full_price(@premium, percent) else panic("a Layer's `where` checks this")
+    cost += fraction_of(price, part.units, @limit.units)
+    left -= part
+  }
+
+  cost
+}
 
 // What one loss took from a layer.
 pub data Hit {

@@ -1,0 +1,93 @@
+// A cover plan, and how it divides each loss between the insurer and its reinsurers.
+import json { Json }
+import ./layers { Cover, Hit, Layer }
+import ./money { Amount, Money, max_amount }
+
+pub data Plan { name: Text, layers: List<Layer> }
+  where is_stacked(layers), "each layer must attach at or above the top of the one before it",
+    has_countable_cost(layers), "the layers' premiums are too large to count"
+
+pub Plan is Json
+
+fn is_stacked(layers: [Layer]) -> Bool {
+  every i in 1..layers.size {
+    layers[i - 1].attachment + layers[i - 1].limit <= layers[i].attachment
+  }
+}
+
+fn has_countable_cost(layers: [Layer]) -> Bool {
+  var total: Amount = 0
+  for layer in layers {
+    total = Amount.of(total + layer.highest_cost()) else return false
+  }
+
+  true
+}
+
+pub fn Plan.premium(self) -> Amount { @layers.sum(layer => layer.premium) }
+
+// Who pays for one loss. There's a hit for each layer of the plan, even if it's for nothing.
+pub data Split { kept: Money, hits: List<Hit> }
+
+// A plan's layers partway through a year, from the lowest to the highest.
+pub type Tower { pub readonly covers: List<Cover> }
+  claim every i in 1..@covers.size {
+    @covers[i - 1].layer.attachment + @covers[i - 1].layer.limit <= @covers[i].layer.attachment
+  }
+
+pub fn Tower.new(plan: Plan) -> Tower {
+  claim result.covers.size == plan.layers.size
+  claim every i, cover in result.covers { cover.layer == plan.layers[i] and cover.used == 0 }
+
+  Tower { covers: plan.layers.map(layer => Cover.new(layer)) }
+}
+
+pub fn Tower.divide(edit self, loss: Amount) -> Split {
+  claim result.kept + result.hits.sum(hit => hit.paid) == loss
+
+  // The insurer never makes money from a loss, as it would if two layers paid for the same part.
+  claim result.kept >= 0
+
+  // Each layer pays what it owes, and is used up by just that much.
+  claim result.hits.size == @covers.size == (old @covers).size
+  claim every i, hit in result.hits { took(old @covers[i], loss, hit, @covers[i]) }
+
+  spec before = @covers
+  var split = Split { kept: loss, hits: [] }
+  for i in 0..@covers.size {
+    invariant split.hits.size == i and @covers.size == before.size
+    invariant split.kept + split.hits.sum(hit => hit.paid) == loss
+    invariant split.kept >= 0
+    invariant if i > 0 {
+      loss - split.kept <= before[i - 1].layer.attachment + before[i - 1].layer.limit
+    }
+
+    invariant if i > 0 {
+      split.kept >= loss - (before[i - 1].layer.attachment + before[i - 1].layer.limit)
+    } else {
+      split.kept == loss
+    }
+
+    invariant every j in 0..i { took(before[j], loss, split.hits[j], @covers[j]) }
+    invariant every j in i..before.size { @covers[j] == before[j] }
+
+    hit = @covers[i].absorb(loss)
+    split.kept -= hit.paid
+    split.hits.push(hit)
+  }
+
+  split
+}
+
+// Says that the layer used as much of its slice of the loss as it had cover for, and paid its
+// share.
+spec fn took(before: Cover, loss: Amount, hit: Hit, after: Cover) -> Bool {
+  layer = before.layer
+  cover_left = layer.limit.units * (1 + layer.reinstatement_percents.size) - before.used.units
+  above_attachment = max(loss.units - layer.attachment.units, 0)
+  hit.used.units == min(above_attachment, min(layer.limit.units, cover_left))
+    and hit.paid.units == hit.used.units * layer.share_percent.units / 10_000
+    and after.layer == layer
+    and after.used.units == before.used.units + hit.used.units
+    and after.paid.units == before.paid.units + hit.paid.units
+}

@@ -5,9 +5,11 @@ pub const days_in_year = 365
 pub const minutes_in_hour = 60
 pub const minutes_in_day = 24 * minutes_in_hour
 
-// Payments can fall long after the year ends, so these have room for any delay that makes sense.
-pub type Day = Int where 0 <= it <= 1_000_000_000_000
-pub type Days = Int where 0 <= it <= 1_000_000_000
+// This is far beyond any real delay, and keeps the sum of a few of them in range.
+pub const max_days = 1_000_000_000
+
+pub type Days = Int where 0 <= it <= max_days
+pub type Day = Size
 pub type Minute = Size
 pub type DayOfYear = Int where 0 <= it < days_in_year
 

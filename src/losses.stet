@@ -1,0 +1,73 @@
+// Groups a year's claims into the losses that layers respond to.
+import ./calendar { Minute, minutes_in_hour }
+import ./money { Amount }
+import ./years { Claim, Source }
+
+// The hours clause: how long a stretch of one storm may count as a single loss.
+pub type Hours = Int where 1 <= it <= 365 * 24
+
+// A stretch of one storm, or one unrelated claim. It's dated by its first claim.
+pub data Loss { name: Str, minute: Minute, amount: Amount, claims: [Claim] }
+
+// Returns the losses in date order. Those of the same minute are in the order of their sources.
+pub fn in_date_order(sources: [Source], hours: Hours) -> List<Loss> {
+  claim every i in 1..result.size { result[i - 1].minute <= result[i].minute }
+  claim result.sum(loss => loss.amount.units) == sources.sum(source => cents_in(source.claims))
+
+  var losses = List<Loss>()
+  for done, source in sources {
+    invariant losses.sum(loss => loss.amount.units) == sources[..done].sum(s => cents_in(s.claims))
+
+    minutes = match source.kind {
+      :storm => hours * minutes_in_hour
+      :unrelated => 0
+    }
+
+    spec earlier = losses.sum(loss => loss.amount.units)
+    windows = cut_into_windows(source.claims, minutes)
+    for i, claims in windows {
+      invariant losses.sum(loss => loss.amount.units)
+        == earlier + cents_in(windows[..i].flat_map(w => w))
+
+      amount = claims.sum(item => item.amount)
+      losses.push(Loss { name: source.name, minute: claims[0].minute, amount, claims })
+    }
+  }
+
+  losses.sort_by_int(loss => loss.minute)
+  losses
+}
+
+// Each window opens at the first claim that's not in an earlier one. A window of no minutes holds
+// only the claim that opens it.
+fn cut_into_windows(claims: [Claim], minutes: Size) -> List<[Claim]> {
+  // No claim is lost, or counted twice.
+  claim result.flat_map(window => window) == claims
+
+  // No window runs over its time.
+  claim every window in result { window.size > 0 and is_within(window, minutes) }
+
+  var windows = List<[Claim]>(), start = 0
+  while start < claims.size {
+    invariant 0 <= start <= claims.size and windows.flat_map(window => window) == claims[..start]
+    invariant every window in windows { window.size > 0 and is_within(window, minutes) }
+
+    var end = start + 1
+    while end < claims.size and claims[end].minute - claims[start].minute < minutes {
+      invariant every i in start + 1..end { claims[i].minute - claims[start].minute < minutes }
+
+      end += 1
+    }
+
+    windows.push(claims[start..end])
+    start = end
+  }
+
+  windows
+}
+
+spec fn is_within(window: [Claim], minutes: Size) -> Bool {
+  every i in 1..window.size { window[i].minute - window[0].minute < minutes }
+}
+
+pub spec fn cents_in(claims: [Claim]) -> Int { claims.sum(item => item.amount.units) }

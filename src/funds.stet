@@ -1,0 +1,102 @@
+// Steps the insurer's funds through the days on which money moves.
+import ./calendar { Day }
+import ./money { Money }
+
+// Money that comes in, or goes out if it's negative.
+pub data Flow { day: Day, amount: Money }
+
+// The funds at the end of a day.
+pub data Balance { day: Day, funds: Money }
+
+pub data Course {
+  lowest: Balance,  // The opening funds count too, as day 0's.
+  closing: Money,
+  balances: List<Balance>,  // There's one for each day that has a flow, in order.
+}
+
+pub spec fn net(flows: [Flow]) -> Int { flows.sum(flow => flow.amount.units) }
+
+pub spec fn net_through(flows: [Flow], day: Int) -> Int {
+  flows.sum(flow => if flow.day <= day { flow.amount.units } else { 0 })
+}
+
+// Funds are judged at the end of each day, so the order of one day's payments doesn't matter.
+pub fn step(opening: Money, flows: [Flow]) -> Course {
+  claim result.closing.units == opening.units + net(flows)
+
+  // The funds are never lower than the low point, and they really do reach it.
+  claim every day: Day {
+    result.lowest.funds.units <= opening.units + net_through(flows, day)
+  }
+
+  claim result.lowest == Balance { day: 0, funds: opening }
+    or result.lowest.funds.units == opening.units + net_through(flows, result.lowest.day)
+
+  daily = net_by_day(flows)
+  var funds = opening, lowest = Balance { day: 0, funds }, balances = List<Balance>()
+  for i, flow in daily {
+    invariant funds.units == opening.units + net(daily[..i]) and lowest.funds <= funds
+    invariant every day: Day {
+      lowest.funds.units <= opening.units + net_through(daily[..i], day)
+    }
+
+    invariant lowest == Balance { day: 0, funds: opening }
+      or lowest.funds.units == opening.units + net_through(daily, lowest.day)
+
+    funds += flow.amount
+    proof through_own_day(daily, i)
+    prove every day: Day {
+      if day >= flow.day { net_through(daily[..i + 1], day) == net(daily[..i + 1]) }
+    } by {
+      if day >= flow.day { all_are_through(daily[..i + 1], day) }
+    }
+
+    balance = Balance { day: flow.day, funds }
+    if funds < lowest.funds { lowest = balance }
+    balances.push(balance)
+  }
+
+  Course { lowest, closing: funds, balances }
+}
+
+// Returns one flow for each day, in order.
+pub fn net_by_day(flows: [Flow]) -> List<Flow> {
+  claim is_daily(result) and net(result) == net(flows)
+  claim every day: Day { net_through(result, day) == net_through(flows, day) }
+
+  var sorted = copy flows, daily = List<Flow>()
+  sorted.sort_by_int(flow => flow.day)
+  for i, flow in sorted {
+    invariant is_daily(daily) and net(daily) == net(sorted[..i])
+    invariant daily.is_empty() or (i > 0 and daily[daily.size - 1].day == sorted[i - 1].day)
+    invariant every day: Day { net_through(daily, day) == net_through(sorted[..i], day) }
+
+    if daily.size > 0 and daily[daily.size - 1].day == flow.day {
+      daily[daily.size - 1].amount += flow.amount
+    } else {
+      daily.push(flow)
+    }
+  }
+
+  daily
+}
+
+spec fn is_daily(flows: [Flow]) -> Bool {
+  every j in 0..flows.size {
+    every i in 0..j { flows[i].day < flows[j].day }
+  }
+}
+
+proof fn all_are_through(flows: [Flow], day: Int) {
+  require every flow in flows { flow.day <= day }
+  claim net_through(flows, day) == net(flows)
+}
+
+proof fn through_own_day(flows: [Flow], i: Int) {
+  require is_daily(flows), 0 <= i < flows.size
+  claim net_through(flows, flows[i].day) == net(flows[..i + 1])
+
+  all_are_through(flows[..i + 1], flows[i].day)
+  prove net_through(flows[i + 1..], flows[i].day) == 0
+  prove flows == flows[..i + 1] + flows[i + 1..]
+}

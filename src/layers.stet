@@ -1,5 +1,6 @@
 // One reinsurance layer: its terms, and how a year's losses use it up.
 import json { Json }
+import ./calendar { Days }
 import ./money { Amount, Money, fraction_of, max_amount }
 
 pub type Percent = Decimal(2)
@@ -13,6 +14,7 @@ pub data Layer {
   limit: Limit,        // up to this much.
   premium: Amount,
   share_percent: Share = 100,  // The insurer keeps the rest of the layer's slice.
+  recovery_days: Days = 0,     // How long the reinsurer takes to repay the insurer.
 
   // There's one for each time that the limit may be restored: its price, as a part of the premium.
   reinstatement_percents: List<Price> = [],
@@ -68,6 +70,11 @@ pub fn Layer.reinstatement_cost(self, used: Amount) -> Amount {
   }
 
   cost
+}
+
+// What it adds to that total to use `used` more.
+pub fn Layer.cost_to_restore(self, used_before: Amount, used: Amount) -> Money {
+  @reinstatement_cost(used_before + used) - @reinstatement_cost(used_before)
 }
 
 // What one loss took from a layer.

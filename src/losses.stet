@@ -7,7 +7,13 @@ import ./years { Claim, Source }
 pub type Hours = Int where 1 <= it <= 365 * 24
 
 // A stretch of one storm, or one unrelated claim. It's dated by its first claim.
-pub data Loss { name: Str, minute: Minute, amount: Amount, claims: [Claim] }
+pub type Loss {
+  pub readonly name: Str,
+  pub readonly minute: Minute,
+  pub readonly amount: Amount,
+  pub readonly claims: [Claim],
+}
+  claim @amount.units == cents_in(@claims)
 
 // Returns the losses in date order. Those of the same minute are in the order of their sources.
 pub fn in_date_order(sources: [Source], hours: Hours) -> List<Loss> {

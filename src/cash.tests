@@ -1,0 +1,44 @@
+import ./calendar { Day }
+import ./layers { Cover }
+import ./losses { in_date_order }
+
+fn storm(payments_by_day: [(Day, Amount)]) -> List<Source> {
+  claims = payments_by_day.map(((paid_on, amount)) => Claim { minute: 0, amount, paid_on })
+  [Source { name: "gale", kind: :storm, claims }]
+}
+
+// Returns what comes back for a storm, after an earlier loss of the given size.
+fn recovered(layer: Layer, earlier: Amount, sources: [Source]) -> List<(Day, Money)> {
+  var cover = Cover.new(layer)
+  used_before = cover.absorb(earlier).used
+  losses = in_date_order(sources, 72)
+  hit = cover.absorb(losses[0].amount)
+  recoveries(layer, used_before, losses[0], hit).map(flow => (flow.day, flow.amount))
+}
+
+const slow_payer = Layer { name: "a", attachment: 10, limit: 50, premium: 5, recovery_days: 30 }
+
+test "income is spread over the year to the cent, and claims are paid when they're due" {
+  flows = income_and_claims(3.66, storm([(400, 7), (1, 2)]))
+  expect flows.size == 366
+  expect flows[0] == Flow { day: 0, amount: 0.01 } and flows[1] == Flow { day: 1, amount: -1.99 }
+  expect flows[364..] == [Flow { day: 364, amount: 0.02 }, Flow { day: 400, amount: -7 }]
+}
+
+test "a reinsurer pays only after the insurer has paid into its layer" {
+  expect recovered(slow_payer, 0, storm([(9, 100), (1, 8), (5, 12)])) == [(35, 10), (39, 40)]
+}
+
+test "a layer that's nearly used up pays the first of its slice" {
+  expect recovered(slow_payer, 45, storm([(1, 20), (2, 20), (3, 20)])) == [(31, 10), (32, 5)]
+}
+
+test "a reinstatement's price comes off the recovery, until there's nothing left to restore" {
+  layer = Layer { ..slow_payer, reinstatement_percents: [100] }
+  expect recovered(layer, 40, storm([(1, 20), (2, 20), (3, 20)])) == [(31, 9), (32, 19), (33, 20)]
+}
+
+test "odd cents of a share aren't lost between payments" {
+  layer = Layer { ..slow_payer, share_percent: 50 }
+  expect recovered(layer, 0, storm([(1, 10.01), (2, 0.01)])) == [(32, 0.01)]
+}

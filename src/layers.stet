@@ -113,6 +113,8 @@ pub fn Cover.available(self) -> Amount {
   @layer.limit + @restored() - @used
 }
 
+pub fn Cover.is_used_up(self) -> Bool { @available() == 0 }
+
 pub fn Cover.absorb(edit self, loss: Amount) -> Hit {
   // The layer pays its share of all of its slice that it has cover for.
   claim result.used == min(max(loss - @layer.attachment, 0), (old self).available())

@@ -1,9 +1,10 @@
 // A cover plan, and how it divides each loss between the insurer and its reinsurers.
 import json { Json }
 import ./layers { Cover, Hit, Layer }
+import ./losses { Hours }
 import ./money { Amount, Money, max_amount }
 
-pub data Plan { name: Text, layers: List<Layer> }
+pub data Plan { name: Text, layers: List<Layer>, hours_clause: Hours = 72 }
   where is_stacked(layers), "each layer must attach at or above the top of the one before it",
     has_countable_cost(layers), "the layers' premiums are too large to count"
 

@@ -1,0 +1,176 @@
+import ./funds { Balance }
+import ./layers { Layer }
+import ./years { Claim }
+
+fn storm_on(day: Day, amount: Amount) -> Source {
+  claims: List<Claim> = [Claim { minute: day * 1440, amount, paid_on: day + 10 }]
+  Source { name: "storm", kind: :storm, claims }
+}
+
+// The first storm costs 30 to keep and 20 to reinstate. The second finds the restored limit, and
+// the third finds nothing. It's paid on day 130, while the second's 100 is still to come.
+test "a run of storms uses up a layer, and the funds dip until the reinsurer pays" {
+  layer = Layer {
+    name: "cat",
+    attachment: 30,
+    limit: 100,
+    premium: 20,
+    recovery_days: 60,
+    reinstatement_percents: [100],
+  }
+
+  year = Year.new(Insurer { opening_funds: 200, yearly_income: 365 }, [
+    storm_on(120, 200),
+    storm_on(20, 130),
+    storm_on(100, 150),
+  ])
+  outcome = year.play(Plan { name: "one layer", layers: [layer] }, (_, _) => {})
+  expect (outcome.kept, outcome.recovered, outcome.reinstatements) == (280, 200, 20)
+  expect outcome.used_up_on == [some(100)]
+  expect outcome.course.lowest == Balance { day: 130, funds: 200 - 20 + 131 - 480 + 80 }
+  expect outcome.course.closing == 245
+}
+
+test "funds that are just at the minimum aren't short" {
+  insurer = Insurer { opening_funds: 9, yearly_income: 0, minimum_funds: 5 }
+  expect not insurer.is_short(5) and insurer.is_short(4.99)
+}
+
+// What follows is a slow model, written from README.md. It counts plain cents, hands out cover one
+// cent at a time, and visits every day. Its inputs are small, so that they often tie and run out.
+type Few = Int where 0 <= it <= 3
+type Cents = Int where 0 <= it <= 60
+type Hour = Int where 0 <= it <= 100
+
+// Storm 0 stands for an unrelated claim.
+data SampleClaim { storm: Few, hour: Hour, cents: Cents, delay: Few }
+
+data SampleLayer {
+  gap: Cents,
+  width: Cents,
+  unplaced: Few,
+  premium: Cents,
+  wait: Few,
+  prices: List<Few>,
+}
+
+data ModelLoss { storm: Int, hour: Int, claims: List<SampleClaim> }
+
+fn model_losses(claims: [SampleClaim], hours: Int) -> List<ModelLoss> {
+  var found = List<ModelLoss>()
+  for item in claims.sorted_by(item => (item.hour, item.storm)) {
+    open = found.find_last_where(loss => loss.storm == item.storm and item.hour < loss.hour + hours)
+    if item.storm != 0 and open is some(i) {
+      found[i].claims.push(item)
+    } else {
+      found.push(ModelLoss { storm: item.storm, hour: item.hour, claims: [item] })
+    }
+  }
+
+  found
+}
+
+const model_days = 365
+
+data ModelLayer { paid: Int, charged: Int, used_up_on: Day? }
+
+// Adds what the layer pays and charges to `by_day`.
+fn model_layer(layer: Layer, in_order: [ModelLoss], edit by_day: List<Int>) -> ModelLayer {
+  limit = layer.limit.units
+  prices = layer.reinstatement_percents.map(percent => layer.premium.units * percent.units / 10_000)
+  var restored = List.filled(prices.size, 0), available = limit
+  var totals = ModelLayer { paid: 0, charged: 0, used_up_on: none }
+  for loss in in_order {
+    var height = 0, used = 0
+    for item in loss.claims.sorted_by(item => item.hour / 24 + item.delay) {
+      for _ in 0..item.cents {
+        height += 1
+        if available == 0 or not (0 < height - layer.attachment.units <= limit) { continue }
+        used += 1
+        share = layer.share_percent.units
+        paid = used * share / 10_000 - (used - 1) * share / 10_000
+        var charge = 0
+        if restored.find_where(cents => cents < limit) is some(i) {
+          restored[i] += 1
+          charge = prices[i] * restored[i] / limit - prices[i] * (restored[i] - 1) / limit
+        } else {
+          available -= 1
+        }
+
+        totals.paid += paid
+        totals.charged += charge
+        by_day[item.hour / 24 + item.delay + layer.recovery_days] += paid - charge
+        if available == 0 { totals.used_up_on = loss.hour / 24 }
+      }
+    }
+  }
+
+  totals
+}
+
+fn sample_plan(samples: [SampleLayer], hours_clause: Int) -> Plan {
+  var stack = List<Layer>(), top = 0
+  for sample in samples {
+    stack.push(Layer {
+      name: "layer",
+      attachment: Money.units(top + sample.gap),
+      limit: Money.units(sample.width + 1),
+      premium: Money.units(sample.premium),
+      share_percent: layers.Percent.units(10_000 - 3333 * sample.unplaced),
+      recovery_days: sample.wait,
+      reinstatement_percents: sample.prices.map(price => layers.Percent(50 * price)),
+    })
+
+    top += sample.gap + sample.width + 1
+  }
+
+  Plan { name: "sample", layers: stack, hours_clause }
+}
+
+fn sample_sources(claims: [SampleClaim]) -> List<Source> {
+  List.filled_by(4, storm => Source {
+    name: "{storm}",
+    kind: if storm == 0 { :unrelated } else { :storm },
+    claims: claims
+      .filter(item => item.storm == storm)
+      .sorted_by(item => item.hour)
+      .map(item => Claim {
+        minute: item.hour * 60,
+        amount: Money.units(item.cents),
+        paid_on: item.hour / 24 + item.delay,
+      }),
+  })
+}
+
+test "a year matches the slow model" (
+  claims: List<SampleClaim>,
+  stack: List<SampleLayer>,
+  hours: Hour,
+  income: u16,
+) {
+  plan = sample_plan(stack, hours + 1)
+  insurer = Insurer { opening_funds: 1, yearly_income: Money.units(income) }
+  outcome = Year.new(insurer, sample_sources(claims)).play(plan, (_, _) => {})
+
+  var by_day =
+    List.filled_by(model_days, day => Int(income) * (day + 1) / 365 - Int(income) * day / 365)
+  by_day[0] -= stack.sum(layer => layer.premium)
+  for item in claims { by_day[item.hour / 24 + item.delay] -= item.cents }
+  in_order = model_losses(claims, hours + 1)
+  var expected = List<ModelLayer>()
+  for layer in plan.layers { expected.push(model_layer(layer, in_order, edit by_day)) }
+
+  expect outcome.covers.map(cover => cover.paid.units) == expected.map(layer => layer.paid)
+  expect outcome.used_up_on == expected.map(layer => layer.used_up_on)
+  expect outcome.recovered.units == expected.sum(layer => layer.paid)
+  expect outcome.reinstatements.units == expected.sum(layer => layer.charged)
+  expect outcome.kept.units == claims.sum(item => item.cents) - expected.sum(layer => layer.paid)
+
+  var cents = 100, lowest = Balance { day: 0, funds: 1 }
+  for day, change in by_day {
+    cents += change
+    if cents < lowest.funds.units { lowest = Balance { day, funds: Money.units(cents) } }
+  }
+
+  expect outcome.course.lowest == lowest and outcome.course.closing.units == cents
+}

@@ -2,6 +2,7 @@
 import json { Json }
 import ./calendar { Days }
 import ./money { Amount, Money, fraction_of, max_amount }
+import ./names { Name }
 
 pub type Percent = Decimal(2)
 pub type Share = Percent where 0 < it <= 100
@@ -9,7 +10,7 @@ pub type Price = Percent where it >= 0
 pub type Limit = Money where 0 < it <= max_amount
 
 pub data Layer {
-  name: Text,
+  name: Name,
   attachment: Amount,  // The layer covers the part of a loss that's above this,
   limit: Limit,        // up to this much.
   premium: Amount,

@@ -3,10 +3,12 @@ import json { Json }
 import ./layers { Cover, Hit, Layer }
 import ./losses { Hours }
 import ./money { Amount, Money, max_amount }
+import ./names { Name, are_distinct }
 
-pub data Plan { name: Text, layers: List<Layer>, hours_clause: Hours = 72 }
+pub data Plan { name: Name, layers: List<Layer>, hours_clause: Hours = 72 }
   where is_stacked(layers), "each layer must attach at or above the top of the one before it",
-    has_countable_cost(layers), "the layers' premiums are too large to count"
+    has_countable_cost(layers), "the layers' premiums are too large to count",
+    are_distinct(layers, layer => layer.name), "two layers have the same name"
 
 pub Plan is Json
 

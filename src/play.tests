@@ -110,9 +110,9 @@ fn model_layer(layer: Layer, in_order: [ModelLoss], edit by_day: List<Int>) -> M
 
 fn sample_plan(samples: [SampleLayer], hours_clause: Int) -> Plan {
   var stack = List<Layer>(), top = 0
-  for sample in samples {
+  for i, sample in samples {
     stack.push(Layer {
-      name: "layer",
+      name: "layer {i}",
       attachment: Money.units(top + sample.gap),
       limit: Money.units(sample.width + 1),
       premium: Money.units(sample.premium),

@@ -7,6 +7,7 @@ import ./calendar {
 }
 import ./distributions { Distribution, Quantity, poisson, swing }
 import ./money { Amount, Money, max_amount }
+import ./names { Name }
 
 // A year is held in memory, so a runaway count has to be refused before it fills that.
 pub const max_claims_in_year = 10_000_000
@@ -16,7 +17,7 @@ pub type YearNumber = Int where it >= 1
 // Something that causes claims. With `storm`, each of its events is a storm of many claims.
 // Without, each is one claim that's unrelated to any other.
 pub data Peril {
-  name: Text,
+  name: Name,
   per_year: Quantity,
   swing: Quantity = 0.0,  // How much `per_year` varies between years, as a part of itself.
   season: Season = whole_year,

@@ -1,0 +1,51 @@
+// A study file: the insurer, its perils and the plans to compare.
+import cores
+import json { Json }
+import ./names { are_distinct }
+import ./plans { Plan }
+import ./play { Insurer, Outcome, Year }
+import ./years { Peril, YearNumber }
+
+pub type YearCount = Int where it >= 1
+
+pub data Study {
+  seed: Int = 1,
+  years: YearCount = 10_000,
+  insurer: Insurer,
+  perils: List<Peril>,
+  plans: List<Plan>,
+}
+  where plans.size > 0, "there must be at least one plan",
+    are_distinct(plans, plan => plan.name), "two plans have the same name",
+    are_distinct(perils, peril => peril.name), "two perils have the same name"
+
+pub Study is Json
+
+// An unknown field is refused, since a misspelled term would silently change the cover.
+pub fn read(text: [u8]) -> Study { json.decode_strict<Study>(text, accepts_non_finite: false) }
+
+pub fn Study.year(self, number: YearNumber) -> Year {
+  Year.new(@insurer, years.generate(@perils, @seed, number))
+}
+
+// A year is generated once, and every plan plays that same value.
+fn Study.outcomes(self, number: YearNumber) -> List<Outcome> {
+  year = @year(number)
+  @plans.map(plan => year.play(plan, (_, _) => {}))
+}
+
+// This is enough years to keep the cores busy, and few enough to hold their outcomes in memory.
+const batch_size = 256
+
+// Plays the years on all cores, and passes them to `handle` in order, with each plan's outcome.
+pub fn Study.each_year<E>(self, handle: fn(YearNumber, [Outcome]) fails E) {
+  var done = 0
+  while done < @years {
+    numbers = List.filled_by(min(batch_size, @years - done), i => done + i + 1)
+    for i, outcomes in cores.map(numbers, number => @outcomes(number)) {
+      handle(numbers[i], outcomes)
+    }
+
+    done += numbers.size
+  }
+}

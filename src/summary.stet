@@ -1,0 +1,98 @@
+// Adds up how a plan did over many years.
+import ./calendar { Day }
+import ./money { Money }
+import ./plans { Plan }
+import ./play { Insurer, Outcome }
+import ./study { Study }
+import ./years { YearNumber }
+
+// A sum of cents over all the years, which may be more than a Money holds.
+pub type Total = i128
+
+pub data LayerSummary {
+  years_hit: Int = 0,
+  paid: Total = 0,
+  used_up_on: List<Day> = [],  // There's one for each year that used the layer up.
+  first_year_used_up: YearNumber? = none,
+}
+
+pub data Low { funds: Money, year: YearNumber }
+
+pub data Summary {
+  plan: Plan,
+  layers: List<LayerSummary>,
+  kept: Total = 0,
+  recovered: Total = 0,
+  premium: Total = 0,
+  reinstatements: Total = 0,
+  years_short: Int = 0,
+  lows: List<Low> = [],  // There's one for each year. `summarize` puts the worst first.
+}
+
+// Returns a summary for each of the study's plans.
+pub fn summarize(study: Study) -> List<Summary> {
+  var summaries = study.plans.map(plan => Summary {
+    plan,
+    layers: List.filled(plan.layers.size, LayerSummary {}),
+  })
+
+  study.each_year((year, outcomes) => {
+    for i, outcome in outcomes { summaries[i].add(study.insurer, year, outcome) }
+  })
+
+  for edit summary in summaries {
+    summary.lows.sort_by_int(low => low.funds.units)
+    for edit layer in summary.layers { layer.used_up_on.sort() }
+  }
+
+  summaries
+}
+
+fn Summary.add(edit self, insurer: Insurer, year: YearNumber, outcome: Outcome) {
+  @kept += outcome.kept.units
+  @recovered += outcome.recovered.units
+  @premium += outcome.premium.units
+  @reinstatements += outcome.reinstatements.units
+  lowest = outcome.course.lowest.funds
+  @lows.push(Low { funds: lowest, year })
+  if insurer.is_short(lowest) { @years_short += 1 }
+  for i, cover in outcome.covers {
+    edit layer = @layers[i]
+    layer.paid += cover.paid.units
+    if cover.used > 0 { layer.years_hit += 1 }
+    if outcome.used_up_on[i] is some(day) {
+      layer.used_up_on.push(day)
+      if layer.first_year_used_up is none { layer.first_year_used_up = year }
+    }
+  }
+}
+
+// What the cover cost, less what it paid back.
+pub fn Summary.net_cost(self) -> Total { @premium + @reinstatements - @recovered }
+
+// Returns the low that one year in `period` reaches or passes, or none if too few were played.
+pub fn Summary.low_once_in(self, period: Int) -> Money? {
+  rank = @lows.size / period
+  if rank == 0 { none } else { @lows[rank - 1].funds }
+}
+
+// Of two middle dates, this is the earlier.
+pub fn LayerSummary.median_day_used_up(self) -> Day? {
+  if @used_up_on.is_empty() { none } else { @used_up_on[(@used_up_on.size - 1) / 2] }
+}
+
+// Returns Wilson's 95% interval for a chance that came up `count` times in `trials`.
+pub fn likely_range(count: Int, trials: Int) -> (F64, F64) {
+  require 0 <= count <= trials, trials > 0
+
+  z = 1.96
+  (hits, n) = (F64(count), F64(trials))
+  center = (hits + z * z / 2.0) / (n + z * z)
+  reach = z * (hits * (n - hits) / n + z * z / 4.0).sqrt() / (n + z * z)
+
+  // The ends are exact in these two cases, where rounding would leave them a little off.
+  (
+    if count == 0 { 0.0 } else { center - reach },
+    if count == trials { 1.0 } else { center + reach },
+  )
+}

@@ -30,6 +30,10 @@ pub table Month | label: Str | days: Int {
 
 pub fn Month.first_day(self) -> DayOfYear { Month.all[..Int(self)].sum(month => month.days) }
 
+pub fn Month.of(day: DayOfYear) -> Month {
+  Month.all.last_where(month => month.first_day() <= day) else panic("January starts on day 0")
+}
+
 // A date that comes every year, written as "14 Sep".
 pub data Date { day: DayOfYear }
 
@@ -60,6 +64,12 @@ pub fn day_text(day: Day) -> Text {
 }
 
 pub fn day_of(minute: Minute) -> Day { minute / minutes_in_day }
+
+// Returns the time of day, such as "07:05".
+pub fn time_text(minute: Minute) -> Text {
+  hour = minute % minutes_in_day / minutes_in_hour
+  "{hour.zero_pad(2)}:{(minute % minutes_in_hour).zero_pad(2)}"
+}
 
 // Both ends are included. A season from 1 Oct to 31 Mar is the two ends of the same year.
 pub data Season { from: Date, to: Date }

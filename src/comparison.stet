@@ -1,9 +1,9 @@
 // The report that sets the plans side by side. Its amounts are in whole units of money.
-import unicode { Align, format_table }
 import ./calendar { day_text }
 import ./money { Money }
 import ./study { Study }
 import ./summary { Summary, Total, likely_range }
+import ./tables { table_of }
 
 const periods = [10, 100, 200]
 
@@ -103,15 +103,6 @@ fn ranking(summaries: [Summary], years: Int) -> Text {
   }
 
   table_of(rows, text_columns: 2)
-}
-
-// The first columns hold text, and the rest hold figures.
-pub fn table_of(rows: [List<Text>], text_columns: Size) -> Text {
-  format_table(rows, List.filled_by(rows[0].size, i => if i < text_columns {
-    Align.left
-  } else {
-    Align.right
-  }))
 }
 
 fn average(total: Total, years: Int) -> Text {

@@ -1,7 +1,7 @@
 // Groups a year's claims into the losses that layers respond to.
 import ./calendar { Minute, minutes_in_hour }
 import ./money { Amount }
-import ./years { Claim, Source }
+import ./years { Claim, Kind, Source }
 
 // The hours clause: how long a stretch of one storm may count as a single loss.
 pub type Hours = Int where 1 <= it <= 365 * 24
@@ -9,6 +9,7 @@ pub type Hours = Int where 1 <= it <= 365 * 24
 // A stretch of one storm, or one unrelated claim. It's dated by its first claim.
 pub type Loss {
   pub readonly name: Str,
+  pub readonly kind: Kind,
   pub readonly minute: Minute,
   pub readonly amount: Amount,
   pub readonly claims: [Claim],
@@ -36,7 +37,13 @@ pub fn in_date_order(sources: [Source], hours: Hours) -> List<Loss> {
         == earlier + cents_in(windows[..i].flat_map(w => w))
 
       amount = claims.sum(item => item.amount)
-      losses.push(Loss { name: source.name, minute: claims[0].minute, amount, claims })
+      losses.push(Loss {
+        name: source.name,
+        kind: source.kind,
+        minute: claims[0].minute,
+        amount,
+        claims,
+      })
     }
   }
 

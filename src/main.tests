@@ -1,5 +1,7 @@
 // These tests run the real main on a simulated machine.
-import server/scenarios { CommandResult, run_command }
+import csv
+import server/scenarios { CommandResult, run_command, start_command }
+import ./money { Money }
 import ./samples { small_study }
 
 fn with_study(text: Str, scene: fn()) {
@@ -74,5 +76,53 @@ test "a year that's too large to count exits with 1, and prints no figures" with
       stderr: "stormyears: year 1, Leak: the year's claims come to more than 1e15. "
         + "Lower its figures, or set a cap\n",
     }
+  })
+}
+
+test "replay shows every plan, or the one that's named" with scenarios {
+  with_study(small_study, () => {
+    bare = run_command("replay study.json 7 --plan Bare").stdout
+    covered = run_command("replay study.json 7 --plan Covered").stdout
+    expect covered.starts_with("== Year 7 from seed 5, under Covered ==\n")
+    expect run_command("replay study.json 7") == CommandResult { stdout: "{bare}\n{covered}" }
+    expect run_command("replay study.json 7 --seed 6").stdout.starts_with("== Year 7 from seed 6")
+    expect run_command("replay study.json 0").exit_code == 2
+    expect run_command("replay study.json 7 --plan Other") == CommandResult {
+      exit_code: 2,
+      stderr: "stormyears: no plan is named Other. The study has Bare, Covered\n",
+    }
+  })
+}
+
+test "years lists each plan in each year" with scenarios {
+  with_study(calm_study.replace("60}", "160}"), () => {
+    expect run_command("years study.json --years 2").stdout.lines()[1..] == [
+      "1,Dear,0.00,0.00,0.00,160.00,0.00,-59.00,1,305.00,1,0",
+      "1,Bare,0.00,0.00,0.00,0.00,0.00,100.00,1,465.00,0,0",
+      "2,Dear,0.00,0.00,0.00,160.00,0.00,-59.00,1,305.00,1,0",
+      "2,Bare,0.00,0.00,0.00,0.00,0.00,100.00,1,465.00,0,0",
+    ]
+  })
+}
+
+data ClaimRow { amount: Money }
+data YearRow { year: Int, claims: Money }
+ClaimRow is csv.Csv
+YearRow is csv.Csv
+
+test "the claims that are listed are the ones that every plan faced" with scenarios {
+  with_study(small_study, () => {
+    listed = csv.decode<ClaimRow>(run_command("claims study.json 3 --seed 9").stdout, ',')
+    total = listed.sum(row => row.amount)
+    rows = csv.decode<YearRow>(run_command("years study.json --years 4 --seed 9").stdout, ',')
+    expect total > 0 and rows.filter(row => row.year == 3).map(row => row.claims) == [total, total]
+  })
+}
+
+test "a reader that goes away ends the tool with 141" with scenarios {
+  with_study(small_study, () => {
+    process = start_command("years study.json")
+    process.close_output()
+    expect process.wait_for_exit(1m) == 141
   })
 }

@@ -44,9 +44,6 @@ pub data Outcome {
 
 pub fn Outcome.claims(self) -> Money { @kept + @recovered }
 
-// All that the year's claims and cover cost the insurer.
-pub fn Outcome.cost(self) -> Money { @kept + @premium + @reinstatements }
-
 // Calls `watch` with each loss as it's divided, in date order.
 pub fn Year.play(self, plan: Plan, watch: fn(Loss, Split)) -> Outcome {
   // The insurer and its reinsurers pay the year's claims between them.

@@ -10,7 +10,7 @@ test "a summary agrees with playing each year by itself" {
 
   expect summary.kept == played.sum(outcome => outcome.kept.units)
   expect summary.kept + summary.recovered + summary.net_cost()
-    == played.sum(outcome => outcome.cost().units)
+    == played.sum(outcome => (outcome.kept + outcome.premium + outcome.reinstatements).units)
   expect summary.recovered == summary.layers[0].paid + summary.layers[1].paid
 
   lows = played.map(outcome => outcome.course.lowest.funds)

@@ -1,0 +1,159 @@
+// The report that follows one year through one plan, to the cent.
+import unicode
+import ./calendar { Month, day_of, day_text, days_in_year }
+import ./funds { Balance }
+import ./layers { Hit }
+import ./losses { Loss }
+import ./money { Money }
+import ./plans { Plan, Split }
+import ./play { Insurer, Outcome, Year }
+import ./tables { table_of }
+
+// A row of the table of losses, which may stand for several of them.
+data Entry { date: Text, name: Text, claims: Int, split: Split }
+
+pub fn report(year: Year, plan: Plan) -> Text {
+  var entries = List<Entry>(), small_count = 0, small_total: Money = 0
+  outcome = year.play(plan, (loss, split) => {
+    if is_notable(loss, plan) {
+      date = day_text(day_of(loss.minute))
+      entries.push(Entry { date, name: loss.name, claims: loss.claims.size, split })
+    } else {
+      small_count += 1
+      small_total += split.kept
+    }
+  })
+
+  if small_count > 0 {
+    split = Split {
+      kept: small_total,
+      hits: List.filled(plan.layers.size, Hit { used: 0, paid: 0 }),
+    }
+
+    entries.push(Entry { date: "", name: "Other claims", claims: small_count, split })
+  }
+
+  var sections: List<Text> = [loss_table(entries, outcome)]
+  if plan.layers.size > 0 { sections.push(layer_table(outcome)) }
+  sections.push(account(year.insurer, outcome))
+  sections.push(low_point(year.insurer, outcome))
+  sections.push("Lowest funds in each month\n" + chart(year.insurer, outcome.course.balances))
+  sections.join("\n")
+}
+
+// A storm has a row of its own, and so does a claim that reaches a layer, even a used-up one.
+fn is_notable(loss: Loss, plan: Plan) -> Bool {
+  loss.kind == :storm or plan.layers.any(layer => layer.slice(loss.amount) > 0)
+}
+
+fn loss_table(entries: [Entry], outcome: Outcome) -> Text {
+  var rows: List<List<Text>> = [["Date", "Loss", "Claims", "Amount", "Insurer keeps"]]
+  first_layer_column = rows[0].size
+  rows[0] += outcome.covers.map(cover => Text(cover.layer.name))
+  for entry in entries {
+    amount = entry.split.kept + entry.split.hits.sum(hit => hit.paid)
+    var cells: List<Text> = [
+      entry.date,
+      entry.name,
+      entry.claims.with_commas(),
+      exact(amount),
+      exact(entry.split.kept),
+    ]
+
+    cells += entry.split.hits.map(hit => if hit.used == 0 { "-" } else { exact(hit.paid) })
+    rows.push(cells)
+  }
+
+  for i, cover in outcome.covers {
+    if not cover.is_used_up() { continue }
+    last = entries.find_last_where(entry => entry.split.hits[i].used > 0)
+      else panic("some loss used the layer")
+    edit cell = rows[1 + last][first_layer_column + i]
+    cell = "used up: {cell}"
+  }
+
+  count = entries.sum(entry => entry.claims).with_commas()
+  var totals: List<Text> = ["", "Total", count, exact(outcome.claims()), exact(outcome.kept)]
+  totals += outcome.covers.map(cover => exact(cover.paid))
+  rows.push(totals)
+  table_of(rows, text_columns: 2)
+}
+
+fn layer_table(outcome: Outcome) -> Text {
+  var rows: List<List<Text>> = [["Layer", "Limit", "Used", "Restored", "Price", "Used up on"]]
+  for i, cover in outcome.covers {
+    rows.push([
+      cover.layer.name,
+      exact(cover.layer.limit),
+      exact(cover.used),
+      exact(cover.restored()),
+      exact(cover.layer.reinstatement_cost(cover.used)),
+      outcome.used_up_on[i].map(day => day_text(day)) else "-",
+    ])
+  }
+
+  table_of(rows, text_columns: 1)
+}
+
+fn account(insurer: Insurer, outcome: Outcome) -> Text {
+  rows: List<List<Text>> = [
+    ["Opening funds", exact(insurer.opening_funds)],
+    ["Income", exact(insurer.yearly_income)],
+    ["Claims", exact(-outcome.claims())],
+    ["Premium", exact(-outcome.premium)],
+    ["Reinstatements", exact(-outcome.reinstatements)],
+    ["Recovered", exact(outcome.recovered)],
+    ["Closing funds", exact(outcome.course.closing)],
+  ]
+
+  table_of(rows, text_columns: 1)
+}
+
+fn low_point(insurer: Insurer, outcome: Outcome) -> Text {
+  lowest = outcome.course.lowest
+  verdict = if not insurer.is_short(lowest.funds) {
+    "They never run short."
+  } else if insurer.is_short(insurer.opening_funds) {
+    "They're short from the start."
+  } else {
+    first = outcome.course.balances.first_where(balance => insurer.is_short(balance.funds))
+      else panic("the low point is one of the balances")
+    "They first run short on {day_text(first.day)}."
+  }
+
+  "Funds are lowest on {day_text(lowest.day)}, at {exact(lowest.funds)}. {verdict}\n"
+}
+
+const chart_width = 40
+
+// Draws each month's lowest funds as a bar, to the left of the axis if they're negative.
+fn chart(insurer: Insurer, balances: [Balance]) -> Text {
+  var lows = List<(Text, Money)>(), deepest: Money = 0, highest: Money = 0
+  for period in balances.chunks_by(balance => period_name(balance.day)) {
+    low = period.map(balance => balance.funds).min() else panic("a chunk isn't empty")
+    lows.push((period_name(period[0].day), low))
+    deepest = max(deepest, -low)
+    highest = max(highest, low)
+  }
+
+  span = deepest + highest
+  var rows = List<List<Text>>()
+  for (name, low) in lows {
+    mark = if insurer.is_short(low) { "!" } else { "#" }
+    left = mark.repeat(bar_length(max(-low, 0), span)).pad_start(bar_length(deepest, span))
+    rows.push([name, exact(low), "{left}|{mark.repeat(bar_length(max(low, 0), span))}"])
+  }
+
+  unicode.format_table(rows, [:left, :right, :left])
+}
+
+fn bar_length(amount: Money, span: Money) -> Int {
+  if amount == 0 { return 0 }
+  amount.units.mul_div(chart_width, span.units, :ceiling) else panic("the span includes the amount")
+}
+
+fn period_name(day: Size) -> Text {
+  if day < days_in_year { Month.of(day).label } else { "Later" }
+}
+
+fn exact(amount: Money) -> Text { amount.text().with_commas() }

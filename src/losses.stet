@@ -20,6 +20,7 @@ pub type Loss {
 pub fn in_date_order(sources: [Source], hours: Hours) -> List<Loss> {
   claim every i in 1..result.size { result[i - 1].minute <= result[i].minute }
   claim result.sum(loss => loss.amount.units) == sources.sum(source => cents_in(source.claims))
+  claim every loss in result { obeys_hours_clause(loss, hours) }
 
   var losses = List<Loss>()
   for done, source in sources {
@@ -79,8 +80,14 @@ fn cut_into_windows(claims: [Claim], minutes: Size) -> List<[Claim]> {
   windows
 }
 
-spec fn is_within(window: [Claim], minutes: Size) -> Bool {
+spec fn is_within(window: [Claim], minutes: Int) -> Bool {
   every i in 1..window.size { window[i].minute - window[0].minute < minutes }
 }
 
 pub spec fn cents_in(claims: [Claim]) -> Int { claims.sum(item => item.amount.units) }
+
+spec fn obeys_hours_clause(loss: Loss, hours: Int) -> Bool {
+  loss.claims.size > 0
+    and loss.minute == loss.claims[0].minute
+    and is_within(loss.claims, if loss.kind == :storm { hours * 60 } else { 0 })
+}

@@ -41,6 +41,7 @@ pub type Tower { pub readonly covers: List<Cover> }
 pub fn Tower.new(plan: Plan) -> Tower {
   claim result.covers.size == plan.layers.size
   claim every i, cover in result.covers { cover.layer == plan.layers[i] and cover.used == 0 }
+  claim result.covers.sum(cover => cover.paid) == 0
 
   Tower { covers: plan.layers.map(layer => Cover.new(layer)) }
 }
@@ -54,6 +55,8 @@ pub fn Tower.divide(edit self, loss: Amount) -> Split {
   // Each layer pays what it owes, and is used up by just that much.
   claim result.hits.size == @covers.size == (old @covers).size
   claim every i, hit in result.hits { took(old @covers[i], loss, hit, @covers[i]) }
+  claim @covers.sum(cover => cover.paid)
+    == (old @covers).sum(cover => cover.paid) + loss - result.kept
 
   spec before = @covers
   var split = Split { kept: loss, hits: [] }
@@ -61,6 +64,8 @@ pub fn Tower.divide(edit self, loss: Amount) -> Split {
     invariant split.hits.size == i and @covers.size == before.size
     invariant split.kept + split.hits.sum(hit => hit.paid) == loss
     invariant split.kept >= 0
+    invariant @covers.sum(cover => cover.paid)
+      == before.sum(cover => cover.paid) + loss - split.kept
     invariant if i > 0 {
       loss - split.kept <= before[i - 1].layer.attachment + before[i - 1].layer.limit
     }

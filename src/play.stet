@@ -50,6 +50,11 @@ pub fn Year.play(self, plan: Plan, watch: fn(Loss, Split)) -> Outcome {
   claim result.kept.units + result.recovered.units == @sources.sum(s => cents_in(s.claims))
   claim result.kept >= 0
 
+  // All that's recovered comes out of this plan's layers, whose own claims limit what they pay.
+  claim result.recovered == result.covers.sum(cover => cover.paid)
+  claim result.covers.size == plan.layers.size
+  claim every i, cover in result.covers { cover.layer == plan.layers[i] }
+
   // Once everything is paid, the funds have changed by just the income and the cost.
   claim result.course.closing.units
     == @insurer.opening_funds.units
@@ -64,6 +69,9 @@ pub fn Year.play(self, plan: Plan, watch: fn(Loss, Split)) -> Outcome {
   var used_up_on = List<Day?>.filled(plan.layers.size, none)
   in_order = losses.in_date_order(@sources, plan.hours_clause)
   for done, loss in in_order {
+    invariant recovered == tower.covers.sum(cover => cover.paid)
+      and tower.covers.size == plan.layers.size
+    invariant every i, cover in tower.covers { cover.layer == plan.layers[i] }
     invariant kept >= 0
       and kept.units + recovered.units == in_order[..done].sum(l => l.amount.units)
     invariant net(flows) == net(@flows) - premium.units + recovered.units - reinstatements.units

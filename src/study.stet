@@ -30,6 +30,10 @@ pub fn Study.year(self, number: YearNumber) -> Year {
 
 // A year is generated once, and every plan plays that same value.
 fn Study.outcomes(self, number: YearNumber) -> List<Outcome> {
+  claim if succeeds {
+    every outcome in result { outcome.claims() == result[0].claims() }
+  }
+
   year = @year(number)
   @plans.map(plan => year.play(plan, (_, _) => {}))
 }

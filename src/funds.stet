@@ -11,7 +11,6 @@ pub data Balance { day: Day, funds: Money }
 pub data Course {
   lowest: Balance,  // The opening funds count too, as day 0's.
   closing: Money,
-  balances: List<Balance>,  // There's one for each day that has a flow, in order.
 }
 
 pub spec fn net(flows: [Flow]) -> Int { flows.sum(flow => flow.amount.units) }
@@ -21,7 +20,8 @@ pub spec fn net_through(flows: [Flow], day: Int) -> Int {
 }
 
 // Funds are judged at the end of each day, so the order of one day's payments doesn't matter.
-pub fn step(opening: Money, flows: [Flow]) -> Course {
+// Calls `on_balance` for each day that has a flow, in order.
+pub fn step(opening: Money, flows: [Flow], on_balance: fn(Balance)) -> Course {
   claim result.closing.units == opening.units + net(flows)
 
   // The funds are never lower than the low point, and they really do reach it.
@@ -33,7 +33,7 @@ pub fn step(opening: Money, flows: [Flow]) -> Course {
     or result.lowest.funds.units == opening.units + net_through(flows, result.lowest.day)
 
   daily = net_by_day(flows)
-  var funds = opening, lowest = Balance { day: 0, funds }, balances = List<Balance>()
+  var funds = opening, lowest = Balance { day: 0, funds }
   for i, flow in daily {
     invariant funds.units == opening.units + net(daily[..i]) and lowest.funds <= funds
     invariant every day: Day {
@@ -53,10 +53,10 @@ pub fn step(opening: Money, flows: [Flow]) -> Course {
 
     balance = Balance { day: flow.day, funds }
     if funds < lowest.funds { lowest = balance }
-    balances.push(balance)
+    on_balance(balance)
   }
 
-  Course { lowest, closing: funds, balances }
+  Course { lowest, closing: funds }
 }
 
 // Returns one flow for each day, in order.

@@ -2,7 +2,7 @@
 import json { Json }
 import ./calendar { Day, day_of }
 import ./cash
-import ./funds { Course, Flow, net }
+import ./funds { Balance, Course, Flow, net }
 import ./layers { Cover }
 import ./losses { Loss, cents_in }
 import ./money { Amount, Money }
@@ -44,8 +44,18 @@ pub data Outcome {
 
 pub fn Outcome.claims(self) -> Money { @kept + @recovered }
 
-// Calls `watch` with each loss as it's divided, in date order.
-pub fn Year.play(self, plan: Plan, watch: fn(Loss, Split)) -> Outcome {
+pub fn Year.play(self, plan: Plan) -> Outcome {
+  @play_watched(plan, (_, _) => {}, _ => {})
+}
+
+// Passes on each loss as it's divided, and then each day's funds, both in date order. An Outcome
+// doesn't keep these, since a run holds many Outcomes at once.
+pub fn Year.play_watched(
+  self,
+  plan: Plan,
+  on_loss: fn(Loss, Split),
+  on_balance: fn(Balance),
+) -> Outcome {
   // The insurer and its reinsurers pay the year's claims between them.
   claim result.kept.units + result.recovered.units == @sources.sum(s => cents_in(s.claims))
   claim result.kept >= 0
@@ -92,9 +102,9 @@ pub fn Year.play(self, plan: Plan, watch: fn(Loss, Split)) -> Outcome {
       if cover.is_used_up() { used_up_on[i] = day_of(loss.minute) }
     }
 
-    watch(loss, split)
+    on_loss(loss, split)
   }
 
-  course = funds.step(@insurer.opening_funds, flows)
+  course = funds.step(@insurer.opening_funds, flows, on_balance)
   Outcome { kept, recovered, premium, reinstatements, covers: tower.covers, used_up_on, course }
 }

@@ -1,4 +1,3 @@
-import ./funds { Balance }
 import ./layers { Layer }
 import ./years { Claim }
 
@@ -24,7 +23,7 @@ test "a run of storms uses up a layer, and the funds dip until the reinsurer pay
     storm_on(20, 130),
     storm_on(100, 150),
   ])
-  outcome = year.play(Plan { name: "one layer", layers: [layer] }, (_, _) => {})
+  outcome = year.play(Plan { name: "one layer", layers: [layer] })
   expect (outcome.kept, outcome.recovered, outcome.reinstatements) == (280, 200, 20)
   expect outcome.used_up_on == [some(100)]
   expect outcome.course.lowest == Balance { day: 130, funds: 200 - 20 + 131 - 480 + 80 }
@@ -150,7 +149,7 @@ test "a year matches the slow model" (
 ) {
   plan = sample_plan(stack, hours + 1)
   insurer = Insurer { opening_funds: 1, yearly_income: Money.units(income) }
-  outcome = Year.new(insurer, sample_sources(claims)).play(plan, (_, _) => {})
+  outcome = Year.new(insurer, sample_sources(claims)).play(plan)
 
   var by_day =
     List.filled_by(model_days, day => Int(income) * (day + 1) / 365 - Int(income) * day / 365)

@@ -14,15 +14,20 @@ data Entry { date: Text, name: Text, claims: Int, split: Split }
 
 pub fn report(year: Year, plan: Plan) -> Text {
   var entries = List<Entry>(), small_count = 0, small_total: Money = 0
-  outcome = year.play(plan, (loss, split) => {
-    if is_notable(loss, plan) {
-      date = day_text(day_of(loss.minute))
-      entries.push(Entry { date, name: loss.name, claims: loss.claims.size, split })
-    } else {
-      small_count += 1
-      small_total += split.kept
-    }
-  })
+  var balances = List<Balance>()
+  outcome = year.play_watched(
+    plan,
+    (loss, split) => {
+      if is_notable(loss, plan) {
+        date = day_text(day_of(loss.minute))
+        entries.push(Entry { date, name: loss.name, claims: loss.claims.size, split })
+      } else {
+        small_count += 1
+        small_total += split.kept
+      }
+    },
+    balance => balances.push(balance),
+  )
 
   if small_count > 0 {
     split = Split {
@@ -36,8 +41,8 @@ pub fn report(year: Year, plan: Plan) -> Text {
   var sections: List<Text> = [loss_table(entries, outcome)]
   if plan.layers.size > 0 { sections.push(layer_table(outcome)) }
   sections.push(account(year.insurer, outcome))
-  sections.push(low_point(year.insurer, outcome))
-  sections.push("Lowest funds in each month\n" + chart(year.insurer, outcome.course.balances))
+  sections.push(low_point(year.insurer, outcome.course.lowest, balances))
+  sections.push("Lowest funds in each month\n" + chart(year.insurer, balances))
   sections.join("\n")
 }
 
@@ -109,14 +114,13 @@ fn account(insurer: Insurer, outcome: Outcome) -> Text {
   table_of(rows, text_columns: 1)
 }
 
-fn low_point(insurer: Insurer, outcome: Outcome) -> Text {
-  lowest = outcome.course.lowest
+fn low_point(insurer: Insurer, lowest: Balance, balances: [Balance]) -> Text {
   verdict = if not insurer.is_short(lowest.funds) {
     "They never run short."
   } else if insurer.is_short(insurer.opening_funds) {
     "They're short from the start."
   } else {
-    first = outcome.course.balances.first_where(balance => insurer.is_short(balance.funds))
+    first = balances.first_where(balance => insurer.is_short(balance.funds))
       else panic("the low point is one of the balances")
     "They first run short on {day_text(first.day)}."
   }

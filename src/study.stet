@@ -35,7 +35,7 @@ fn Study.outcomes(self, number: YearNumber) -> List<Outcome> {
   }
 
   year = @year(number)
-  @plans.map(plan => year.play(plan, (_, _) => {}))
+  @plans.map(plan => year.play(plan))
 }
 
 // This is enough years to keep the cores busy, and few enough to hold their outcomes in memory.

@@ -4,9 +4,7 @@ test "a summary agrees with playing each year by itself" {
   sample = study.read(small_study)
   summary = summarize(sample)[1]
   var played = List<Outcome>()
-  for number in 1..=300 {
-    played.push(sample.year(number).play(sample.plans[1], (_, _) => {}))
-  }
+  for number in 1..=300 { played.push(sample.year(number).play(sample.plans[1])) }
 
   expect summary.kept == played.sum(outcome => outcome.kept.units)
   expect summary.kept + summary.recovered + summary.net_cost()

@@ -1,0 +1,26 @@
+#!/bin/sh
+# Plays a year with nearly the most claims and money that a year may have, and one with too many.
+set -eu
+
+study() {
+  cat <<STUDY
+{"years": 1,
+ "insurer": {"opening_funds": 1e15, "yearly_income": 1e15},
+ "perils": [{"name": "Flood of claims", "per_year": $1,
+             "size": {"kind": "fixed", "value": 1e8},
+             "delay_days": {"kind": "uniform", "min": 0, "max": 1e9}}],
+ "plans": [{"name": "Huge", "layers": [{"name": "All", "attachment": 0, "limit": 2.5e14,
+            "premium": 5e14, "reinstatement_percents": [100], "recovery_days": 1000000000}]}]}
+STUDY
+}
+
+study 9980000 > full.json
+"$PROGRAM" years full.json > out
+grep -q ',500000000000000.00,500000000000000.00,500000000000000.00,.*,1$' out
+
+study 1e15 > over.json
+code=0
+"$PROGRAM" compare over.json > out 2> err || code=$?
+[ "$code" = 1 ]
+[ ! -s out ]
+grep -q 'more than 10,000,000 claims' err

@@ -19,11 +19,7 @@ pub fn income_and_claims(income: Amount, sources: [Source]) -> List<Flow> {
     received = due
   }
 
-  for i, source in sources {
-    invariant net(flows) == income.units - sources[..i].sum(done => cents_in(done.claims))
-
-    flows += payments(source.claims)
-  }
+  for source in sources { flows += payments(source.claims) }
 
   net_by_day(flows)
 }

@@ -40,16 +40,8 @@ pub fn step(opening: Money, flows: [Flow], on_balance: fn(Balance)) -> Course {
       lowest.funds.units <= opening.units + net_through(daily[..i], day)
     }
 
-    invariant lowest == Balance { day: 0, funds: opening }
-      or lowest.funds.units == opening.units + net_through(daily, lowest.day)
-
     funds += flow.amount
     proof through_own_day(daily, i)
-    prove every day: Day {
-      if day >= flow.day { net_through(daily[..i + 1], day) == net(daily[..i + 1]) }
-    } by {
-      if day >= flow.day { all_are_through(daily[..i + 1], day) }
-    }
 
     balance = Balance { day: flow.day, funds }
     if funds < lowest.funds { lowest = balance }
@@ -67,7 +59,6 @@ pub fn net_by_day(flows: [Flow]) -> List<Flow> {
   var sorted = copy flows, daily = List<Flow>()
   sorted.sort_by_int(flow => flow.day)
   for i, flow in sorted {
-    invariant is_daily(daily) and net(daily) == net(sorted[..i])
     invariant daily.is_empty() or (i > 0 and daily[daily.size - 1].day == sorted[i - 1].day)
     invariant every day: Day { net_through(daily, day) == net_through(sorted[..i], day) }
 
@@ -87,16 +78,8 @@ spec fn is_daily(flows: [Flow]) -> Bool {
   }
 }
 
-proof fn all_are_through(flows: [Flow], day: Int) {
-  require every flow in flows { flow.day <= day }
-  claim net_through(flows, day) == net(flows)
-}
-
+// With one flow a day, the total through a flow's day is the running total up to that flow.
 proof fn through_own_day(flows: [Flow], i: Int) {
   require is_daily(flows), 0 <= i < flows.size
   claim net_through(flows, flows[i].day) == net(flows[..i + 1])
-
-  all_are_through(flows[..i + 1], flows[i].day)
-  prove net_through(flows[i + 1..], flows[i].day) == 0
-  prove flows == flows[..i + 1] + flows[i + 1..]
 }

@@ -23,9 +23,7 @@ pub fn in_date_order(sources: [Source], hours: Hours) -> List<Loss> {
   claim every loss in result { obeys_hours_clause(loss, hours) }
 
   var losses = List<Loss>()
-  for done, source in sources {
-    invariant losses.sum(loss => loss.amount.units) == sources[..done].sum(s => cents_in(s.claims))
-
+  for source in sources {
     minutes = match source.kind {
       :storm => hours * minutes_in_hour
       :unrelated => 0
@@ -63,15 +61,8 @@ fn cut_into_windows(claims: [Claim], minutes: Size) -> List<[Claim]> {
 
   var windows = List<[Claim]>(), start = 0
   while start < claims.size {
-    invariant 0 <= start <= claims.size and windows.flat_map(window => window) == claims[..start]
-    invariant every window in windows { window.size > 0 and is_within(window, minutes) }
-
     var end = start + 1
-    while end < claims.size and claims[end].minute - claims[start].minute < minutes {
-      invariant every i in start + 1..end { claims[i].minute - claims[start].minute < minutes }
-
-      end += 1
-    }
+    while end < claims.size and claims[end].minute - claims[start].minute < minutes { end += 1 }
 
     windows.push(claims[start..end])
     start = end

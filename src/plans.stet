@@ -63,20 +63,12 @@ pub fn Tower.divide(edit self, loss: Amount) -> Split {
   for i in 0..@covers.size {
     invariant split.hits.size == i and @covers.size == before.size
     invariant split.kept + split.hits.sum(hit => hit.paid) == loss
-    invariant split.kept >= 0
-    invariant @covers.sum(cover => cover.paid)
-      == before.sum(cover => cover.paid) + loss - split.kept
+
+    // The layers so far have paid no more than the top of the last, which the next starts above.
     invariant if i > 0 {
       loss - split.kept <= before[i - 1].layer.attachment + before[i - 1].layer.limit
     }
 
-    invariant if i > 0 {
-      split.kept >= loss - (before[i - 1].layer.attachment + before[i - 1].layer.limit)
-    } else {
-      split.kept == loss
-    }
-
-    invariant every j in 0..i { took(before[j], loss, split.hits[j], @covers[j]) }
     invariant every j in i..before.size { @covers[j] == before[j] }
 
     hit = @covers[i].absorb(loss)

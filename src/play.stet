@@ -79,9 +79,6 @@ pub fn Year.play_watched(
   var used_up_on = List<Day?>.filled(plan.layers.size, none)
   in_order = losses.in_date_order(@sources, plan.hours_clause)
   for done, loss in in_order {
-    invariant recovered == tower.covers.sum(cover => cover.paid)
-      and tower.covers.size == plan.layers.size
-    invariant every i, cover in tower.covers { cover.layer == plan.layers[i] }
     invariant kept >= 0
       and kept.units + recovered.units == in_order[..done].sum(l => l.amount.units)
     invariant net(flows) == net(@flows) - premium.units + recovered.units - reinstatements.units

@@ -20,3 +20,30 @@ SPEC.md is a brief. These are the readings that change the figures most, and wha
 4. A claim belongs to at most one storm, and counts in exactly one loss.
 5. All plans face the same years, and the same seed gives those years again.
 6. Our funds account for every cent, and never fall lower than the low point that's reported.
+
+## Other rules
+- Every layer applies to every loss, from a storm or not. A layer doesn't drop down when the one below
+  is used up.
+- A layer's `premium` is what's paid for the share that's placed. A loss uses up its whole slice of the
+  limit, whatever the share.
+- A loss is dated by its first claim, and takes its cover then, even if a later loss is paid sooner.
+  Losses of the same minute go in the order of their perils, and then of their storms.
+- A storm that starts in the year belongs to it, and is covered by its layers, even past 31 December.
+- A season that wraps around the new year is the two ends of the same year. There's no 29 February.
+- A storm's claims fall at random, evenly over its length. Storms are numbered by peril in the order
+  that they start, and one that brings no claims is left out.
+- Draws are rounded to the nearest cent, day or claim. Reinstatement prices are rounded down.
+- Funds earn no interest, reinsurers always pay, and an insurer that runs short goes on paying.
+- A year depends on the seed, its number and the perils in their order. Changing a peril's figures, or
+  adding one at the end, leaves the others' claims as they were.
+- `compare` rounds averages to whole units, and lows down. It shows "-" for a 1 in N low when fewer
+  than N years were played. Its ranking goes by the years as played, with no test of significance.
+- `replay` puts unrelated claims that reach no layer into one row. It can show any year, even one past
+  the study's `years`.
+- In CSV, 1 January is day 1, and names are written as they are in the study.
+- A study is refused if it has an unknown field, no plan, or a repeated name among its perils, its
+  plans or one plan's layers.
+- Nothing is cut down to fit. An amount, a year's claims, a layer's cover with its reinstatements and a
+  plan's highest cost may each be up to 1e15, a delay or a storm up to 1e9 days, and an hours clause up
+  to a year. A year may have 10,000,000 claims, which can take over 2 GB for each core. A year that
+  passes these stops the run, and `years` may have printed earlier rows by then.

@@ -69,3 +69,22 @@ test "impossible parameters are refused" {
   )
   expect json.decode_strict<Distribution>(text) fails json.Error { .. }
 }
+
+test "a draw above its cap counts as the cap, and the others are left alone" {
+  curve = each(
+    `"kind": "exponential", "mean": 40`,
+    `"kind": "lognormal", "mean": 40, "sd": 30`,
+    `"kind": "pareto", "min": 25, "shape": 2`,
+  )
+  cap = each(0, 50)
+  uncapped = sample("\{{curve}}")
+  expect part_above(uncapped, 50.0) > 0.2
+  expect sample("\{{curve}, \"cap\": {cap}}") == uncapped.map(x => min(x, F64(cap)))
+}
+
+// A normal curve with this mean and sd would have a half above 100, and 0.023 above 200.
+test "a lognormal leans to the right" {
+  values = sample(`{"kind": "lognormal", "mean": 100, "sd": 50}`)
+  expect is_near(part_above(values, 100.0), 0.4066, 0.006)
+  expect is_near(part_above(values, 200.0), 0.0442, 0.0026)
+}

@@ -26,6 +26,11 @@ mv out first
 expect_exit 0 "$PROGRAM" compare "$example"
 diff first out
 
+# The seed gives the figures that README.md shows, so a change to the draws can't go unnoticed.
+sed -n '/^    Lowest funds/,/^$/s/^    //p' "$(dirname "$0")/../README.md" > shown
+expect_text shown Tower
+sed -n '/^Lowest funds/,/^$/{/./p;}' out | diff shown -
+
 expect_exit 2 "$PROGRAM" compare missing
 expect_text err 'no such file or folder'
 

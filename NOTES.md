@@ -40,6 +40,8 @@ SPEC.md is a brief. These are the readings that change the figures most, and wha
   than N years were played. Its ranking goes by the years as played, with no test of significance.
 - `replay` puts unrelated claims that reach no layer into one row. It can show any year, even one past
   the study's `years`.
+- `replay`'s chart shows the lowest funds at the end of any day in each month, and January's include
+  the opening funds. "Later" covers every day from the next 1 January to the last payment.
 - In CSV, 1 January is day 1, and names are written as they are in the study.
 - A study is refused if it has an unknown field, no plan, or a repeated name among its perils, its
   plans or one plan's layers.

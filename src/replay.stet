@@ -42,7 +42,8 @@ pub fn report(year: Year, plan: Plan) -> Text {
   if plan.layers.size > 0 { sections.push(layer_table(outcome)) }
   sections.push(account(year.insurer, outcome))
   sections.push(low_point(year.insurer, outcome.course.lowest, balances))
-  sections.push("Lowest funds in each month\n" + chart(year.insurer, balances))
+  lows = period_lows(year.insurer.opening_funds, balances)
+  sections.push("Lowest funds in each month\n" + chart(year.insurer, outcome.course.lowest, lows))
   sections.join("\n")
 }
 
@@ -128,21 +129,53 @@ fn low_point(insurer: Insurer, lowest: Balance, balances: [Balance]) -> Text {
   "Funds are lowest on {day_text(lowest.day)}, at {exact(lowest.funds)}. {verdict}\n"
 }
 
+// A row of the chart: a month, or all the time after the year.
+data Period { name: Text, low: Money }
+
+// The opening funds count as January's, as they do for the year's low point.
+fn period_lows(opening: Money, balances: [Balance]) -> List<Period> {
+  // The lowest row is the lowest of the opening funds and the balances.
+  claim any period in result { period.low <= opening }
+  claim every balance in balances {
+    any period in result { period.low <= balance.funds }
+  }
+
+  claim every period in result {
+    period.low == opening or any balance in balances { period.low == balance.funds }
+  }
+
+  var periods = List<Period>(), current = Period { name: period_name(0), low: opening }
+  var previous = Balance { day: 0, funds: opening }
+  for balance in balances {
+    name = period_name(balance.day)
+    if name != current.name {
+      periods.push(current)
+
+      // After the year there are days when no money moves, and the funds stay where they were.
+      low = if balance.day > previous.day + 1 { previous.funds } else { balance.funds }
+      current = Period { name, low }
+    }
+
+    current.low = min(current.low, balance.funds)
+    previous = balance
+  }
+
+  periods + [current]
+}
+
 const chart_width = 40
 
 // Draws each month's lowest funds as a bar, to the left of the axis if they're negative.
-fn chart(insurer: Insurer, balances: [Balance]) -> Text {
-  var lows = List<(Text, Money)>(), deepest: Money = 0, highest: Money = 0
-  for period in balances.chunks_by(balance => period_name(balance.day)) {
-    low = period.map(balance => balance.funds).min() else panic("a chunk isn't empty")
-    lows.push((period_name(period[0].day), low))
-    deepest = max(deepest, -low)
-    highest = max(highest, low)
-  }
+fn chart(insurer: Insurer, lowest: Balance, periods: [Period]) -> Text {
+  // The chart agrees with the low point that's printed above it.
+  require periods.all(period => period.low >= lowest.funds),
+    periods.has(Period { name: period_name(lowest.day), low: lowest.funds })
 
+  deepest = max(-lowest.funds, 0)
+  highest = max(periods.map(period => period.low).max() else panic("there's a January"), 0)
   span = deepest + highest
   var rows = List<List<Text>>()
-  for (name, low) in lows {
+  for Period { name, low } in periods {
     mark = if insurer.is_short(low) { "!" } else { "#" }
     left = mark.repeat(bar_length(max(-low, 0), span)).pad_start(bar_length(deepest, span))
     rows.push([name, exact(low), "{left}|{mark.repeat(bar_length(max(low, 0), span))}"])

@@ -61,8 +61,13 @@ pub fn Layer.highest_cost(self) -> Amount {
 // The total that's due once this much cover has been used. Reinstatements are bought in order, and
 // a part of one costs that part of its price. Cover that can't be restored costs nothing.
 pub fn Layer.reinstatement_cost(self, used: Amount) -> Amount {
+  claim result.units == price_of(self, used.units)
+
   var cost: Amount = 0, left = used
-  for percent in @reinstatement_percents {
+  for i, percent in @reinstatement_percents {
+    invariant left.units == max(used.units - i * @limit.units, 0)
+    invariant cost.units == price_of_first(self, i, used.units)
+
     if left == 0 { break }
     part = min(left, @limit)
     price = full_price(@premium, percent) else panic("a Layer's `where` checks this")
@@ -73,8 +78,60 @@ pub fn Layer.reinstatement_cost(self, used: Amount) -> Amount {
   cost
 }
 
+// What the terms charge in all, in cents, once `used` cents of cover have gone.
+pub spec fn price_of(layer: Layer, used: Int) -> Int {
+  price_of_first(layer, layer.reinstatement_percents.size, used)
+}
+
+// The same, for just the first `count` reinstatements.
+spec fn price_of_first(layer: Layer, count: Int, used: Int) -> Int {
+  percent = layer.reinstatement_percents.get(count - 1) else return 0
+  limit = layer.limit.units
+  restored = min(max(used - (count - 1) * limit, 0), limit)
+  price_of_first(layer, count - 1, used)
+    + layer.premium.units * percent.units / 10_000 * restored / limit
+}
+
+// Reinstatements never cost more than all their percentages of the premium.
+pub proof fn price_is_within_terms(layer: Layer, used: Int) {
+  claim 0 <= price_of(layer, used)
+  claim price_of(layer, used) * 10_000
+    <= layer.premium.units * layer.reinstatement_percents.sum(percent => percent.units)
+
+  first_are_within_terms(layer, layer.reinstatement_percents.size, used)
+}
+
+proof fn first_are_within_terms(layer: Layer, count: Int, used: Int) {
+  require 0 <= count <= layer.reinstatement_percents.size
+  claim 0
+    <= price_of_first(layer, count, used) * 10_000
+    <= layer.premium.units * layer.reinstatement_percents[..count].sum(percent => percent.units)
+
+  if count > 0 { first_are_within_terms(layer, count - 1, used) }
+}
+
+// Cover that isn't used is never charged for, and using more never brings a refund.
+pub proof fn price_only_rises(layer: Layer, less: Int, more: Int) {
+  require less <= more
+  claim price_of(layer, 0) == 0
+  claim price_of(layer, less) <= price_of(layer, more)
+
+  first_only_rise(layer, layer.reinstatement_percents.size, less, more)
+}
+
+proof fn first_only_rise(layer: Layer, count: Int, less: Int, more: Int) {
+  require less <= more
+  claim price_of_first(layer, count, 0) == 0
+  claim price_of_first(layer, count, less) <= price_of_first(layer, count, more)
+
+  if count > 0 { first_only_rise(layer, count - 1, less, more) }
+}
+
 // What it adds to that total to use `used` more.
 pub fn Layer.cost_to_restore(self, used_before: Amount, used: Amount) -> Money {
+  claim result.units
+    == price_of(self, used_before.units + used.units) - price_of(self, used_before.units)
+
   @reinstatement_cost(used_before + used) - @reinstatement_cost(used_before)
 }
 

@@ -13,6 +13,7 @@ pub type Loss {
   pub readonly minute: Minute,
   pub readonly amount: Amount,
   pub readonly claims: [Claim],
+  pub readonly source: ProofOnly<Size>,  // Where its source is among the year's.
 }
   claim @amount.units == cents_in(@claims)
 
@@ -22,18 +23,59 @@ pub fn in_date_order(sources: [Source], hours: Hours) -> List<Loss> {
   claim result.sum(loss => loss.amount.units) == sources.sum(source => cents_in(source.claims))
   claim every loss in result { obeys_hours_clause(loss, hours) }
 
+  // Each loss is of one source, and a source's losses hold each of its claims exactly once.
+  claim every loss in result { is_from(loss, sources) }
+  claim every at in 0..sources.size {
+    every item: Claim {
+      times_counted(result, at, item) == sources[at].claims.count_of(item)
+    }
+  }
+
+  // A storm isn't cut into more losses than its hours clause needs, as each costs a retention.
+  claim every j in 0..result.size {
+    every i in 0..j { are_apart(result[i], result[j], hours) }
+  }
+
   var losses = List<Loss>()
-  for source in sources {
+  for at, source in sources {
+    invariant every loss in losses { is_from(loss, sources) and loss.source < at }
+    invariant every other in 0..sources.size {
+      every item: Claim {
+        times_counted(losses, other, item)
+          == if other < at { sources[other].claims.count_of(item) } else { 0 }
+      }
+    }
+
+    invariant every j in 0..losses.size {
+      every i in 0..j { are_apart(losses[i], losses[j], hours) }
+    }
+
     minutes = match source.kind {
       :storm => hours * minutes_in_hour
       :unrelated => 0
     }
 
     spec earlier = losses.sum(loss => loss.amount.units)
+    spec before = losses
     windows = cut_into_windows(source.claims, minutes)
     for i, claims in windows {
       invariant losses.sum(loss => loss.amount.units)
         == earlier + cents_in(windows[..i].flat_map(w => w))
+      invariant losses.size == before.size + i
+      invariant every k in 0..before.size { losses[k] == before[k] }
+      invariant every k in before.size..losses.size {
+        is_from(losses[k], sources)
+          and losses[k].source == at
+          and losses[k].minute == windows[k - before.size][0].minute
+      }
+
+      invariant every other in 0..sources.size {
+        every item: Claim {
+          times_counted(losses, other, item)
+            == times_counted(before, other, item)
+              + if other == at { windows[..i].flat_map(w => w).count_of(item) } else { 0 }
+        }
+      }
 
       amount = claims.sum(item => item.amount)
       losses.push(Loss {
@@ -42,6 +84,7 @@ pub fn in_date_order(sources: [Source], hours: Hours) -> List<Loss> {
         minute: claims[0].minute,
         amount,
         claims,
+        source: proof_only(at),
       })
     }
   }
@@ -53,14 +96,27 @@ pub fn in_date_order(sources: [Source], hours: Hours) -> List<Loss> {
 // Each window opens at the first claim that's not in an earlier one. A window of no minutes holds
 // only the claim that opens it.
 fn cut_into_windows(claims: [Claim], minutes: Size) -> List<[Claim]> {
+  proved require every i in 1..claims.size { claims[i - 1].minute <= claims[i].minute }
+
   // No claim is lost, or counted twice.
   claim result.flat_map(window => window) == claims
 
   // No window runs over its time.
   claim every window in result { window.size > 0 and is_within(window, minutes) }
 
+  // No window is closed early.
+  claim every j in 0..result.size {
+    every i in 0..j { result[j][0].minute - result[i][0].minute >= minutes }
+  }
+
   var windows = List<[Claim]>(), start = 0
   while start < claims.size {
+    invariant if start < claims.size {
+      every window in windows {
+        window.size > 0 and claims[start].minute - window[0].minute >= minutes
+      }
+    }
+
     var end = start + 1
     while end < claims.size and claims[end].minute - claims[start].minute < minutes { end += 1 }
 
@@ -72,7 +128,7 @@ fn cut_into_windows(claims: [Claim], minutes: Size) -> List<[Claim]> {
 }
 
 spec fn is_within(window: [Claim], minutes: Int) -> Bool {
-  every i in 1..window.size { window[i].minute - window[0].minute < minutes }
+  every i in 1..window.size { 0 <= window[i].minute - window[0].minute < minutes }
 }
 
 pub spec fn cents_in(claims: [Claim]) -> Int { claims.sum(item => item.amount.units) }
@@ -81,4 +137,21 @@ spec fn obeys_hours_clause(loss: Loss, hours: Int) -> Bool {
   loss.claims.size > 0
     and loss.minute == loss.claims[0].minute
     and is_within(loss.claims, if loss.kind == :storm { hours * 60 } else { 0 })
+}
+
+spec fn is_from(loss: Loss, sources: [Source]) -> Bool {
+  sources.get(loss.source) is some(source) and loss.name == source.name and loss.kind == source.kind
+}
+
+// How often the claim appears in the losses of the source that's at this position.
+spec fn times_counted(losses: [Loss], source: Int, item: Claim) -> Int {
+  losses.sum(loss => if loss.source == source { loss.claims.count_of(item) } else { 0 })
+}
+
+spec fn are_apart(a: Loss, b: Loss, hours: Int) -> Bool {
+  if a.source == b.source and a.kind == :storm and b.kind == :storm {
+    max(a.minute - b.minute, b.minute - a.minute) >= hours * 60
+  } else {
+    true
+  }
 }

@@ -3,9 +3,10 @@ import json { Json }
 import ./calendar { Day, day_of }
 import ./cash
 import ./funds { Balance, Course, Flow, net }
-import ./layers { Cover }
+import ./layers { Cover, price_of }
 import ./losses { Loss, cents_in }
 import ./money { Amount, Money }
+import ./owed { paid_for, used_by, used_up_day }
 import ./plans { Plan, Split, Tower }
 import ./years { Source }
 
@@ -65,6 +66,20 @@ pub fn Year.play_watched(
   claim result.covers.size == plan.layers.size
   claim every i, cover in result.covers { cover.layer == plan.layers[i] }
 
+  // Each layer pays all that it owes, to the earliest losses first, until its cover is gone.
+  spec losses_met = losses.in_date_order(@sources, plan.hours_clause)
+  claim result.used_up_on.size == plan.layers.size
+  claim every i, layer in plan.layers {
+    result.covers[i].used.units == used_by(layer, losses_met)
+      and result.covers[i].paid.units == paid_for(layer, losses_met)
+      and result.used_up_on[i] == used_up_day(layer, losses_met)
+  }
+
+  // The insurer is charged the premiums, and the price of the cover that was restored.
+  claim result.premium.units == plan.layers.sum(layer => layer.premium.units)
+  claim result.reinstatements.units
+    == plan.layers.sum(layer => price_of(layer, used_by(layer, losses_met)))
+
   // Once everything is paid, the funds have changed by just the income and the cost.
   claim result.course.closing.units
     == @insurer.opening_funds.units
@@ -82,13 +97,39 @@ pub fn Year.play_watched(
     invariant kept >= 0
       and kept.units + recovered.units == in_order[..done].sum(l => l.amount.units)
     invariant net(flows) == net(@flows) - premium.units + recovered.units - reinstatements.units
+    invariant tower.covers.size == plan.layers.size and used_up_on.size == plan.layers.size
+    invariant every j, layer in plan.layers {
+      tower.covers[j].layer == layer
+        and tower.covers[j].used.units == used_by(layer, in_order[..done])
+        and tower.covers[j].paid.units == paid_for(layer, in_order[..done])
+        and used_up_on[j] == used_up_day(layer, in_order[..done])
+    }
+
+    invariant reinstatements.units
+      == plan.layers.sum(layer => price_of(layer, used_by(layer, in_order[..done])))
 
     split = tower.divide(loss.amount)
+    prove every j, layer in plan.layers {
+      tower.covers[j].layer == layer
+        and tower.covers[j].used.units == used_by(layer, in_order[..done + 1])
+        and tower.covers[j].paid.units == paid_for(layer, in_order[..done + 1])
+        and tower.covers[j].used.units - split.hits[j].used.units
+          == used_by(layer, in_order[..done])
+    }
+
     kept += split.kept
     spec earlier = recovered
     for i, hit in split.hits {
       invariant recovered == earlier + split.hits[..i].sum(h => h.paid)
       invariant net(flows) == net(@flows) - premium.units + recovered.units - reinstatements.units
+      invariant used_up_on.size == plan.layers.size
+      invariant every j, layer in plan.layers {
+        used_up_on[j] == used_up_day(layer, in_order[..if j < i { done + 1 } else { done }])
+      }
+
+      invariant reinstatements.units
+        == plan.layers[..i].sum(layer => price_of(layer, used_by(layer, in_order[..done + 1])))
+          + plan.layers[i..].sum(layer => price_of(layer, used_by(layer, in_order[..done])))
 
       if hit.used == 0 { continue }
       cover = tower.covers[i]

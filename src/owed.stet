@@ -1,0 +1,46 @@
+// What a layer owes over a year's losses, in cents and straight from its terms. Claims hold the
+// year that's played to these definitions, so they share no code with it, and none of them is
+// built.
+import ./layers { Layer }
+import ./losses { Loss }
+
+// The part of a loss of this size that lies within the layer.
+pub spec fn slice_of(layer: Layer, cents: Int) -> Int {
+  min(max(cents - layer.attachment.units, 0), layer.limit.units)
+}
+
+pub spec fn yearly_cover(layer: Layer) -> Int {
+  layer.limit.units * (1 + layer.reinstatement_percents.size)
+}
+
+// Losses use all of their slices, until the year's cover is gone.
+pub spec fn used_by(layer: Layer, losses: [Loss]) -> Int {
+  min(losses.sum(loss => slice_of(layer, loss.amount.units)), yearly_cover(layer))
+}
+
+// A loss gets only the cover that earlier ones have left.
+pub spec fn cover_for(layer: Layer, used_before: Int, cents: Int) -> Int {
+  min(slice_of(layer, cents), yearly_cover(layer) - used_before)
+}
+
+pub spec fn share_of(layer: Layer, used: Int) -> Int { used * layer.share_percent.units / 10_000 }
+
+// What the reinsurer pays for these losses, when they come in this order.
+pub spec fn paid_for(layer: Layer, losses: [Loss]) -> Int {
+  last = losses.last() else return 0
+  earlier = losses[..losses.size - 1]
+  paid_for(layer, earlier)
+    + share_of(layer, cover_for(layer, used_by(layer, earlier), last.amount.units))
+}
+
+// The day of the loss that takes the last of the year's cover, if one does.
+pub spec fn used_up_day(layer: Layer, losses: [Loss]) -> Int? {
+  last = losses.last() else return none
+  earlier = losses[..losses.size - 1]
+  if used_by(layer, earlier) < yearly_cover(layer)
+      and used_by(layer, losses) == yearly_cover(layer) {
+    last.minute / 1440
+  } else {
+    used_up_day(layer, earlier)
+  }
+}

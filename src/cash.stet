@@ -1,31 +1,50 @@
 // When money moves: income, payments of claims, and what reinsurers pay back.
-import ./calendar { days_in_year }
-import ./funds { Flow, net, net_by_day }
+import ./calendar { Day, days_in_year }
+import ./funds { Flow, net, net_by_day, net_through }
 import ./layers { Hit, Layer }
 import ./losses { Loss, cents_in }
 import ./money { Amount, Money, fraction_of }
+import ./owed { cover_for, due_for, paid_by, repaid_by }
 import ./years { Claim, Source }
 
 // The flows that are the same under every plan. Income arrives evenly through the year.
 pub fn income_and_claims(income: Amount, sources: [Source]) -> List<Flow> {
   claim net(result) == income.units - sources.sum(source => cents_in(source.claims))
+  claim every day: Day {
+    net_through(result, day)
+      == earned_by(income, day) - sources.sum(source => paid_by(source.claims, day))
+  }
 
   var flows = List<Flow>(), received: Amount = 0
   for day in 0..days_in_year {
     invariant net(flows) == received.units and received.units == income.units * day / days_in_year
+    invariant every through: Day {
+      net_through(flows, through) == earned_by(income, min(through, day - 1))
+    }
 
     due = fraction_of(income, day + 1, days_in_year)
     flows.push(Flow { day, amount: due - received })
     received = due
   }
 
-  for source in sources { flows += payments(source.claims) }
+  for i, source in sources {
+    invariant every day: Day {
+      net_through(flows, day)
+        == earned_by(income, day) - sources[..i].sum(s => paid_by(s.claims, day))
+    }
+
+    flows += payments(source.claims)
+  }
 
   net_by_day(flows)
 }
 
+// How much of a year's income has arrived by the end of a day.
+pub spec fn earned_by(income: Amount, day: Int) -> Int { income.units * min(day + 1, 365) / 365 }
+
 fn payments(claims: [Claim]) -> List<Flow> {
   claim net(result) == -cents_in(claims)
+  claim every day: Int { net_through(result, day) == -paid_by(claims, day) }
 
   claims.map(item => Flow { day: item.paid_on, amount: -item.amount })
 }
@@ -34,21 +53,40 @@ fn payments(claims: [Claim]) -> List<Flow> {
 // pays it back, less the price of restoring that cover. `used_before` is what earlier losses used.
 pub fn recoveries(layer: Layer, used_before: Amount, loss: Loss, hit: Hit) -> List<Flow> {
   require hit.used <= layer.slice(loss.amount), hit.paid == layer.share_of(hit.used)
+  proved require hit.used.units == cover_for(layer, used_before.units, loss.amount.units)
   claim net(result) == hit.paid.units - layer.cost_to_restore(used_before, hit.used).units
+  claim every day: Day {
+    net_through(result, day) == repaid_by(layer, used_before.units, loss, day)
+  }
 
   daily = net_by_day(payments(loss.claims))
+  prove every payment in daily { payment.amount <= 0 }
   var flows = List<Flow>(), paid_out: Amount = 0, settled: Money = 0
   for i, payment in daily {
     invariant paid_out.units == -net(daily[..i]) and net(flows) == settled.units
     invariant settled
       == layer.share_of(min(layer.slice(paid_out), hit.used))
         - layer.cost_to_restore(used_before, min(layer.slice(paid_out), hit.used))
+    invariant settled.units == due_for(layer, used_before.units, paid_out.units)
+    invariant every day: Day {
+      net_through(flows, day)
+        == due_for(layer, used_before.units, -net_through(daily[..i], day - layer.recovery_days))
+    }
+
+    prove every day: Int {
+      if payment.day <= day { net_through(daily[..i], day) == net(daily[..i]) }
+    }
 
     paid_out -= payment.amount
     used = min(layer.slice(paid_out), hit.used)
+    prove paid_out.units == -net(daily[..i + 1])
+    prove net(daily[i + 1..]) <= 0
+    prove paid_out <= loss.amount
+    prove used.units == cover_for(layer, used_before.units, paid_out.units)
 
     // This rounds the running total, and not each payment, so that no cent goes missing.
     due = layer.share_of(used) - layer.cost_to_restore(used_before, used)
+    prove due.units == due_for(layer, used_before.units, paid_out.units)
     if due != settled {
       flows.push(Flow { day: payment.day + layer.recovery_days, amount: due - settled })
     }

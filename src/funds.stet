@@ -54,13 +54,14 @@ pub fn step(opening: Money, flows: [Flow], on_balance: fn(Balance)) -> Course {
 // Returns one flow for each day, in order.
 pub fn net_by_day(flows: [Flow]) -> List<Flow> {
   claim is_daily(result) and net(result) == net(flows)
-  claim every day: Day { net_through(result, day) == net_through(flows, day) }
+  claim every day: Int { net_through(result, day) == net_through(flows, day) }
+  claim if flows.all(flow => flow.amount <= 0) { result.all(flow => flow.amount <= 0) }
 
   var sorted = copy flows, daily = List<Flow>()
   sorted.sort_by_int(flow => flow.day)
   for i, flow in sorted {
     invariant daily.is_empty() or (i > 0 and daily[daily.size - 1].day == sorted[i - 1].day)
-    invariant every day: Day { net_through(daily, day) == net_through(sorted[..i], day) }
+    invariant every day: Int { net_through(daily, day) == net_through(sorted[..i], day) }
 
     if daily.size > 0 and daily[daily.size - 1].day == flow.day {
       daily[daily.size - 1].amount += flow.amount

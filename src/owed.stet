@@ -1,8 +1,9 @@
 // What a layer owes over a year's losses, in cents and straight from its terms. Claims hold the
 // year that's played to these definitions, so they share no code with it, and none of them is
 // built.
-import ./layers { Layer }
+import ./layers { Layer, price_of, price_only_rises }
 import ./losses { Loss }
+import ./years { Claim }
 
 // The part of a loss of this size that lies within the layer.
 pub spec fn slice_of(layer: Layer, cents: Int) -> Int {
@@ -43,4 +44,31 @@ pub spec fn used_up_day(layer: Layer, losses: [Loss]) -> Int? {
   } else {
     used_up_day(layer, earlier)
   }
+}
+
+// How much of these claims the insurer has paid by the end of a day.
+pub spec fn paid_by(claims: [Claim], day: Int) -> Int {
+  claims.sum(item => if item.paid_on <= day { item.amount.units } else { 0 })
+}
+
+// What a reinsurer has sent for one loss by the end of a day, less the price of reinstatement. It
+// answers to what the insurer had paid `recovery_days` before.
+pub spec fn repaid_by(layer: Layer, used_before: Int, loss: Loss, day: Int) -> Int {
+  due_for(layer, used_before, paid_by(loss.claims, day - layer.recovery_days))
+}
+
+// The same, once the insurer has paid this many cents of the loss.
+pub spec fn due_for(layer: Layer, used_before: Int, cents: Int) -> Int {
+  used = cover_for(layer, used_before, cents)
+  share_of(layer, used) - (price_of(layer, used_before + used) - price_of(layer, used_before))
+}
+
+// A reinsurer never pays before the insurer has, or before its `recovery_days` have passed.
+pub proof fn insurer_pays_first(layer: Layer, used_before: Int, loss: Loss, day: Int) {
+  require used_before <= yearly_cover(layer)
+  claim repaid_by(layer, used_before, loss, day)
+    <= slice_of(layer, paid_by(loss.claims, day - layer.recovery_days))
+
+  used = cover_for(layer, used_before, paid_by(loss.claims, day - layer.recovery_days))
+  price_only_rises(layer, used_before, used_before + used)
 }

@@ -32,12 +32,24 @@ pub fn step(opening: Money, flows: [Flow], on_balance: fn(Balance)) -> Course {
   claim result.lowest == Balance { day: 0, funds: opening }
     or result.lowest.funds.units == opening.units + net_through(flows, result.lowest.day)
 
+  // The low point is dated by the first time that they reach it.
+  claim result.lowest == Balance { day: 0, funds: opening } or result.lowest.funds < opening
+  claim every day in 0..result.lowest.day {
+    result.lowest.funds.units < opening.units + net_through(flows, day)
+  }
+
   daily = net_by_day(flows)
   var funds = opening, lowest = Balance { day: 0, funds }
   for i, flow in daily {
     invariant funds.units == opening.units + net(daily[..i]) and lowest.funds <= funds
     invariant every day: Day {
       lowest.funds.units <= opening.units + net_through(daily[..i], day)
+    }
+
+    invariant lowest == Balance { day: 0, funds: opening }
+      or (lowest.funds < opening and i > 0 and lowest.day <= daily[i - 1].day)
+    invariant every day in 0..lowest.day {
+      lowest.funds.units < opening.units + net_through(daily[..i], day)
     }
 
     funds += flow.amount

@@ -3,6 +3,7 @@
 // built.
 import ./layers { Layer, price_of, price_only_rises }
 import ./losses { Loss }
+import ./plans { Plan }
 import ./years { Claim }
 
 // The part of a loss of this size that lies within the layer.
@@ -71,4 +72,44 @@ pub proof fn insurer_pays_first(layer: Layer, used_before: Int, loss: Loss, day:
 
   used = cover_for(layer, used_before, paid_by(loss.claims, day - layer.recovery_days))
   price_only_rises(layer, used_before, used_before + used)
+}
+
+// What all the reinsurers have sent by the end of a day, when the losses come in this order.
+pub spec fn recovered_by(layers: [Layer], losses: [Loss], day: Int) -> Int {
+  last = losses.last() else return 0
+  earlier = losses[..losses.size - 1]
+  recovered_by(layers, earlier, day)
+    + layers.sum(layer => repaid_by(layer, used_by(layer, earlier), last, day))
+}
+
+// Even between them, the reinsurers are never ahead of what the insurer has paid.
+pub proof fn recoveries_never_run_ahead(plan: Plan, losses: [Loss], day: Int) {
+  claim recovered_by(plan.layers, losses, day) <= losses.sum(loss => paid_by(loss.claims, day))
+
+  if losses.last() is some(last) {
+    earlier = losses[..losses.size - 1]
+    recoveries_never_run_ahead(plan, earlier, day)
+    paid = paid_by(last.claims, day)
+    prove every layer in plan.layers {
+      repaid_by(layer, used_by(layer, earlier), last, day) <= slice_of(layer, paid)
+    } by {
+      insurer_pays_first(layer, used_by(layer, earlier), last, day)
+      prove paid_by(last.claims, day - layer.recovery_days) <= paid
+    }
+
+    slices_fit(plan, plan.layers.size, paid)
+  }
+}
+
+// Layers don't overlap, so the slices of the lowest `count` fit in the loss, and below their top.
+proof fn slices_fit(plan: Plan, count: Int, cents: Int) {
+  require 0 <= count <= plan.layers.size, cents >= 0
+
+  spec total = plan.layers[..count].sum(layer => slice_of(layer, cents))
+  claim total <= cents
+  claim if count > 0 {
+    total <= plan.layers[count - 1].attachment.units + plan.layers[count - 1].limit.units
+  }
+
+  if count > 0 { slices_fit(plan, count - 1, cents) }
 }

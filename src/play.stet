@@ -1,12 +1,12 @@
 // Plays one year through one plan.
 import json { Json }
 import ./calendar { Day, day_of }
-import ./cash
-import ./funds { Balance, Course, Flow, net }
+import ./cash { earned_by }
+import ./funds { Balance, Course, Flow, net, net_through }
 import ./layers { Cover, price_of }
 import ./losses { Loss, cents_in }
 import ./money { Amount, Money }
-import ./owed { paid_for, used_by, used_up_day }
+import ./owed { paid_by, paid_for, recovered_by, repaid_by, used_by, used_up_day }
 import ./plans { Plan, Split, Tower }
 import ./years { Source }
 
@@ -27,10 +27,25 @@ pub type Year {
   flows: List<Flow>,
 }
   claim net(@flows) == @insurer.yearly_income.units - @sources.sum(s => cents_in(s.claims))
+  claim every day: Day {
+    net_through(@flows, day)
+      == earned_by(@insurer.yearly_income, day) - @sources.sum(s => paid_by(s.claims, day))
+  }
 
 pub fn Year.new(insurer: Insurer, take sources: List<Source>) -> Year {
+  claim result.insurer == insurer and result.sources == old sources
+
   flows = cash.income_and_claims(insurer.yearly_income, sources)
   Year { insurer, sources, flows }
+}
+
+// The funds at the end of a day, in cents, if the plan's layers meet these losses.
+spec fn funds_on(year: Year, plan: Plan, losses: [Loss], day: Int) -> Int {
+  year.insurer.opening_funds.units
+    + earned_by(year.insurer.yearly_income, day)
+    - plan.layers.sum(layer => layer.premium.units)
+    - year.sources.sum(source => paid_by(source.claims, day))
+    + recovered_by(plan.layers, losses, day)
 }
 
 pub data Outcome {
@@ -88,6 +103,20 @@ pub fn Year.play_watched(
       - result.premium.units
       - result.reinstatements.units
 
+  // The funds never fall below the low point, and its date is the first time that they reach it.
+  spec opening = Balance { day: 0, funds: @insurer.opening_funds }
+  claim result.course.lowest == opening
+    or (result.course.lowest.funds < opening.funds
+      and result.course.lowest.funds.units
+        == funds_on(self, plan, losses_met, result.course.lowest.day))
+  claim every day: Day {
+    result.course.lowest.funds.units <= funds_on(self, plan, losses_met, day)
+  }
+
+  claim every day in 0..result.course.lowest.day {
+    result.course.lowest.funds.units < funds_on(self, plan, losses_met, day)
+  }
+
   premium = plan.premium()
   var tower = Tower.new(plan), flows = @flows + [Flow { day: 0, amount: -premium }]
   var kept: Money = 0, recovered: Money = 0, reinstatements: Money = 0
@@ -107,6 +136,12 @@ pub fn Year.play_watched(
 
     invariant reinstatements.units
       == plan.layers.sum(layer => price_of(layer, used_by(layer, in_order[..done])))
+    invariant every day: Day {
+      net_through(flows, day)
+        == net_through(@flows, day)
+          - premium.units
+          + recovered_by(plan.layers, in_order[..done], day)
+    }
 
     split = tower.divide(loss.amount)
     prove every j, layer in plan.layers {
@@ -130,6 +165,21 @@ pub fn Year.play_watched(
       invariant reinstatements.units
         == plan.layers[..i].sum(layer => price_of(layer, used_by(layer, in_order[..done + 1])))
           + plan.layers[i..].sum(layer => price_of(layer, used_by(layer, in_order[..done])))
+      invariant every day: Day {
+        net_through(flows, day)
+          == net_through(@flows, day)
+            - premium.units
+            + recovered_by(plan.layers, in_order[..done], day)
+            + plan.layers[..i].sum(
+              layer => repaid_by(layer, used_by(layer, in_order[..done]), loss, day)
+            )
+      }
+
+      prove every day: Day {
+        if hit.used == 0 {
+          repaid_by(plan.layers[i], used_by(plan.layers[i], in_order[..done]), loss, day) == 0
+        }
+      }
 
       if hit.used == 0 { continue }
       cover = tower.covers[i]

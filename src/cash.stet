@@ -2,9 +2,9 @@
 import ./calendar { Day, days_in_year }
 import ./funds { Flow, net, net_by_day, net_through }
 import ./layers { Hit, Layer }
-import ./losses { Loss, cents_in }
+import ./losses { Loss, cents_in, paid_by }
 import ./money { Amount, Money, fraction_of }
-import ./owed { cover_for, due_for, paid_by, repaid_by }
+import ./owed { cover_for, due_for, repaid_by }
 import ./years { Claim, Source }
 
 // The flows that are the same under every plan. Income arrives evenly through the year.

@@ -1,5 +1,5 @@
 // Groups a year's claims into the losses that layers respond to.
-import ./calendar { Minute, minutes_in_hour }
+import ./calendar { Day, Minute, minutes_in_hour }
 import ./money { Amount }
 import ./years { Claim, Kind, Source }
 
@@ -21,6 +21,11 @@ pub type Loss {
 pub fn in_date_order(sources: [Source], hours: Hours) -> List<Loss> {
   claim every i in 1..result.size { result[i - 1].minute <= result[i].minute }
   claim result.sum(loss => loss.amount.units) == sources.sum(source => cents_in(source.claims))
+  claim every day: Day {
+    result.sum(loss => paid_by(loss.claims, day))
+      == sources.sum(source => paid_by(source.claims, day))
+  }
+
   claim every loss in result { obeys_hours_clause(loss, hours) }
 
   // Each loss is of one source, and a source's losses hold each of its claims exactly once.
@@ -38,6 +43,11 @@ pub fn in_date_order(sources: [Source], hours: Hours) -> List<Loss> {
 
   var losses = List<Loss>()
   for at, source in sources {
+    invariant every day: Day {
+      losses.sum(loss => paid_by(loss.claims, day))
+        == sources[..at].sum(s => paid_by(s.claims, day))
+    }
+
     invariant every loss in losses { is_from(loss, sources) and loss.source < at }
     invariant every other in 0..sources.size {
       every item: Claim {
@@ -61,6 +71,12 @@ pub fn in_date_order(sources: [Source], hours: Hours) -> List<Loss> {
     for i, claims in windows {
       invariant losses.sum(loss => loss.amount.units)
         == earlier + cents_in(windows[..i].flat_map(w => w))
+      invariant every day: Day {
+        losses.sum(loss => paid_by(loss.claims, day))
+          == before.sum(loss => paid_by(loss.claims, day))
+            + paid_by(windows[..i].flat_map(w => w), day)
+      }
+
       invariant losses.size == before.size + i
       invariant every k in 0..before.size { losses[k] == before[k] }
       invariant every k in before.size..losses.size {
@@ -132,6 +148,11 @@ spec fn is_within(window: [Claim], minutes: Int) -> Bool {
 }
 
 pub spec fn cents_in(claims: [Claim]) -> Int { claims.sum(item => item.amount.units) }
+
+// How much of these claims the insurer has paid by the end of a day.
+pub spec fn paid_by(claims: [Claim], day: Int) -> Int {
+  claims.sum(item => if item.paid_on <= day { item.amount.units } else { 0 })
+}
 
 spec fn obeys_hours_clause(loss: Loss, hours: Int) -> Bool {
   loss.claims.size > 0

@@ -1,10 +1,9 @@
 // What a layer owes over a year's losses, in cents and straight from its terms. Claims hold the
 // year that's played to these definitions, so they share no code with it, and none of them is
 // built.
-import ./layers { Layer, price_of, price_only_rises }
-import ./losses { Loss }
+import ./layers { Layer, price_is_within_terms, price_of, price_only_rises }
+import ./losses { Loss, paid_by }
 import ./plans { Plan }
-import ./years { Claim }
 
 // The part of a loss of this size that lies within the layer.
 pub spec fn slice_of(layer: Layer, cents: Int) -> Int {
@@ -45,11 +44,6 @@ pub spec fn used_up_day(layer: Layer, losses: [Loss]) -> Int? {
   } else {
     used_up_day(layer, earlier)
   }
-}
-
-// How much of these claims the insurer has paid by the end of a day.
-pub spec fn paid_by(claims: [Claim], day: Int) -> Int {
-  claims.sum(item => if item.paid_on <= day { item.amount.units } else { 0 })
 }
 
 // What a reinsurer has sent for one loss by the end of a day, less the price of reinstatement. It
@@ -112,4 +106,22 @@ proof fn slices_fit(plan: Plan, count: Int, cents: Int) {
   }
 
   if count > 0 { slices_fit(plan, count - 1, cents) }
+}
+
+// The most that a plan's terms allow its reinstatements to cost, in ten-thousandths of a cent.
+pub spec fn most_to_reinstate(layers: [Layer]) -> Int {
+  layers.sum(
+    layer => layer.premium.units * layer.reinstatement_percents.sum(percent => percent.units)
+  )
+}
+
+pub proof fn prices_are_within_terms(layers: [Layer], losses: [Loss]) {
+  claim 0
+    <= layers.sum(layer => price_of(layer, used_by(layer, losses))) * 10_000
+    <= most_to_reinstate(layers)
+
+  if layers.last() is some(top) {
+    prices_are_within_terms(layers[..layers.size - 1], losses)
+    price_is_within_terms(top, used_by(top, losses))
+  }
 }

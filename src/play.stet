@@ -4,9 +4,9 @@ import ./calendar { Day, day_of }
 import ./cash { earned_by }
 import ./funds { Balance, Course, Flow, net, net_through }
 import ./layers { Cover, price_of }
-import ./losses { Loss, cents_in }
+import ./losses { Loss, cents_in, paid_by }
 import ./money { Amount, Money }
-import ./owed { paid_by, paid_for, recovered_by, repaid_by, used_by, used_up_day }
+import ./owed { most_to_reinstate, paid_for, recovered_by, repaid_by, used_by, used_up_day }
 import ./plans { Plan, Split, Tower }
 import ./years { Source }
 
@@ -94,6 +94,19 @@ pub fn Year.play_watched(
   claim result.premium.units == plan.layers.sum(layer => layer.premium.units)
   claim result.reinstatements.units
     == plan.layers.sum(layer => price_of(layer, used_by(layer, losses_met)))
+
+  // That price is never more than all of the terms' percentages of the premiums.
+  claim 0 <= result.reinstatements.units * 10_000 <= most_to_reinstate(plan.layers) by {
+    owed.prices_are_within_terms(plan.layers, losses_met)
+  }
+
+  // On no day have the reinsurers paid more than the insurer has, so claims never raise its funds.
+  claim before funds.step(_, dated, _) {
+    every day: Day {
+      net_through(dated, day)
+        <= earned_by(@insurer.yearly_income, day) - plan.layers.sum(layer => layer.premium.units)
+    }
+  }
 
   // Once everything is paid, the funds have changed by just the income and the cost.
   claim result.course.closing.units
@@ -191,6 +204,12 @@ pub fn Year.play_watched(
     }
 
     on_loss(loss, split)
+  }
+
+  prove every day: Day {
+    recovered_by(plan.layers, in_order, day) <= @sources.sum(s => paid_by(s.claims, day))
+  } by {
+    owed.recoveries_never_run_ahead(plan, in_order, day)
   }
 
   course = funds.step(@insurer.opening_funds, flows, on_balance)

@@ -34,6 +34,13 @@ fn Study.outcomes(self, number: YearNumber) -> List<Outcome> {
     every outcome in result { outcome.claims() == result[0].claims() }
   }
 
+  // Each plan's outcome is that of this year, which is drawn from the perils and the seed alone.
+  claim if succeeds {
+    result.size == @plans.size and every i, plan in @plans {
+      result[i] == Year.new(@insurer, years.generate(@perils, @seed, number)).play(plan)
+    }
+  }
+
   year = @year(number)
   @plans.map(plan => year.play(plan))
 }

@@ -1,18 +1,32 @@
 #!/usr/bin/env python3
-"""Works out the example's results again from its listed claims, and compares them to the cent."""
+"""Works out a study's results again from its listed claims, and compares them to the cent.
+
+It audits the example, and awkward.json, which has odd cents, a minimum and long waits.
+"""
 import csv
 import json
 import os
+import re
 import subprocess
-from collections import Counter
+from collections import Counter, namedtuple
+from datetime import date, timedelta
 from decimal import Decimal
 
-STUDY = os.path.join(os.path.dirname(os.path.abspath(__file__)), "..", "examples", "coast.json")
+HERE = os.path.dirname(os.path.abspath(__file__))
+YEARS = 300
+
+# Money is in cents, and 1 January is day 1.
+Loss = namedtuple("Loss", "day name is_storm amount payments")
+Cover = namedtuple("Cover", "used paid charged used_up_on")  # The first two have one for each loss.
+Year = namedtuple("Year", "losses covers funds amounts counts")  # funds[0] is the opening funds.
+
+
+def run(*arguments):
+    return subprocess.check_output([os.environ["PROGRAM"], *map(str, arguments)], text=True)
 
 
 def rows(*arguments):
-    output = subprocess.check_output([os.environ["PROGRAM"], *arguments], text=True)
-    return list(csv.DictReader(output.splitlines()))
+    return list(csv.DictReader(run(*arguments).splitlines()))
 
 
 def cents(amount):
@@ -20,76 +34,168 @@ def cents(amount):
 
 
 def group_losses(claims, hours):
-    """Returns each loss as a list of (day paid, cents), in date order."""
+    """Returns the losses in date order, each with its payments as (day paid, cents)."""
     losses, latest = [], {}
     for claim in claims:
         minute = int(claim["day"]) * 1440 + int(claim["time"][:2]) * 60 + int(claim["time"][3:])
         loss = latest.get(claim["source"])
         if claim["kind"] != "storm" or loss is None or minute >= loss[0] + hours * 60:
-            loss = latest[claim["source"]] = (minute, [])
+            loss = latest[claim["source"]] = (minute, [], claim)
             losses.append(loss)
         loss[1].append((int(claim["paid_day"]), cents(claim["amount"])))
-    return [sorted(payments) for _, payments in sorted(losses, key=lambda loss: loss[0])]
+    return [
+        Loss(minute // 1440, first["source"], first["kind"] == "storm",
+             sum(amount for _, amount in payments), sorted(payments))
+        for minute, payments, first in sorted(losses, key=lambda loss: loss[0])
+    ]
 
 
 def play_layer(layer, losses, by_day):
-    """Adds the layer's payments to by_day. Returns what it paid and charged, and if it ran out."""
+    """Adds the layer's payments to by_day, and returns its Cover."""
     limit, percents = cents(layer["limit"]), layer.get("reinstatement_percents", [])
-    capacity = limit * (1 + len(percents))
+    attachment, capacity = cents(layer["attachment"]), limit * (1 + len(percents))
+    prices = [cents(layer["premium"]) * cents(percent) // 10000 for percent in percents]
+    placed = cents(layer.get("share_percent", 100))
 
     def charge(used):
-        prices = [cents(layer["premium"]) * percent // 100 for percent in percents]
         return sum(price * min(max(used - i * limit, 0), limit) // limit for i, price in enumerate(prices))
 
-    earlier = recovered = 0
-    for payments in losses:
-        paid_out = settled = 0
-        for day, amount in payments:
+    earlier, uses, shares, used_up_on = 0, [], [], None
+    for loss in losses:
+        paid_out = settled = used = share = 0
+        for day, amount in loss.payments if loss.amount > attachment else []:
             paid_out += amount
-            used = min(max(paid_out - cents(layer["attachment"]), 0), limit, capacity - earlier)
-            share = used * layer.get("share_percent", 100) // 100
+            used = min(max(paid_out - attachment, 0), limit, capacity - earlier)
+            share = used * placed // 10000
             due = share - (charge(earlier + used) - charge(earlier)) if used else 0
-            by_day[day + layer["recovery_days"]] += due - settled
+            if due != settled:
+                by_day[day + layer.get("recovery_days", 0)] += due - settled
             settled = due
         earlier += used
-        recovered += share
-    return recovered, charge(earlier), earlier == capacity
+        uses.append(used)
+        shares.append(share)
+        if used and earlier == capacity:
+            used_up_on = loss.day
+    return Cover(uses, shares, charge(earlier), used_up_on)
 
 
-def expected_row(insurer, plan, claims):
+def play(insurer, plan, claims):
     income, premium = cents(insurer["yearly_income"]), sum(cents(x["premium"]) for x in plan["layers"])
     by_day = Counter({day: income * day // 365 - income * (day - 1) // 365 for day in range(1, 366)})
     by_day[1] -= premium
     for claim in claims:
         by_day[int(claim["paid_day"])] -= cents(claim["amount"])
     losses = group_losses(claims, plan.get("hours_clause", 72))
-    layers = [play_layer(layer, losses, by_day) for layer in plan["layers"]]
-    recovered, charged, used_up = (sum(layer[i] for layer in layers) for i in range(3))
+    covers = [play_layer(layer, losses, by_day) for layer in plan["layers"]]
 
-    funds = cents(insurer["opening_funds"])
-    lowest = (funds, 1)
-    for day in sorted(by_day):
-        funds += by_day[day]
-        lowest = min(lowest, (funds, day))
+    funds = [cents(insurer["opening_funds"])]
+    for day in range(1, max(by_day) + 1):
+        funds.append(funds[-1] + by_day[day])
 
     total = sum(cents(claim["amount"]) for claim in claims)
+    recovered, lowest = sum(sum(cover.paid) for cover in covers), min(funds)
     amounts = dict(claims=total, kept=total - recovered, recovered=recovered, premium=premium,
-                   reinstatements=charged, lowest_funds=lowest[0], closing_funds=funds)
-    counts = dict(lowest_day=lowest[1], runs_short=int(lowest[0] < 0), layers_used_up=used_up)
-    return amounts, counts
+                   reinstatements=sum(cover.charged for cover in covers),
+                   lowest_funds=lowest, closing_funds=funds[-1])
+    counts = dict(lowest_day=max(funds.index(lowest), 1),
+                  runs_short=int(lowest < cents(insurer["minimum_funds"])),
+                  layers_used_up=sum(cover.used_up_on is not None for cover in covers))
+    return Year(losses, covers, funds, amounts, counts)
 
 
-with open(STUDY) as file:
-    study = json.load(file)
-plans = {plan["name"]: plan for plan in study["plans"]}
-results = rows("years", STUDY, "--years", "300")
+def exact(amount):
+    return f"{Decimal(amount) / 100:,.2f}"
 
-# Take a few ordinary years, and every year in which a layer ran out.
-bad_years = {row["year"] for row in results if row["layers_used_up"] != "0"}
-assert bad_years
-for year in bad_years | {"1", "2", "3"}:
-    claims = rows("claims", STUDY, year)
-    for row in (row for row in results if row["year"] == year):
-        amounts, counts = expected_row(study["insurer"], plans[row["plan"]], claims)
-        assert {name: cents(row[name]) for name in amounts} == amounts, (row, amounts)
-        assert {name: int(row[name]) for name in counts} == counts, (row, counts)
+
+def day_text(day):
+    later, offset = divmod(day - 1, 365)
+    when = date(2001, 1, 1) + timedelta(offset)
+    return f"{when.day} {when:%b}" + (f" +{later}y" if later else "")
+
+
+def tables(report):
+    """Returns the cells of each line, in each of the report's paragraphs."""
+    return [[re.split(r"  +", line.strip()) for line in part.splitlines()] for part in report.split("\n\n")]
+
+
+def expect_equal(printed, expected):
+    assert printed == expected, f"\nprinted:  {printed}\nexpected: {expected}"
+
+
+def loss_rows(plan, year):
+    listed, small = [], []
+    for i, loss in enumerate(year.losses):
+        if not loss.is_storm and all(loss.amount <= cents(x["attachment"]) for x in plan["layers"]):
+            small.append(loss.amount)
+            continue
+        kept = loss.amount - sum(cover.paid[i] for cover in year.covers)
+        row = [day_text(loss.day), loss.name, f"{len(loss.payments):,}", exact(loss.amount), exact(kept)]
+        for cover in year.covers:
+            mark = "used up: " if cover.used_up_on and not any(cover.used[i + 1:]) else ""
+            row.append(mark + exact(cover.paid[i]) if cover.used[i] else "-")
+        listed.append(row)
+    if small:
+        listed.append(["Other claims", f"{len(small):,}", *[exact(sum(small))] * 2, *"-" * len(year.covers)])
+    count = sum(len(loss.payments) for loss in year.losses)
+    totals = [year.amounts["claims"], year.amounts["kept"], *(sum(cover.paid) for cover in year.covers)]
+    return listed + [["Total", f"{count:,}", *map(exact, totals)]]
+
+
+def layer_row(layer, cover):
+    limit, used = cents(layer["limit"]), sum(cover.used)
+    restored = min(used, limit * len(layer.get("reinstatement_percents", [])))
+    used_up = day_text(cover.used_up_on) if cover.used_up_on else "-"
+    return [layer["name"], *map(exact, [limit, used, restored, cover.charged]), used_up]
+
+
+def check_replay(report, insurer, plan, year):
+    _, losses, *layers, account, [[low_point]], chart = tables(report)
+    expect_equal(losses[1:], loss_rows(plan, year))
+    expect_equal([row for table in layers for row in table[1:]], list(map(layer_row, plan["layers"], year.covers)))
+
+    amounts, minimum = year.amounts, cents(insurer["minimum_funds"])
+    expect_equal(account, [[label, exact(amount)] for label, amount in [
+        ("Opening funds", year.funds[0]), ("Income", cents(insurer["yearly_income"])),
+        ("Claims", -amounts["claims"]), ("Premium", -amounts["premium"]),
+        ("Reinstatements", -amounts["reinstatements"]), ("Recovered", amounts["recovered"]),
+        ("Closing funds", amounts["closing_funds"]),
+    ]])
+
+    short = [day for day, funds in enumerate(year.funds) if funds < minimum]
+    verdict = f"They first run short on {day_text(short[0])}." if short else "They never run short."
+    when = day_text(year.counts["lowest_day"])
+    expect_equal(low_point, f"Funds are lowest on {when}, at {exact(amounts['lowest_funds'])}. {verdict}")
+
+    lows = {}
+    for day, funds in enumerate(year.funds):
+        month = day_text(max(day, 1))[-3:] if day <= 365 else "Later"
+        lows[month] = min(lows.get(month, funds), funds)
+    expect_equal([[month, low, "!" in bar] for month, low, bar in chart[1:]],
+                 [[month, exact(low), low < minimum and low != 0] for month, low in lows.items()])
+
+
+def audit(path, *seed):
+    with open(os.path.join(HERE, path)) as file:
+        path, study = file.name, json.load(file, parse_float=Decimal)
+    insurer, plans = study["insurer"], study["plans"]
+    played = []
+    for number in range(1, YEARS + 1):
+        claims = rows("claims", path, number, *seed)
+        played.append([play(insurer, plan, claims) for plan in plans])
+
+    results = rows("years", path, "--years", YEARS, *seed)
+    expected = [(number, *pair) for number, years in enumerate(played, 1) for pair in zip(plans, years)]
+    expect_equal(len(results), len(expected))
+    assert any(year.counts["layers_used_up"] for _, _, year in expected)
+    for row, (number, plan, year) in zip(results, expected):
+        expect_equal((row["year"], row["plan"]), (str(number), plan["name"]))
+        expect_equal({name: cents(row[name]) for name in year.amounts}, year.amounts)
+        expect_equal({name: int(row[name]) for name in year.counts}, year.counts)
+
+        # Replay a few ordinary years, and every year in which a layer ran out.
+        if number <= 20 or year.counts["layers_used_up"]:
+            check_replay(run("replay", path, number, "--plan", plan["name"], *seed), insurer, plan, year)
+
+
+audit("../examples/coast.json")
+audit("awkward.json", "--seed", 8)

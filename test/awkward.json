@@ -1,0 +1,45 @@
+{
+  "years": 300,
+  "insurer": { "opening_funds": 40.01, "yearly_income": 70.07, "minimum_funds": 15.5 },
+  "perils": [
+    {
+      "name": "Squall",
+      "per_year": 3,
+      "swing": 0.8,
+      "season": { "from": "30 Dec", "to": "2 Jan" },
+      "storm": {
+        "claims": { "kind": "uniform", "min": 0, "max": 8 },
+        "hours": { "kind": "exponential", "mean": 90 }
+      },
+      "size": { "kind": "exponential", "mean": 4, "cap": 12 },
+      "delay_days": { "kind": "exponential", "mean": 150 }
+    },
+    {
+      "name": "Leak",
+      "per_year": 6,
+      "size": { "kind": "pareto", "min": 0.5, "shape": 0.9, "cap": 40 },
+      "delay_days": { "kind": "uniform", "min": 0, "max": 3 }
+    }
+  ],
+  "plans": [
+    {
+      "name": "Odd shares",
+      "hours_clause": 5,
+      "layers": [
+        { "name": "Sliver", "attachment": 2, "limit": 0.03, "premium": 0.07, "share_percent": 33.33,
+          "reinstatement_percents": [100, 0, 250.5] },
+        { "name": "Dear", "attachment": 2.03, "limit": 4, "premium": 9.99, "share_percent": 61.5,
+          "reinstatement_percents": [300, 33.33], "recovery_days": 1 },
+        { "name": "Slow", "attachment": 11, "limit": 20, "premium": 3, "recovery_days": 400 }
+      ]
+    },
+    { "name": "Bare", "layers": [] },
+    {
+      "name": "Ground up",
+      "layers": [
+        { "name": "All", "attachment": 0, "limit": 15, "premium": 21,
+          "reinstatement_percents": [50, 50], "recovery_days": 45 }
+      ]
+    }
+  ]
+}

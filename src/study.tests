@@ -20,6 +20,15 @@ fn all_outcomes(study: Study) -> List<List<Outcome>> {
 
 test "the example is a valid study" { expect read(example).plans.size == 4 }
 
+test "a study has the defaults that README.md gives" {
+  brief = read(small_study.replace(`"seed": 5,`, "").replace(`"years": 300,`, ""))
+  expect (brief.seed, brief.years, brief.insurer.minimum_funds) == (1, 10_000, 0)
+  expect brief.perils[1].swing == 0.0 and brief.perils[1].season.minutes() == 365 * 1440
+  expect brief.plans[1].hours_clause == 72 and brief.plans[1].layers[0].share_percent == 100
+  high = brief.plans[1].layers[1]
+  expect high.recovery_days == 0 and high.reinstatement_percents.is_empty()
+}
+
 test "a mistake in a study is refused, with its place" {
   expect refusal(`"limit": 300`, `"limit": 300.01`)
     == `"plans[1]": each layer must attach at or above the top of the one before it`

@@ -7,10 +7,12 @@ import csv
 import json
 import os
 import re
+import statistics
 import subprocess
 from collections import Counter, namedtuple
 from datetime import date, timedelta
 from decimal import Decimal
+from fractions import Fraction
 
 HERE = os.path.dirname(os.path.abspath(__file__))
 YEARS = 300
@@ -174,6 +176,56 @@ def check_replay(report, insurer, plan, year):
                  [[month, exact(low), low < minimum and low != 0] for month, low in lows.items()])
 
 
+def average(amounts):
+    return f"{round(Fraction(sum(amounts), YEARS * 100)):,}"
+
+
+def whole(amount):
+    return f"{amount // 100:,}"
+
+
+def percent(count):
+    return f"{100 * count / YEARS:.2f}%"
+
+
+def wilson_range(count):
+    """Returns the two chances that the count is 1.96 standard errors from, as a quadratic's roots."""
+    a, b, c = YEARS + 1.96 ** 2, 2 * count + 1.96 ** 2, count ** 2 / YEARS
+    return " to ".join(f"{50 * (b + sign * (b * b - 4 * a * c) ** 0.5) / a:.2f}%" for sign in (-1, 1))
+
+
+def check_comparison(report, plans, played):
+    [[title]], costs, funds, layers, ranking = tables(report)
+    claims = average(years[0].amounts["claims"] for years in played)
+    expect_equal(title.split(". ")[1], f"Claims average {claims} a year.")
+
+    cost_rows, funds_rows, layer_rows, standings = [], [], [], []
+    for plan, years in zip(plans, zip(*played)):
+        premium, charged, recovered, kept = (
+            sum(year.amounts[name] for year in years) for name in ("premium", "reinstatements", "recovered", "kept"))
+        net = premium + charged - recovered
+        cost_rows.append([plan["name"], *(average([x]) for x in (premium, charged, recovered, net, kept))])
+
+        short = sum(year.counts["runs_short"] for year in years)
+        lows = sorted((year.amounts["lowest_funds"], number) for number, year in enumerate(years, 1))
+        funds_rows.append([plan["name"], percent(short), wilson_range(short),
+                           *(whole(lows[YEARS // period - 1][0]) for period in (10, 100, 200)),
+                           whole(lows[0][0]), str(lows[0][1])])
+        standings.append((net, short, plan["name"]))
+
+        for layer, covers in zip(plan["layers"], zip(*(year.covers for year in years))):
+            days = {number: cover.used_up_on for number, cover in enumerate(covers, 1) if cover.used_up_on}
+            layer_rows.append([plan["name"], layer["name"], average(sum(cover.paid) for cover in covers),
+                               percent(sum(any(cover.used) for cover in covers)), percent(len(days)),
+                               day_text(statistics.median_low(days.values())) if days else "-",
+                               str(min(days, default="-"))])
+
+    expect_equal(costs[2:], cost_rows)
+    expect_equal(funds[2:], funds_rows)
+    expect_equal(layers[2:], layer_rows)
+    expect_equal([name for name, _ in ranking[1:]], [name for _, _, name in sorted(standings)])
+
+
 def audit(path, *seed):
     with open(os.path.join(HERE, path)) as file:
         path, study = file.name, json.load(file, parse_float=Decimal)
@@ -195,6 +247,8 @@ def audit(path, *seed):
         # Replay a few ordinary years, and every year in which a layer ran out.
         if number <= 20 or year.counts["layers_used_up"]:
             check_replay(run("replay", path, number, "--plan", plan["name"], *seed), insurer, plan, year)
+
+    check_comparison(run("compare", path, "--years", YEARS, *seed), plans, played)
 
 
 audit("../examples/coast.json")

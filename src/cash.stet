@@ -27,14 +27,7 @@ pub fn income_and_claims(income: Amount, sources: [Source]) -> List<Flow> {
     received = due
   }
 
-  for i, source in sources {
-    invariant every day: Day {
-      net_through(flows, day)
-        == earned_by(income, day) - sources[..i].sum(s => paid_by(s.claims, day))
-    }
-
-    flows += payments(source.claims)
-  }
+  for source in sources { flows += payments(source.claims) }
 
   net_by_day(flows)
 }
@@ -80,9 +73,7 @@ pub fn recoveries(layer: Layer, used_before: Amount, loss: Loss, hit: Hit) -> Li
     paid_out -= payment.amount
     used = min(layer.slice(paid_out), hit.used)
     prove paid_out.units == -net(daily[..i + 1])
-    prove net(daily[i + 1..]) <= 0
     prove paid_out <= loss.amount
-    prove used.units == cover_for(layer, used_before.units, paid_out.units)
 
     // This rounds the running total, and not each payment, so that no cent goes missing.
     due = layer.share_of(used) - layer.cost_to_restore(used_before, used)

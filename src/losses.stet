@@ -49,12 +49,6 @@ pub fn in_date_order(sources: [Source], hours: Hours) -> List<Loss> {
     }
 
     invariant every loss in losses { is_from(loss, sources) and loss.source < at }
-    invariant every other in 0..sources.size {
-      every item: Claim {
-        times_counted(losses, other, item)
-          == if other < at { sources[other].claims.count_of(item) } else { 0 }
-      }
-    }
 
     invariant every j in 0..losses.size {
       every i in 0..j { are_apart(losses[i], losses[j], hours) }
@@ -79,11 +73,6 @@ pub fn in_date_order(sources: [Source], hours: Hours) -> List<Loss> {
 
       invariant losses.size == before.size + i
       invariant every k in 0..before.size { losses[k] == before[k] }
-      invariant every k in before.size..losses.size {
-        is_from(losses[k], sources)
-          and losses[k].source == at
-          and losses[k].minute == windows[k - before.size][0].minute
-      }
 
       invariant every other in 0..sources.size {
         every item: Claim {

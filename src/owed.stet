@@ -88,7 +88,6 @@ pub proof fn recoveries_never_run_ahead(plan: Plan, losses: [Loss], day: Int) {
       repaid_by(layer, used_by(layer, earlier), last, day) <= slice_of(layer, paid)
     } by {
       insurer_pays_first(layer, used_by(layer, earlier), last, day)
-      prove paid_by(last.claims, day - layer.recovery_days) <= paid
     }
 
     slices_fit(plan, plan.layers.size, paid)

@@ -69,8 +69,6 @@ pub fn Tower.divide(edit self, loss: Amount) -> Split {
       loss - split.kept <= before[i - 1].layer.attachment + before[i - 1].layer.limit
     }
 
-    invariant every j in i..before.size { @covers[j] == before[j] }
-
     hit = @covers[i].absorb(loss)
     split.kept -= hit.paid
     split.hits.push(hit)

@@ -136,6 +136,7 @@ pub fn Year.play_watched(
   var used_up_on = List<Day?>.filled(plan.layers.size, none)
   in_order = losses.in_date_order(@sources, plan.hours_clause)
   for done, loss in in_order {
+    // These are the claims above, for the losses so far.
     invariant kept >= 0
       and kept.units + recovered.units == in_order[..done].sum(l => l.amount.units)
     invariant net(flows) == net(@flows) - premium.units + recovered.units - reinstatements.units
@@ -168,6 +169,7 @@ pub fn Year.play_watched(
     kept += split.kept
     spec earlier = recovered
     for i, hit in split.hits {
+      // The layers below `i` have met this loss, and the others haven't yet.
       invariant recovered == earlier + split.hits[..i].sum(h => h.paid)
       invariant net(flows) == net(@flows) - premium.units + recovered.units - reinstatements.units
       invariant used_up_on.size == plan.layers.size

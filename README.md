@@ -80,26 +80,39 @@ draw then counts as the cap.
 
 ## What's proved, and what's tested
 
-Proved, for every year that's played to its end:
+Proved, for any year's claims and any plan, if the year is played to its end:
 
 - Each loss divides exactly between the insurer and the layers, and nobody's part is negative. Their
   parts for the year add up to the year's claims.
-- On each loss, a layer pays its share of all of its slice that it has cover for, and never more than
-  its limit. In a year it pays no more than its limit and its reinstatements, and no more is restored
-  than those allow.
-- Cutting a storm into windows loses no claim and repeats none, no loss runs past the hours clause,
-  and the losses are put in date order.
-- In any one year, every plan faces the same total of claims.
-- The closing funds are the opening funds and the income, less the claims kept, the premiums and the
-  reinstatements. Given the dated payments, the funds reach the reported low and never go below it.
+- Each claim counts in exactly one loss, which is of its own storm. No loss runs past the hours clause
+  or is closed before it, and an unrelated claim is a loss by itself.
+- Over the year, each layer pays its share of all of each loss's slice that it has cover for, and
+  earlier losses use the cover first. It never pays more than its limit on a loss, or more in a year
+  than its limit and its reinstatements, and no more is restored than those allow. It's reported as
+  used up on the date of the loss that took the last of its cover.
+- Reinstatements cost what step 4 says, rounded down, and never more than all their percentages of
+  the premium. Cover that isn't used isn't charged for.
+- Income, claims and recoveries move on the days that steps 1 and 5 give. A reinsurer never pays
+  before the insurer has, and on no day have the reinsurers together paid more than the insurer.
+- The funds never go below the year's low point, and its date is the first time that they reach it.
+  The closing funds are the opening funds and the income, less the claims kept, the premiums and the
+  reinstatements.
+- In `compare` and `years`, every plan plays the very same year, which depends only on the perils, the
+  seed and the year's number.
 
-A claim can't belong to two storms, since it's stored inside the one that caused it, and the code that
-generates years is never given a plan.
+[src/owed.stet](src/owed.stet) defines what a layer owes for these proofs. They start from a year's
+claims and stop at its outcome, so drawing the claims and reporting the outcome are only tested:
 
-Only tested: the random draws; that a seed repeats its years, whatever the plans; that a window isn't
-closed early; the price of reinstatements; the dates of payments, of the low point and of a layer
-running out; the statistics; and all that's printed. Playing a year is compared with a slow model that
-hands out cover a cent at a time, and test/audit.py works out the built program's figures again from
-the claims that it lists.
+- **The draws:** each distribution's shape and cap, the rounding, the spread of events over a season
+  and of claims over a storm, and that perils, years and seeds don't move together. The statistical
+  tests use fixed seeds and allow about four standard errors, so a small bias could pass. The example
+  has to give the figures that are shown above.
+- **The order of losses that fall in the same minute.** Playing a year is also compared with a slow
+  model that hands out cover a cent at a time.
+- **Reading the study, the statistics and all that's printed,** including `replay`'s row for each
+  loss and the daily funds behind its chart. test/audit.py takes the claims that the built program
+  lists for 300 years of two studies, and works out again the figures in `years`, in `compare`'s three
+  tables and, for some of those years, in `replay`.
 
-Checked as it runs: the study's ranges, that layers don't overlap, and that no sum overflows.
+Checked as it runs: the study's ranges, that layers don't overlap, that no sum overflows, and that the
+lowest row of `replay`'s chart is the low point above it, in the same month.

@@ -45,6 +45,13 @@ test "compare prints every section" with scenarios {
   })
 }
 
+test "compare shows the minimum that years are judged by" with scenarios {
+  with_study(calm_study.replace(": 100,", ": 15.7,").replace(": 50}", ": 15.9}"), () => {
+    expect run_command("compare study.json").stdout
+      .contains("(they open at 15.70, and are short below 15.90)")
+  })
+}
+
 test "options replace the study's seed and number of years" with scenarios {
   with_study(small_study, () => {
     first = run_command("compare study.json --years 20").stdout

@@ -1,4 +1,6 @@
+import ./layers { Layer }
 import ./plans { Plan }
+import ./play { Insurer }
 import ./summary { Summary }
 
 // A plan that was played for 100 years.
@@ -29,4 +31,38 @@ test "rounding doesn't hide a risk" {
   expect part_of(0, 1_000_000) == "0.00%" and part_of(1, 1_000_000) == "<0.01%"
   expect part_of(999_999, 1_000_000) == ">99.99%" and part_of(7, 7) == "100.00%"
   expect whole(-0.01) == "-1"
+}
+
+// These are small, so that funds are often within a unit of the minimum.
+type Quarters = Int where 0 <= it <= 12
+
+fn figure(text: Str) -> Money { Money.read(text) else panic("{text} isn't a figure") }
+
+test "the printed funds are below the printed minimum just when they're short" (
+  opening: Quarters,
+  minimum: Quarters,
+  premium: Quarters,
+) {
+  insurer = Insurer {
+    opening_funds: Money.units(25 * opening),
+    yearly_income: 0,
+    minimum_funds: Money.units(25 * minimum),
+  }
+
+  layer = Layer { name: "Cat", attachment: 0, limit: 1, premium: Money.units(25 * premium) }
+  calm = Study { years: 200, insurer, perils: [], plans: [Plan { name: "A", layers: [layer] }] }
+  lines = report(calm, summary.summarize(calm)).lines()
+  at = lines.find_where(line => line.starts_with("Lowest funds")) else panic("there's no heading")
+  heading = lines[at].replace(",", "").replace(")", "").words().map(word => Text(word))
+  expect figure(heading[heading.size - 1]) == insurer.minimum_funds
+
+  var shown: List<(Money, Money)> = [(figure(heading[5]), insurer.opening_funds)]
+  for cell in lines[at + 2].words().list()[5..9] {
+    shown.push((figure(cell), insurer.opening_funds - layer.premium))
+  }
+
+  for (printed, funds) in shown {
+    expect funds - 1 < printed <= funds
+    expect (printed < insurer.minimum_funds) == (funds < insurer.minimum_funds)
+  }
 }

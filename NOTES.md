@@ -36,9 +36,9 @@ SPEC.md is a brief. These are the readings that change the figures most, and wha
 - Funds earn no interest, reinsurers always pay, and an insurer that runs short goes on paying.
 - A year depends on the seed, its number and the perils in their order. Changing a peril's figures, or
   adding one at the end, leaves the others' claims as they were.
-- `compare` rounds averages to whole units, and lows down. Its heading rounds the opening and minimum
-  funds down too, though a year is judged to the cent. It shows "-" for a 1 in N low when fewer than N
-  years were played. Its ranking goes by the years as played, with no test of significance.
+- `compare` rounds averages to whole units. It rounds funds down, or shows them to the cent if the
+  minimum has cents. It shows "-" for a 1 in N low when fewer than N years were played. Its ranking
+  goes by the years as played, with no test of significance.
 - `replay` puts unrelated claims that reach no layer into one row. It can show any year, even one past
   the study's `years`.
 - `replay`'s chart shows the lowest funds at the end of any day in each month, and January's include

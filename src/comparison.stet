@@ -1,6 +1,7 @@
-// The report that sets the plans side by side. Its amounts are in whole units of money.
+// The report that sets the plans side by side. Its averages are in whole units of money.
 import ./calendar { day_text }
-import ./money { Money }
+import ./money { Money, exact }
+import ./play { Insurer }
 import ./study { Study }
 import ./summary { Summary, Total, likely_range }
 import ./tables { table_of }
@@ -8,14 +9,15 @@ import ./tables { table_of }
 const periods = [10, 100, 200]
 
 pub fn report(study: Study, summaries: [Summary]) -> Text {
+  insurer = study.insurer
   claims = average(summaries[0].kept + summaries[0].recovered, study.years)
   played = study.years.with_commas() + if study.years == 1 { " year" } else { " years" }
   var sections: List<Text> = [
     "{played} from seed {study.seed}. Claims average {claims} a year.\n",
     "Cost in an average year\n" + cost_table(summaries, study.years),
-    "Lowest funds (they open at {whole(study.insurer.opening_funds)}, "
-      + "and are short below {whole(study.insurer.minimum_funds)})\n"
-      + funds_table(summaries, study.years),
+    "Lowest funds (they open at {funds_text(insurer, insurer.opening_funds)}, "
+      + "and are short below {funds_text(insurer, insurer.minimum_funds)})\n"
+      + funds_table(insurer, summaries, study.years),
   ]
 
   if summaries.any(each_plan => each_plan.layers.size > 0) {
@@ -42,7 +44,7 @@ fn cost_table(summaries: [Summary], years: Int) -> Text {
   table_of(rows, text_columns: 1)
 }
 
-fn funds_table(summaries: [Summary], years: Int) -> Text {
+fn funds_table(insurer: Insurer, summaries: [Summary], years: Int) -> Text {
   var heading: List<Text> = ["Plan", "Runs short", "95% range"]
   heading += periods.map(period => "1 in {period}")
   heading += ["Worst", "In year"]
@@ -55,8 +57,10 @@ fn funds_table(summaries: [Summary], years: Int) -> Text {
       "{percent(low)} to {percent(high)}",
     ]
 
-    cells += periods.map(period => row.low_once_in(period).map(funds => whole(funds)) else "-")
-    cells += [whole(row.lows[0].funds), "{row.lows[0].year}"]
+    cells += periods.map(
+      period => row.low_once_in(period).map(funds => funds_text(insurer, funds)) else "-"
+    )
+    cells += [funds_text(insurer, row.lows[0].funds), "{row.lows[0].year}"]
     rows.push(cells)
   }
 
@@ -108,6 +112,11 @@ fn ranking(summaries: [Summary], years: Int) -> Text {
 fn average(total: Total, years: Int) -> Text {
   Int(total.div_round(i128(years) * 100, :half_even) else panic("there's at least one year"))
     .with_commas()
+}
+
+// Funds are read against the minimum, so they keep their cents if it has any.
+fn funds_text(insurer: Insurer, funds: Money) -> Text {
+  if insurer.minimum_funds.units % 100 == 0 { whole(funds) } else { exact(funds) }
 }
 
 // This rounds down, so that funds a few cents below zero don't look like zero.

@@ -7,6 +7,9 @@ pub const max_amount: Money = 1_000_000_000_000_000
 
 pub type Amount = Money where 0 <= it <= max_amount
 
+// Writes an amount to the cent, as in "1,234.50".
+pub fn exact(amount: Money) -> Text { amount.text().with_commas() }
+
 // Returns `part / whole` of the amount, rounded down to a cent.
 pub fn fraction_of(amount: Amount, part: Int, whole: Int) -> Amount {
   require 0 <= part <= whole, whole > 0

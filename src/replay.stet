@@ -4,7 +4,7 @@ import ./calendar { Month, day_of, day_text, days_in_year }
 import ./funds { Balance }
 import ./layers { Hit }
 import ./losses { Loss }
-import ./money { Money }
+import ./money { Money, exact }
 import ./plans { Plan, Split }
 import ./play { Insurer, Outcome, Year }
 import ./tables { table_of }
@@ -192,5 +192,3 @@ fn bar_length(amount: Money, span: Money) -> Int {
 fn period_name(day: Size) -> Text {
   if day < days_in_year { Month.of(day).label } else { "Later" }
 }
-
-fn exact(amount: Money) -> Text { amount.text().with_commas() }

@@ -180,8 +180,8 @@ def average(amounts):
     return f"{round(Fraction(sum(amounts), YEARS * 100)):,}"
 
 
-def whole(amount):
-    return f"{amount // 100:,}"
+def funds_text(amount, minimum):
+    return exact(amount) if minimum % 100 else f"{amount // 100:,}"
 
 
 def percent(count):
@@ -194,10 +194,14 @@ def wilson_range(count):
     return " to ".join(f"{50 * (b + sign * (b * b - 4 * a * c) ** 0.5) / a:.2f}%" for sign in (-1, 1))
 
 
-def check_comparison(report, plans, played):
+def check_comparison(report, insurer, plans, played):
     [[title]], costs, funds, layers, ranking = tables(report)
     claims = average(years[0].amounts["claims"] for years in played)
     expect_equal(title.split(". ")[1], f"Claims average {claims} a year.")
+
+    opening, minimum = cents(insurer["opening_funds"]), cents(insurer["minimum_funds"])
+    expect_equal(funds[0], [f"Lowest funds (they open at {funds_text(opening, minimum)}, "
+                            f"and are short below {funds_text(minimum, minimum)})"])
 
     cost_rows, funds_rows, layer_rows, standings = [], [], [], []
     for plan, years in zip(plans, zip(*played)):
@@ -209,8 +213,8 @@ def check_comparison(report, plans, played):
         short = sum(year.counts["runs_short"] for year in years)
         lows = sorted((year.amounts["lowest_funds"], number) for number, year in enumerate(years, 1))
         funds_rows.append([plan["name"], percent(short), wilson_range(short),
-                           *(whole(lows[YEARS // period - 1][0]) for period in (10, 100, 200)),
-                           whole(lows[0][0]), str(lows[0][1])])
+                           *(funds_text(lows[YEARS // period - 1][0], minimum) for period in (10, 100, 200)),
+                           funds_text(lows[0][0], minimum), str(lows[0][1])])
         standings.append((net, short, plan["name"]))
 
         for layer, covers in zip(plan["layers"], zip(*(year.covers for year in years))):
@@ -248,7 +252,7 @@ def audit(path, *seed):
         if number <= 20 or year.counts["layers_used_up"]:
             check_replay(run("replay", path, number, "--plan", plan["name"], *seed), insurer, plan, year)
 
-    check_comparison(run("compare", path, "--years", YEARS, *seed), plans, played)
+    check_comparison(run("compare", path, "--years", YEARS, *seed), insurer, plans, played)
 
 
 audit("../examples/coast.json")

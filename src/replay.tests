@@ -87,6 +87,11 @@ test "January's lowest funds include the opening funds" {
   expect chart_rows(text)[..2] == ["Jan 100.00", "Feb 132.00"]
 }
 
+test "a month whose funds are 0 is marked if that's short" {
+  year = Year.new(Insurer { opening_funds: 0, yearly_income: 365, minimum_funds: 5 }, [])
+  expect report(year, Plan { name: "Bare", layers: [] }).contains("Jan    0.00  |!\n")
+}
+
 // The layer pays all of each claim that's above 10.
 fn paying_after(recovery_days: Int) -> Plan {
   layer = Layer { name: "Cat", attachment: 10, limit: 1_000_000, premium: 0, recovery_days }

@@ -74,10 +74,13 @@ test "with no claims, funds are short only if they open short" (insurer: Insurer
     == (insurer.opening_funds < insurer.minimum_funds)
 }
 
+fn chart_in(text: Str) -> Str {
+  text.cut_text("Lowest funds in each month\n").1 else panic("there's no chart")
+}
+
 // Returns each row of the report's chart, as its month and its figure.
 fn chart_rows(text: Str) -> List<Text> {
-  rows = text.cut_text("Lowest funds in each month\n").1 else panic("there's no chart")
-  rows.lines().map(row => row.words().list()[..2].join(" "))
+  chart_in(text).lines().map(row => row.words().list()[..2].join(" "))
 }
 
 test "January's lowest funds include the opening funds" {
@@ -111,12 +114,14 @@ test "the chart and the low point agree with the funds on every day" (
   fires: List<(SampleDay, u8)>,
   wait: SampleDay,
   opening: u8,
+  minimum: u8,
   daily_income: Bool,
 ) {
   claims = fires.sorted().map(((day, amount)) => claim_on(day, Money(amount)))
   insurer = Insurer {
     opening_funds: Money(opening),
     yearly_income: if daily_income { 365 } else { 0 },
+    minimum_funds: Money(minimum),
   }
 
   year = Year.new(insurer, [Source { name: "Fire", kind: :unrelated, claims }])
@@ -137,4 +142,6 @@ test "the chart and the low point agree with the funds on every day" (
 
   expect chart_rows(text) == lows.map((month, low) => "{month} {exact(low)}")
   expect text.contains(", at {exact(lows.values().min() else funds)}. ")
+  expect chart_in(text).lines().map(row => row.contains("!"))
+    == lows.map((_, low) => low < Money(minimum))
 }

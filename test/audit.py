@@ -173,7 +173,7 @@ def check_replay(report, insurer, plan, year):
         month = day_text(max(day, 1))[-3:] if day <= 365 else "Later"
         lows[month] = min(lows.get(month, funds), funds)
     expect_equal([[month, low, "!" in bar] for month, low, bar in chart[1:]],
-                 [[month, exact(low), low < minimum and low != 0] for month, low in lows.items()])
+                 [[month, exact(low), low < minimum] for month, low in lows.items()])
 
 
 def average(amounts):

@@ -42,7 +42,8 @@ SPEC.md is a brief. These are the readings that change the figures most, and wha
 - `replay` puts unrelated claims that reach no layer into one row. It can show any year, even one past
   the study's `years`.
 - `replay`'s chart shows the lowest funds at the end of any day in each month, and January's include
-  the opening funds. "Later" covers every day from the next 1 January to the last payment.
+  the opening funds. "Later" covers every day from the next 1 January to the last payment. A row is
+  drawn with "!" if it's short, and otherwise with "#".
 - In CSV, 1 January is day 1, and names are written as they are in the study.
 - A study is refused if it has an unknown field, no plan, or a repeated name among its perils, its
   plans or one plan's layers.

@@ -178,7 +178,10 @@ fn chart(insurer: Insurer, lowest: Balance, periods: [Period]) -> Text {
   for Period { name, low } in periods {
     mark = if insurer.is_short(low) { "!" } else { "#" }
     left = mark.repeat(bar_length(max(-low, 0), span)).pad_start(bar_length(deepest, span))
-    rows.push([name, exact(low), "{left}|{mark.repeat(bar_length(max(low, 0), span))}"])
+
+    // Funds of 0 have no bar, but still need their mark if they're short.
+    right = if low == 0 and insurer.is_short(low) { 1 } else { bar_length(max(low, 0), span) }
+    rows.push([name, exact(low), "{left}|{mark.repeat(right)}"])
   }
 
   unicode.format_table(rows, [:left, :right, :left])

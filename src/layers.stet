@@ -63,19 +63,40 @@ pub fn Layer.highest_cost(self) -> Amount {
 pub fn Layer.reinstatement_cost(self, used: Amount) -> Amount {
   claim result.units == price_of(self, used.units)
 
-  var cost: Amount = 0, left = used
-  for i, percent in @reinstatement_percents {
-    invariant left.units == max(used.units - i * @limit.units, 0)
-    invariant cost.units == price_of_first(self, i, used.units)
+  @cost_to_restore(0, used)
+}
 
-    if left == 0 { break }
-    part = min(left, @limit)
-    price = full_price(@premium, percent) else panic("a Layer's `where` checks this")
-    cost += fraction_of(price, part.units, @limit.units)
-    left -= part
+// What it adds to that total to use `used` more.
+pub fn Layer.cost_to_restore(self, used_before: Amount, used: Amount) -> Money {
+  claim result.units
+    == price_of(self, used_before.units + used.units) - price_of(self, used_before.units)
+
+  // This skips the reinstatements that are already bought, as there may be thousands.
+  used_after: Amount = used_before + used
+  var cost: Money = 0, i = min(used_before.units / @limit.units, @reinstatement_percents.size)
+  proof bought_are_settled(self, i, used_before.units, used_after.units)
+  while i < @reinstatement_percents.size and @limit * i < used_after {
+    invariant 0 <= i <= @reinstatement_percents.size
+    invariant cost.units
+      == price_of_first(self, i, used_after.units) - price_of_first(self, i, used_before.units)
+
+    cost += @cost_of_one(i, used_after) - @cost_of_one(i, used_before)
+    i += 1
   }
 
+  proof rest_are_unused(self, i, @reinstatement_percents.size, used_before.units)
+  proof rest_are_unused(self, i, @reinstatement_percents.size, used_after.units)
   cost
+}
+
+// What's due for the reinstatement at this position, once this much cover has been used.
+fn Layer.cost_of_one(self, i: Size, used: Amount) -> Amount {
+  claim result.units
+    == price_of_first(self, i + 1, used.units) - price_of_first(self, i, used.units)
+
+  price =
+    full_price(@premium, @reinstatement_percents[i]) else panic("a Layer's `where` checks this")
+  fraction_of(price, min(max(used - @limit * i, 0), @limit).units, @limit.units)
 }
 
 // What the terms charge in all, in cents, once `used` cents of cover have gone.
@@ -127,12 +148,21 @@ proof fn first_only_rise(layer: Layer, count: Int, less: Int, more: Int) {
   if count > 0 { first_only_rise(layer, count - 1, less, more) }
 }
 
-// What it adds to that total to use `used` more.
-pub fn Layer.cost_to_restore(self, used_before: Amount, used: Amount) -> Money {
-  claim result.units
-    == price_of(self, used_before.units + used.units) - price_of(self, used_before.units)
+// Reinstatements that have been bought in full cost no more as more cover is used.
+proof fn bought_are_settled(layer: Layer, count: Int, less: Int, more: Int) {
+  require count * layer.limit.units <= less <= more
+  claim price_of_first(layer, count, less) == price_of_first(layer, count, more)
 
-  @reinstatement_cost(used_before + used) - @reinstatement_cost(used_before)
+  if count > 0 { bought_are_settled(layer, count - 1, less, more) }
+}
+
+// Those that the cover used hasn't reached add nothing.
+proof fn rest_are_unused(layer: Layer, reached: Int, count: Int, used: Int) {
+  require 0 <= reached <= count <= layer.reinstatement_percents.size
+  require reached == count or used <= reached * layer.limit.units
+  claim price_of_first(layer, count, used) == price_of_first(layer, reached, used)
+
+  if count > reached { rest_are_unused(layer, reached, count - 1, used) }
 }
 
 // What one loss took from a layer.

@@ -90,6 +90,7 @@ Proved, for any year's claims and any plan, if the year is played to its end:
   earlier losses use the cover first. It never pays more than its limit on a loss, or more in a year
   than its limit and its reinstatements, and no more is restored than those allow. It's reported as
   used up on the date of the loss that took the last of its cover.
+- Losses of the same minute go in the order that their storms and perils were drawn.
 - Reinstatements cost what step 4 says, rounded down, and never more than all their percentages of
   the premium. Cover that isn't used isn't charged for.
 - Income, claims and recoveries move on the days that steps 1 and 5 give. A reinsurer never pays
@@ -107,12 +108,12 @@ claims and stop at its outcome, so drawing the claims and reporting the outcome 
   and of claims over a storm, and that perils, years and seeds don't move together. The statistical
   tests use fixed seeds and allow about four standard errors, so a small bias could pass. The example
   has to give the figures that are shown above.
-- **The order of losses that fall in the same minute.** Playing a year is also compared with a slow
-  model that hands out cover a cent at a time.
 - **Reading the study, the statistics and all that's printed,** including `replay`'s row for each
   loss and the daily funds behind its chart. test/audit.py takes the claims that the built program
   lists for 300 years of two studies, and works out again the figures in `years`, in `compare`'s three
   tables and, for some of those years, in `replay`.
+
+Playing a year is also compared with a slow model that hands out cover a cent at a time.
 
 Checked as it runs: the study's ranges, that layers don't overlap, that no sum overflows, and that the
 lowest row of `replay`'s chart is the low point above it, in the same month.

@@ -13,13 +13,17 @@ pub type Loss {
   pub readonly minute: Minute,
   pub readonly amount: Amount,
   pub readonly claims: [Claim],
-  pub readonly source: ProofOnly<Size>,  // Where its source is among the year's.
+  pub readonly source: Size,  // Where its source is among the year's.
 }
   claim @amount.units == cents_in(@claims)
 
 // Returns the losses in date order. Those of the same minute are in the order of their sources.
 pub fn in_date_order(sources: [Source], hours: Hours) -> List<Loss> {
   claim every i in 1..result.size { result[i - 1].minute <= result[i].minute }
+  claim every i in 1..result.size {
+    if result[i - 1].minute == result[i].minute { result[i - 1].source <= result[i].source }
+  }
+
   claim result.sum(loss => loss.amount.units) == sources.sum(source => cents_in(source.claims))
   claim every day: Day {
     result.sum(loss => paid_by(loss.claims, day))
@@ -89,12 +93,12 @@ pub fn in_date_order(sources: [Source], hours: Hours) -> List<Loss> {
         minute: claims[0].minute,
         amount,
         claims,
-        source: proof_only(at),
+        source: at,
       })
     }
   }
 
-  losses.sort_by_int(loss => loss.minute)
+  losses.sort_by(loss => (loss.minute, loss.source))
   losses
 }
 

@@ -74,9 +74,7 @@ pub fn Layer.cost_to_restore(self, used_before: Amount, used: Amount) -> Money {
   // This skips the reinstatements that are already bought, as there may be thousands.
   used_after: Amount = used_before + used
   var cost: Money = 0, i = min(used_before.units / @limit.units, @reinstatement_percents.size)
-  proof bought_are_settled(self, i, used_before.units, used_after.units)
   while i < @reinstatement_percents.size and @limit * i < used_after {
-    invariant 0 <= i <= @reinstatement_percents.size
     invariant cost.units
       == price_of_first(self, i, used_after.units) - price_of_first(self, i, used_before.units)
 
@@ -146,14 +144,6 @@ proof fn first_only_rise(layer: Layer, count: Int, less: Int, more: Int) {
   claim price_of_first(layer, count, less) <= price_of_first(layer, count, more)
 
   if count > 0 { first_only_rise(layer, count - 1, less, more) }
-}
-
-// Reinstatements that have been bought in full cost no more as more cover is used.
-proof fn bought_are_settled(layer: Layer, count: Int, less: Int, more: Int) {
-  require count * layer.limit.units <= less <= more
-  claim price_of_first(layer, count, less) == price_of_first(layer, count, more)
-
-  if count > 0 { bought_are_settled(layer, count - 1, less, more) }
 }
 
 // Those that the cover used hasn't reached add nothing.

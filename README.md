@@ -29,8 +29,9 @@ its comparison is:
     Low only       2.53%  2.24% to 2.86%  24,097,415  -19,321,914  -34,361,249  -126,383,963     8292
     Tower          1.19%  1.00% to 1.42%  23,866,684   -1,449,624   -6,389,684   -81,265,853     8292
 
-"1 in 100" is the low that one year in a hundred reaches or passes. The 95% range allows only for
-the limited number of years, and not for mistaken assumptions.
+"1 in 100" is the low that one year in a hundred reaches or passes. If the years don't divide evenly,
+it errs on the low side. The 95% range allows only for the limited number of years, and not for
+mistaken assumptions.
 
 The exit code is 1 if a year is too large to count, 2 for a mistake in the study or the command
 line, and 3 if the output couldn't be written.
@@ -90,9 +91,9 @@ Proved, for any year's claims and any plan, if the year is played to its end:
   earlier losses use the cover first. It never pays more than its limit on a loss, or more in a year
   than its limit and its reinstatements, and no more is restored than those allow. It's reported as
   used up on the date of the loss that took the last of its cover.
-- Losses of the same minute go in the order that their storms and perils were drawn.
-- Reinstatements cost what step 4 says, rounded down, and never more than all their percentages of
-  the premium. Cover that isn't used isn't charged for.
+- Losses of the same minute are taken in the order that the year lists their perils and storms.
+- Reinstatements cost what step 4 says, with each whole price and then its part rounded down. They
+  never cost more than all their percentages of the premium. Cover that isn't used isn't charged for.
 - Income, claims and recoveries move on the days that steps 1 and 5 give. A reinsurer never pays
   before the insurer has, and on no day have the reinsurers together paid more than the insurer.
 - The funds never go below the year's low point, and its date is the first time that they reach it.
@@ -104,16 +105,17 @@ Proved, for any year's claims and any plan, if the year is played to its end:
 [src/owed.stet](src/owed.stet) defines what a layer owes for these proofs. They start from a year's
 claims and stop at its outcome, so drawing the claims and reporting the outcome are only tested:
 
-- **The draws:** each distribution's shape and cap, the rounding, the spread of events over a season
-  and of claims over a storm, and that perils, years and seeds don't move together. The statistical
-  tests use fixed seeds and allow about four standard errors, so a small bias could pass. The example
-  has to give the figures that are shown above.
-- **Reading the study, the statistics and all that's printed,** including `replay`'s row for each
-  loss and the daily funds behind its chart. test/audit.py takes the claims that the built program
-  lists for 300 years of two studies, and works out again the figures in `years`, in `compare`'s three
-  tables and, for some of those years, in `replay`.
+- **The draws:** each distribution's shape and cap, the rounding, the day that each claim falls due,
+  the spread of events over a season and of claims over a storm, and that perils, years and seeds
+  don't move together. The statistical tests use fixed seeds and allow about four standard errors, so
+  a small bias could pass. The example has to give the figures that are shown above.
+- **Reading the study, the statistics and all that's printed,** including whether a low point counts
+  as running short, `replay`'s row for each loss and the daily funds behind its chart. test/audit.py
+  takes the claims that the built program lists for 300 years of two studies, and works out again the
+  figures in `years`, in `compare`'s three tables and, for some of those years, in `replay`.
 
 Playing a year is also compared with a slow model that hands out cover a cent at a time.
+test/growth.py checks that a study which is very large in any one way still takes seconds.
 
 Checked as it runs: the study's ranges, that layers don't overlap, that no sum overflows, and that the
 lowest row of `replay`'s chart is the low point above it, in the same month.

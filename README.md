@@ -62,6 +62,9 @@ draw then counts as the cap.
     {"kind": "lognormal", "mean": 8000, "sd": 12000}
     {"kind": "pareto", "min": 500000, "shape": 1.6, "cap": 15000000}
 
+A count of claims or a delay is drawn and then rounded. So the two ends of a uniform one come up half
+as often as the numbers between them: 1 to 3 claims gives 2 half of the time.
+
 ## How a year is played
 
 1. The year starts with the opening funds and fresh layers. Premiums are paid on 1 January, and income

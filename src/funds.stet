@@ -1,5 +1,5 @@
 // Steps the insurer's funds through the days on which money moves.
-import ./calendar { Day }
+import ./calendar { Day, days_in_year }
 import ./money { Money }
 
 // Money that comes in, or goes out if it's negative.
@@ -9,7 +9,8 @@ pub data Flow { day: Day, amount: Money }
 pub data Balance { day: Day, funds: Money }
 
 pub data Course {
-  lowest: Balance,  // The opening funds count too, as day 0's.
+  lowest: Balance,        // The opening funds count too, as day 0's.
+  lowest_in_year: Money,  // The lowest so far, at the end of 31 December.
   closing: Money,
 }
 
@@ -39,7 +40,7 @@ pub fn step(opening: Money, flows: [Flow], on_balance: fn(Balance)) -> Course {
   }
 
   daily = net_by_day(flows)
-  var funds = opening, lowest = Balance { day: 0, funds }
+  var funds = opening, lowest = Balance { day: 0, funds }, lowest_in_year = opening
   for i, flow in daily {
     invariant funds.units == opening.units + net(daily[..i]) and lowest.funds <= funds
     invariant every day: Day {
@@ -57,10 +58,11 @@ pub fn step(opening: Money, flows: [Flow], on_balance: fn(Balance)) -> Course {
 
     balance = Balance { day: flow.day, funds }
     if funds < lowest.funds { lowest = balance }
+    if flow.day < days_in_year { lowest_in_year = lowest.funds }
     on_balance(balance)
   }
 
-  Course { lowest, closing: funds }
+  Course { lowest, lowest_in_year, closing: funds }
 }
 
 // Returns one flow for each day, in order.

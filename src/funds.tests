@@ -19,6 +19,13 @@ test "of two equal lows, the first is reported" {
 }
 
 test "funds that never fall are lowest when they open" {
-  expect step(7, [], _ => {}) == Course { lowest: Balance { day: 0, funds: 7 }, closing: 7 }
+  expect step(7, [], _ => {})
+    == Course { lowest: Balance { day: 0, funds: 7 }, lowest_in_year: 7, closing: 7 }
   expect step(7, flows_of([(0, 1), (4, 1)]), _ => {}).lowest == Balance { day: 0, funds: 7 }
+}
+
+test "the low within the year counts the opening funds and 31 December, and nothing later" {
+  expect step(7, flows_of([(0, 1), (365, -20)]), _ => {}).lowest_in_year == 7
+  expect step(7, flows_of([(364, -1), (365, -20)]), _ => {}).lowest_in_year == 6
+  expect step(7, flows_of([(5, -3), (6, 9), (729, -20)]), _ => {}).lowest_in_year == 4
 }

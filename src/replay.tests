@@ -144,4 +144,8 @@ test "the chart and the low point agree with the funds on every day" (
   expect text.contains(", at {exact(lows.values().min() else funds)}. ")
   expect chart_in(text).lines().map(row => row.contains("!"))
     == lows.map((_, low) => low < Money(minimum))
+
+  // These are what `compare` judges the kinds of short by.
+  course = year.play(paying_after(wait)).course
+  expect course.lowest_in_year == lows.values()[..12].min() and course.closing == funds
 }

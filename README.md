@@ -23,11 +23,21 @@ low the funds could fall.
 its comparison is:
 
     Lowest funds (they open at 35,000,000, and are short below 0)
-    Plan      Runs short       95% range     1 in 10     1 in 100     1 in 200         Worst  In year
-    No cover       3.23%  2.90% to 3.59%  23,307,740  -26,254,196  -44,597,288  -143,183,963     8292
-    One shot       1.53%  1.31% to 1.79%  23,837,619   -3,752,935  -12,450,111  -106,386,407     8292
-    Low only       2.53%  2.24% to 2.86%  24,097,415  -19,321,914  -34,361,249  -126,383,963     8292
-    Tower          1.19%  1.00% to 1.42%  23,866,684   -1,449,624   -6,389,684   -81,265,853     8292
+    Plan      Runs short       95% range  By 31 Dec  Ends short     1 in 10     1 in 100     1 in 200         Worst  In year
+    No cover       3.23%  2.90% to 3.59%      2.07%       2.96%  23,307,740  -26,254,196  -44,597,288  -143,183,963     8292
+    One shot       1.53%  1.31% to 1.79%      1.29%       0.90%  23,837,619   -3,752,935  -12,450,111  -106,386,407     8292
+    Low only       2.53%  2.24% to 2.86%      1.76%       2.26%  24,097,415  -19,321,914  -34,361,249  -126,383,963     8292
+    Tower          1.19%  1.00% to 1.42%      1.11%       0.21%  23,866,684   -1,449,624   -6,389,684   -81,265,853     8292
+
+"Runs short" is the share of years whose funds are ever below the minimum, even after 31 December.
+Two more columns say what kind of short. Each is a share of all the years played, and a short year
+may count in both, in one or in neither.
+
+- "By 31 Dec" counts the years whose funds are below the minimum at the start, or at the end of any
+  day up to and including the first 31 December.
+- "Ends short" counts those whose closing funds, after the last payment and the last recovery, are
+  below the minimum. Funds exactly at the minimum aren't short. The other short years recover, so they
+  call for a line of credit and not for more cover.
 
 "1 in 100" is the low that one year in a hundred reaches or passes. If the years don't divide evenly,
 it errs on the low side. The 95% range allows only for the limited number of years, and not for

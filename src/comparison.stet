@@ -45,7 +45,7 @@ fn cost_table(summaries: [Summary], years: Int) -> Text {
 }
 
 fn funds_table(insurer: Insurer, summaries: [Summary], years: Int) -> Text {
-  var heading: List<Text> = ["Plan", "Runs short", "95% range"]
+  var heading: List<Text> = ["Plan", "Runs short", "95% range", "By 31 Dec", "Ends short"]
   heading += periods.map(period => "1 in {period}")
   heading += ["Worst", "In year"]
   var rows: List<List<Text>> = [heading]
@@ -55,6 +55,8 @@ fn funds_table(insurer: Insurer, summaries: [Summary], years: Int) -> Text {
       row.plan.name,
       part_of(row.years_short, years),
       "{percent(low)} to {percent(high)}",
+      part_of(row.years_short_by_31_dec, years),
+      part_of(row.years_ending_short, years),
     ]
 
     cells += periods.map(

@@ -57,7 +57,7 @@ test "the printed funds are below the printed minimum just when they're short" (
   expect figure(heading[heading.size - 1]) == insurer.minimum_funds
 
   var shown: List<(Money, Money)> = [(figure(heading[5]), insurer.opening_funds)]
-  for cell in lines[at + 2].words().list()[5..9] {
+  for cell in lines[at + 2].words().list()[7..11] {
     shown.push((figure(cell), insurer.opening_funds - layer.premium))
   }
 

@@ -27,9 +27,9 @@ test "compare prints every section" with scenarios {
     Bare        0               0          0         0            0
 
     Lowest funds (they open at 100, and are short below 50)
-    Plan  Runs short          95% range  1 in 10  1 in 100  1 in 200  Worst  In year
-    Dear     100.00%  72.25% to 100.00%       41         -         -     41        1
-    Bare       0.00%    0.00% to 27.75%      100         -         -    100        1
+    Plan  Runs short          95% range  By 31 Dec  Ends short  1 in 10  1 in 100  1 in 200  Worst  In year
+    Dear     100.00%  72.25% to 100.00%    100.00%       0.00%       41         -         -     41        1
+    Bare       0.00%    0.00% to 27.75%      0.00%       0.00%      100         -         -    100        1
 
     When protection runs out
     Plan  Layer  Average paid    Hit  Used up  Median date  First in year

@@ -26,6 +26,8 @@ pub data Summary {
   premium: Total = 0,
   reinstatements: Total = 0,
   years_short: Int = 0,
+  years_short_by_31_dec: Int = 0,
+  years_ending_short: Int = 0,
   lows: List<Low> = [],  // There's one for each year. `summarize` puts the worst first.
 }
 
@@ -56,6 +58,8 @@ fn Summary.add(edit self, insurer: Insurer, year: YearNumber, outcome: Outcome) 
   lowest = outcome.course.lowest.funds
   @lows.push(Low { funds: lowest, year })
   if insurer.is_short(lowest) { @years_short += 1 }
+  if insurer.is_short(outcome.course.lowest_in_year) { @years_short_by_31_dec += 1 }
+  if insurer.is_short(outcome.course.closing) { @years_ending_short += 1 }
   for i, cover in outcome.covers {
     edit layer = @layers[i]
     layer.paid += cover.paid.units

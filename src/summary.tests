@@ -1,4 +1,8 @@
+import ./layers { Layer }
+import ./money { Amount }
+import ./play { Year }
 import ./samples { small_study }
+import ./years { Claim, Source }
 
 test "a summary agrees with playing each year by itself" {
   sample = study.read(small_study)
@@ -24,6 +28,35 @@ test "a summary agrees with playing each year by itself" {
   expect low_layer.used_up_on == days.sorted() and days.size > 0
   expect low_layer.first_year_used_up
     == played.find_where(outcome => outcome.covers[0].paid == 600).map(i => i + 1)
+}
+
+// Plays one year with these payments, from funds of 100 and with a minimum of 50. The layer pays
+// back all of a claim that's above 30, ten days later. Returns the counts of "Runs short",
+// "By 31 Dec" and "Ends short".
+fn kinds_of_short(payments: [(Day, Amount)]) -> (Int, Int, Int) {
+  insurer = Insurer { opening_funds: 100, yearly_income: 0, minimum_funds: 50 }
+  layer = Layer { name: "Cat", attachment: 30, limit: 100, premium: 0, recovery_days: 10 }
+  plan = Plan { name: "Plan", layers: [layer] }
+  claims = payments.map(((paid_on, amount)) => Claim { minute: 0, amount, paid_on })
+  year = Year.new(insurer, [Source { name: "Fire", kind: :unrelated, claims }])
+  var summary = Summary { plan, layers: [LayerSummary {}] }
+  summary.add(insurer, 1, year.play(plan))
+  (summary.years_short, summary.years_short_by_31_dec, summary.years_ending_short)
+}
+
+test "a short year may be of both kinds, of one or of neither" {
+  expect kinds_of_short([(364, 30), (364, 20.01)]) == (1, 1, 1)
+  expect kinds_of_short([(364, 51)]) == (1, 1, 0)
+  expect kinds_of_short([(364, 30), (365, 20.01)]) == (1, 0, 1)
+  expect kinds_of_short([(365, 51)]) == (1, 0, 0)
+}
+
+test "funds exactly at the minimum are no kind of short" {
+  expect kinds_of_short([(364, 30), (364, 20)]) == (0, 0, 0)
+}
+
+test "a year is short by 31 December even if its low point comes later" {
+  expect kinds_of_short([(5, 51), (400, 100)]) == (1, 1, 1)
 }
 
 test "the median date" {

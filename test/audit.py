@@ -211,8 +211,10 @@ def check_comparison(report, insurer, plans, played):
         cost_rows.append([plan["name"], *(average([x]) for x in (premium, charged, recovered, net, kept))])
 
         short = sum(year.counts["runs_short"] for year in years)
+        by_31_dec = sum(min(year.funds[:366]) < minimum for year in years)
+        ends_short = sum(year.funds[-1] < minimum for year in years)
         lows = sorted((year.amounts["lowest_funds"], number) for number, year in enumerate(years, 1))
-        funds_rows.append([plan["name"], percent(short), wilson_range(short),
+        funds_rows.append([plan["name"], percent(short), wilson_range(short), percent(by_31_dec), percent(ends_short),
                            *(funds_text(lows[YEARS // period - 1][0], minimum) for period in (10, 100, 200)),
                            funds_text(lows[0][0], minimum), str(lows[0][1])])
         standings.append((net, short, plan["name"]))
@@ -248,8 +250,8 @@ def audit(path, *seed):
         expect_equal({name: cents(row[name]) for name in year.amounts}, year.amounts)
         expect_equal({name: int(row[name]) for name in year.counts}, year.counts)
 
-        # Replay a few ordinary years, and every year in which a layer ran out.
-        if number <= 20 or year.counts["layers_used_up"]:
+        # Replay a few ordinary years, and every year in which a layer ran out or the funds ran short.
+        if number <= 20 or year.counts["layers_used_up"] or year.counts["runs_short"]:
             check_replay(run("replay", path, number, "--plan", plan["name"], *seed), insurer, plan, year)
 
     check_comparison(run("compare", path, "--years", YEARS, *seed), insurer, plans, played)

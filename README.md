@@ -43,6 +43,12 @@ may count in both, in one or in neither.
 it errs on the low side. The 95% range allows only for the limited number of years, and not for
 mistaken assumptions.
 
+`compare` ends by ranking the plans from cheapest to dearest, and sets each against its rival, the
+safest one before it. They faced the same years, so they're judged year by year. If only the rival runs
+short in A years and only this plan in B, and (A − B)² is at most 4 × (A + B), the line ends with "(too
+close to call)". So 4 against 0 is too close, and 5 against 0 isn't. The remark speaks only of short
+years, and not of cost. Playing more years, with `--years`, may settle it.
+
 The exit code is 1 if a year is too large to count, 2 for a mistake in the study or the command
 line, and 3 if the output couldn't be written.
 
@@ -125,7 +131,7 @@ claims and stop at its outcome, so drawing the claims and reporting the outcome 
 - **Reading the study, the statistics and all that's printed,** including whether a low point counts
   as running short, `replay`'s row for each loss and the daily funds behind its chart. test/audit.py
   takes the claims that the built program lists for 300 years of two studies, and works out again the
-  figures in `years`, in `compare`'s three tables and, for some of those years, in `replay`.
+  figures in `years`, in `compare`'s three tables and its ranking and, for some of those years, in `replay`.
 
 Playing a year is also compared with a slow model that hands out cover a cent at a time.
 test/growth.py checks that a study which is very large in any one way still takes seconds.

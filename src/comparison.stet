@@ -3,7 +3,7 @@ import ./calendar { day_text }
 import ./money { Money, exact }
 import ./play { Insurer }
 import ./study { Study }
-import ./summary { Summary, Total, likely_range }
+import ./summary { Summary, Total, likely_range, too_close_to_call }
 import ./tables { table_of }
 
 const periods = [10, 100, 200]
@@ -50,10 +50,10 @@ fn funds_table(insurer: Insurer, summaries: [Summary], years: Int) -> Text {
   heading += ["Worst", "In year"]
   var rows: List<List<Text>> = [heading]
   for row in summaries {
-    (low, high) = likely_range(row.years_short, years)
+    (low, high) = likely_range(row.years_short(), years)
     var cells: List<Text> = [
       row.plan.name,
-      part_of(row.years_short, years),
+      part_of(row.years_short(), years),
       "{percent(low)} to {percent(high)}",
       part_of(row.years_short_by_31_dec, years),
       part_of(row.years_ending_short, years),
@@ -93,18 +93,24 @@ fn layer_table(summaries: [Summary], years: Int) -> Text {
 
 // Sets each plan against the safest of those that cost no more.
 fn ranking(summaries: [Summary], years: Int) -> Text {
-  by_cost = summaries.sorted_by(row => (row.net_cost(), row.years_short))
+  by_cost = summaries.sorted_by(row => (row.net_cost(), row.years_short()))
   var rows: List<List<Text>> = [[by_cost[0].plan.name, "costs least"]], safest = 0
   for i in 1..by_cost.size {
     (row, rival) = (by_cost[i], by_cost[safest])
     extra =
       "costs {average(row.net_cost() - rival.net_cost(), years)} a year more than {rival.plan.name}"
-    if row.years_short < rival.years_short {
-      change = "from {part_of(rival.years_short, years)} to {part_of(row.years_short, years)}"
-      rows.push([row.plan.name, "{extra}, and cuts short years {change}"])
+    remark = if too_close_to_call(row.short_years, rival.short_years) {
+      " (too close to call)"
+    } else {
+      ""
+    }
+
+    if row.years_short() < rival.years_short() {
+      change = "from {part_of(rival.years_short(), years)} to {part_of(row.years_short(), years)}"
+      rows.push([row.plan.name, "{extra}, and cuts short years {change}{remark}"])
       safest = i
     } else {
-      rows.push([row.plan.name, "{extra}, and runs short no less often"])
+      rows.push([row.plan.name, "{extra}, and runs short no less often{remark}"])
     }
   }
 

@@ -1,15 +1,16 @@
+import bitset { BitSet }
 import ./layers { Layer }
 import ./plans { Plan }
 import ./play { Insurer }
 import ./summary { Summary }
 
-// A plan that was played for 100 years.
-fn played(name: Str, yearly_cost: Int, years_short: Int) -> Summary {
+// A plan that was played for 100 years, and ran short in a row of them.
+fn played(name: Str, yearly_cost: Int, years_short: Size, from_year: Size = 1) -> Summary {
   Summary {
     plan: Plan { name, layers: [] },
     layers: [],
     premium: yearly_cost * 10_000,
-    years_short,
+    short_years: BitSet.of(List.filled_by(years_short, i => from_year + i)),
   }
 }
 
@@ -18,8 +19,23 @@ test "each plan is set against the safest cheaper one" {
   expect ranking(summaries, 100).lines() == [
     "a  costs least",
     "b  costs 10 a year more than a, and cuts short years from 20.00% to 5.00%",
-    "c  costs 15 a year more than b, and runs short no less often",
-    "d  costs 30 a year more than b, and cuts short years from 5.00% to 3.00%",
+    "c  costs 15 a year more than b, and runs short no less often (too close to call)",
+    "d  costs 30 a year more than b, and cuts short years from 5.00% to 3.00% (too close to call)",
+  ]
+}
+
+test "the same counts of short years are a close call only if they're different years" {
+  line = "b  costs 10 a year more than a, and cuts short years from 12.00% to 4.00%"
+  expect ranking([played("a", 0, 12), played("b", 10, 4)], 100).lines()[1] == line
+  expect ranking([played("a", 0, 12), played("b", 10, 4, from_year: 13)], 100).lines()[1]
+    == "{line} (too close to call)"
+}
+
+test "a plan that's safer by too little to call is still the next one's rival" {
+  expect ranking([played("a", 0, 6), played("b", 10, 5), played("c", 20, 10)], 100).lines() == [
+    "a  costs least",
+    "b  costs 10 a year more than a, and cuts short years from 6.00% to 5.00% (too close to call)",
+    "c  costs 10 a year more than b, and runs short no less often",
   ]
 }
 

@@ -1,4 +1,5 @@
 // Adds up how a plan did over many years.
+import bitset { BitSet }
 import ./calendar { Day }
 import ./money { Money }
 import ./plans { Plan }
@@ -25,7 +26,7 @@ pub data Summary {
   recovered: Total = 0,
   premium: Total = 0,
   reinstatements: Total = 0,
-  years_short: Int = 0,
+  short_years: BitSet = BitSet.new(),  // The numbers of the years that ran short.
   years_short_by_31_dec: Int = 0,
   years_ending_short: Int = 0,
   lows: List<Low> = [],  // There's one for each year. `summarize` puts the worst first.
@@ -57,7 +58,7 @@ fn Summary.add(edit self, insurer: Insurer, year: YearNumber, outcome: Outcome) 
   @reinstatements += outcome.reinstatements.units
   lowest = outcome.course.lowest.funds
   @lows.push(Low { funds: lowest, year })
-  if insurer.is_short(lowest) { @years_short += 1 }
+  if insurer.is_short(lowest) { @short_years.add(year) }
   if insurer.is_short(outcome.course.lowest_in_year) { @years_short_by_31_dec += 1 }
   if insurer.is_short(outcome.course.closing) { @years_ending_short += 1 }
   for i, cover in outcome.covers {
@@ -73,6 +74,19 @@ fn Summary.add(edit self, insurer: Insurer, year: YearNumber, outcome: Outcome) 
 
 // What the cover cost, less what it paid back.
 pub fn Summary.net_cost(self) -> Total { @premium + @reinstatements - @recovered }
+
+pub fn Summary.years_short(self) -> Int { @short_years.count() }
+
+// Two plans faced the same years, so only a year in which just one of them runs short tells them
+// apart. If neither were safer, each such year would be a coin toss, and a lead of up to two
+// standard deviations could well be luck.
+pub fn too_close_to_call(short_years: BitSet, rival_short_years: BitSet) -> Bool {
+  both = short_years.count_shared(rival_short_years)
+  only_rival = i128(rival_short_years.count() - both)
+  only_this = i128(short_years.count() - both)
+  lead = only_rival - only_this
+  lead * lead <= 4 * (only_rival + only_this)
+}
 
 // Returns the low that one year in `period` reaches or passes, or none if too few were played.
 pub fn Summary.low_once_in(self, period: Int) -> Money? {

@@ -16,7 +16,8 @@ test "a summary agrees with playing each year by itself" {
   expect summary.recovered == summary.layers[0].paid + summary.layers[1].paid
 
   lows = played.map(outcome => outcome.course.lowest.funds)
-  expect summary.years_short == lows.count(low => low < 0) and summary.years_short > 0
+  expect summary.years_short() == lows.count(low => low < 0) and summary.years_short() > 0
+  expect summary.short_years.list().all(year => lows[year - 1] < 0)
   expect summary.lows[0].funds == lows.min() and lows[summary.lows[0].year - 1] == lows.min()
   tenth = summary.low_once_in(10) else panic("300 years are enough")
   expect lows.count(low => low <= tenth) == 30
@@ -41,7 +42,7 @@ fn kinds_of_short(payments: [(Day, Amount)]) -> (Int, Int, Int) {
   year = Year.new(insurer, [Source { name: "Fire", kind: :unrelated, claims }])
   var summary = Summary { plan, layers: [LayerSummary {}] }
   summary.add(insurer, 1, year.play(plan))
-  (summary.years_short, summary.years_short_by_31_dec, summary.years_ending_short)
+  (summary.years_short(), summary.years_short_by_31_dec, summary.years_ending_short)
 }
 
 test "a short year may be of both kinds, of one or of neither" {
@@ -57,6 +58,22 @@ test "funds exactly at the minimum are no kind of short" {
 
 test "a year is short by 31 December even if its low point comes later" {
   expect kinds_of_short([(5, 51), (400, 100)]) == (1, 1, 1)
+}
+
+// The rival's short years come first, and overlap the plan's by `both`.
+fn is_close(only_rival: Size, only_this: Size, both: Size) -> Bool {
+  var rival = BitSet.new(), this = BitSet.new()
+  _ = rival.add_range(1, 1 + only_rival + both)
+  _ = this.add_range(1 + only_rival, 1 + only_rival + both + only_this)
+  too_close_to_call(this, rival)
+}
+
+test "a close call goes by the years in which just one plan runs short" {
+  both = each(0, 1, 1000)
+  expect is_close(0, 0, both)
+  expect is_close(4, 0, both) and is_close(0, 4, both) and is_close(12, 4, both)
+  expect not is_close(5, 0, both) and not is_close(0, 5, both) and not is_close(13, 4, both)
+  expect is_close(501_000, 499_000, both) and not is_close(501_001, 498_999, both)
 }
 
 test "the median date" {

@@ -194,6 +194,21 @@ def wilson_range(count):
     return " to ".join(f"{50 * (b + sign * (b * b - 4 * a * c) ** 0.5) / a:.2f}%" for sign in (-1, 1))
 
 
+def ranking_rows(standings):
+    """Takes each plan as (net cost, its set of short years, name), from the cheapest up."""
+    listed = [[standings[0][2], "costs least"]]
+    for i, (net, short, name) in enumerate(standings[1:], 1):
+        rival_net, rival_short, rival = min(standings[:i], key=lambda standing: len(standing[1]))
+        line = f"costs {average([net - rival_net])} a year more than {rival}, and "
+        if len(short) < len(rival_short):
+            line += f"cuts short years from {percent(len(rival_short))} to {percent(len(short))}"
+        else:
+            line += "runs short no less often"
+        a, b = len(rival_short - short), len(short - rival_short)
+        listed.append([name, line + (" (too close to call)" if (a - b) ** 2 <= 4 * (a + b) else "")])
+    return listed
+
+
 def check_comparison(report, insurer, plans, played):
     [[title]], costs, funds, layers, ranking = tables(report)
     claims = average(years[0].amounts["claims"] for years in played)
@@ -210,14 +225,15 @@ def check_comparison(report, insurer, plans, played):
         net = premium + charged - recovered
         cost_rows.append([plan["name"], *(average([x]) for x in (premium, charged, recovered, net, kept))])
 
-        short = sum(year.counts["runs_short"] for year in years)
+        short_years = {number for number, year in enumerate(years, 1) if year.counts["runs_short"]}
+        short = len(short_years)
         by_31_dec = sum(min(year.funds[:366]) < minimum for year in years)
         ends_short = sum(year.funds[-1] < minimum for year in years)
         lows = sorted((year.amounts["lowest_funds"], number) for number, year in enumerate(years, 1))
         funds_rows.append([plan["name"], percent(short), wilson_range(short), percent(by_31_dec), percent(ends_short),
                            *(funds_text(lows[YEARS // period - 1][0], minimum) for period in (10, 100, 200)),
                            funds_text(lows[0][0], minimum), str(lows[0][1])])
-        standings.append((net, short, plan["name"]))
+        standings.append((net, short_years, plan["name"]))
 
         for layer, covers in zip(plan["layers"], zip(*(year.covers for year in years))):
             days = {number: cover.used_up_on for number, cover in enumerate(covers, 1) if cover.used_up_on}
@@ -229,7 +245,8 @@ def check_comparison(report, insurer, plans, played):
     expect_equal(costs[2:], cost_rows)
     expect_equal(funds[2:], funds_rows)
     expect_equal(layers[2:], layer_rows)
-    expect_equal([name for name, _ in ranking[1:]], [name for _, _, name in sorted(standings)])
+    standings.sort(key=lambda standing: (standing[0], len(standing[1])))
+    expect_equal(ranking[1:], ranking_rows(standings))
 
 
 def audit(path, *seed):

@@ -31,6 +31,40 @@ sed -n '/^    Lowest funds/,/^$/s/^    //p' "$(dirname "$0")/../README.md" > sho
 expect_text shown Tower
 sed -n '/^Lowest funds/,/^$/{/./p;}' out | diff shown -
 
+# With so few years, the example can't tell any plan from its rival.
+expect_exit 0 "$PROGRAM" compare "$example" --years 200 --seed 1
+diff - out <<REPORT
+200 years from seed 1. Claims average 25,957,162 a year.
+
+Cost in an average year
+Plan        Premium  Reinstatements  Recovered   Net cost  Claims kept
+No cover          0               0          0          0   25,957,162
+One shot  3,200,000               0  2,420,512    779,488   23,536,650
+Low only  4,400,000       1,376,500  3,228,410  2,548,091   22,728,752
+Tower     5,200,000         435,461  3,949,556  1,685,905   22,007,606
+
+Lowest funds (they open at 35,000,000, and are short below 0)
+Plan      Runs short       95% range  By 31 Dec  Ends short     1 in 10     1 in 100     1 in 200        Worst  In year
+No cover       3.00%  1.38% to 6.39%      1.50%       3.00%  21,725,040  -27,869,209  -62,150,715  -62,150,715      163
+One shot       1.00%  0.27% to 3.57%      0.50%       1.00%  23,481,338     -886,488  -36,835,800  -36,835,800      163
+Low only       2.50%  1.07% to 5.72%      1.50%       2.50%  21,929,834  -26,669,209  -45,350,715  -45,350,715      163
+Tower          0.50%  0.09% to 2.78%      0.50%       0.50%  23,978,286    7,951,452  -37,484,338  -37,484,338      163
+
+When protection runs out
+Plan      Layer    Average paid     Hit  Used up  Median date  First in year
+One shot  Main        2,420,512  15.00%    1.50%        6 Sep             30
+Low only  Working     3,228,410  45.50%    1.00%       19 Sep             22
+Tower     First       2,375,753  25.50%    0.50%       19 Sep            163
+Tower     Second      1,411,608   8.50%    0.00%            -              -
+Tower     Top           162,195   1.50%    0.00%            -              -
+
+From cheapest to dearest
+No cover  costs least
+One shot  costs 779,488 a year more than No cover, and cuts short years from 3.00% to 1.00% (too close to call)
+Tower     costs 906,418 a year more than One shot, and cuts short years from 1.00% to 0.50% (too close to call)
+Low only  costs 862,185 a year more than Tower, and runs short no less often (too close to call)
+REPORT
+
 expect_exit 2 "$PROGRAM" compare missing
 expect_text err 'no such file or folder'
 

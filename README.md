@@ -118,20 +118,28 @@ Proved, for any year's claims and any plan, if the year is played to its end:
 - The funds never go below the year's low point, and its date is the first time that they reach it.
   The closing funds are the opening funds and the income, less the claims kept, the premiums and the
   reinstatements.
+- The low that "By 31 Dec" goes by is the lowest of the opening funds and the funds at the end of each
+  of the year's 365 days. If that low or the closing funds are below the minimum, so is the year's low
+  point. So a year that's short by 31 December, or that ends short, also runs short.
+- When `compare` adds a year to a plan's tally, it counts as "Runs short", "By 31 Dec" or "Ends short"
+  just if its low point, that low or its closing funds are below the minimum.
 - In `compare` and `years`, every plan plays the very same year, which depends only on the perils, the
   seed and the year's number.
 
 [src/owed.stet](src/owed.stet) defines what a layer owes for these proofs. They start from a year's
-claims and stop at its outcome, so drawing the claims and reporting the outcome are only tested:
+claims and stop at its outcome and that tally, so drawing the claims and the rest of the reporting are
+only tested:
 
 - **The draws:** each distribution's shape and cap, the rounding, the day that each claim falls due,
   the spread of events over a season and of claims over a storm, and that perils, years and seeds
   don't move together. The statistical tests use fixed seeds and allow about four standard errors, so
   a small bias could pass. The example has to give the figures that are shown above.
-- **Reading the study, the statistics and all that's printed,** including whether a low point counts
-  as running short, `replay`'s row for each loss and the daily funds behind its chart. test/audit.py
-  takes the claims that the built program lists for 300 years of two studies, and works out again the
-  figures in `years`, in `compare`'s three tables and its ranking and, for some of those years, in `replay`.
+- **Reading the study, the statistics and all that's printed,** including that each year is tallied
+  once, whether two plans are too close to call, the verdicts on running short in `years` and `replay`,
+  and `replay`'s row for each loss and the daily funds behind its chart. test/audit.py takes the claims
+  that the built program lists for 300 years of two studies, and works out again the figures in
+  `years`, in `compare`'s three tables and its ranking, and in `replay` for some of those years,
+  including all that run short.
 
 Playing a year is also compared with a slow model that hands out cover a cent at a time.
 test/growth.py checks that a study which is very large in any one way still takes seconds.

@@ -39,7 +39,20 @@ pub fn step(opening: Money, flows: [Flow], on_balance: fn(Balance)) -> Course {
     result.lowest.funds.units < opening.units + net_through(flows, day)
   }
 
+  // The low within the year is the lowest of the opening funds and those of its 365 days.
+  claim result.lowest_in_year <= opening
+  claim every day in 0..365 {
+    result.lowest_in_year.units <= opening.units + net_through(flows, day)
+  }
+
+  claim result.lowest_in_year == opening or any day in 0..365 {
+    result.lowest_in_year.units == opening.units + net_through(flows, day)
+  }
+
+  claim result.lowest.funds <= result.lowest_in_year and result.lowest.funds <= result.closing
+
   daily = net_by_day(flows)
+  spec var in_year = Balance { day: 0, funds: opening }
   var funds = opening, lowest = Balance { day: 0, funds }, lowest_in_year = opening
   for i, flow in daily {
     invariant funds.units == opening.units + net(daily[..i]) and lowest.funds <= funds
@@ -53,12 +66,27 @@ pub fn step(opening: Money, flows: [Flow], on_balance: fn(Balance)) -> Course {
       lowest.funds.units < opening.units + net_through(daily[..i], day)
     }
 
+    invariant in_year.funds == lowest_in_year and in_year.day < 365
+    invariant lowest.funds <= lowest_in_year <= opening
+    invariant if i == 0 or daily[i - 1].day < 365 { in_year == lowest }
+    invariant lowest == Balance { day: 0, funds: opening }
+      or lowest.funds.units == opening.units + net_through(daily, lowest.day)
+    invariant in_year.funds == opening
+      or in_year.funds.units == opening.units + net_through(daily, in_year.day)
+    invariant every day in 0..365 {
+      lowest_in_year.units <= opening.units + net_through(daily[..i], day)
+    }
+
     funds += flow.amount
     proof through_own_day(daily, i)
 
     balance = Balance { day: flow.day, funds }
     if funds < lowest.funds { lowest = balance }
-    if flow.day < days_in_year { lowest_in_year = lowest.funds }
+    if flow.day < days_in_year {
+      lowest_in_year = lowest.funds
+      spec in_year = lowest
+    }
+
     on_balance(balance)
   }
 

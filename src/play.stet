@@ -130,6 +130,18 @@ pub fn Year.play_watched(
     result.course.lowest.funds.units < funds_on(self, plan, losses_met, day)
   }
 
+  // The low within the year is the lowest of the opening funds and those of its 365 days.
+  spec in_year = result.course.lowest_in_year
+  claim in_year <= opening.funds
+  claim every day in 0..365 { in_year.units <= funds_on(self, plan, losses_met, day) }
+  claim in_year == opening.funds
+    or any day in 0..365 { in_year.units == funds_on(self, plan, losses_met, day) }
+
+  // A year that's short by 31 December, or that ends short, also runs short.
+  claim if @insurer.is_short(in_year) or @insurer.is_short(result.course.closing) {
+    @insurer.is_short(result.course.lowest.funds)
+  }
+
   premium = plan.premium()
   var tower = Tower.new(plan), flows = @flows + [Flow { day: 0, amount: -premium }]
   var kept: Money = 0, recovered: Money = 0, reinstatements: Money = 0

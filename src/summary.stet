@@ -52,6 +52,19 @@ pub fn summarize(study: Study) -> List<Summary> {
 }
 
 fn Summary.add(edit self, insurer: Insurer, year: YearNumber, outcome: Outcome) {
+  // Each kind of short counts the year once if its funds are below the minimum, and otherwise not.
+  spec minimum = insurer.minimum_funds
+  claim every other: YearNumber {
+    @short_years.has(other)
+      == ((old @short_years).has(other)
+        or (other == year and outcome.course.lowest.funds < minimum))
+  }
+
+  claim @years_short_by_31_dec - old @years_short_by_31_dec
+    == if outcome.course.lowest_in_year < minimum { 1 } else { 0 }
+  claim @years_ending_short - old @years_ending_short
+    == if outcome.course.closing < minimum { 1 } else { 0 }
+
   @kept += outcome.kept.units
   @recovered += outcome.recovered.units
   @premium += outcome.premium.units

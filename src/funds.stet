@@ -52,7 +52,6 @@ pub fn step(opening: Money, flows: [Flow], on_balance: fn(Balance)) -> Course {
   claim result.lowest.funds <= result.lowest_in_year and result.lowest.funds <= result.closing
 
   daily = net_by_day(flows)
-  spec var in_year = Balance { day: 0, funds: opening }
   var funds = opening, lowest = Balance { day: 0, funds }, lowest_in_year = opening
   for i, flow in daily {
     invariant funds.units == opening.units + net(daily[..i]) and lowest.funds <= funds
@@ -66,13 +65,6 @@ pub fn step(opening: Money, flows: [Flow], on_balance: fn(Balance)) -> Course {
       lowest.funds.units < opening.units + net_through(daily[..i], day)
     }
 
-    invariant in_year.funds == lowest_in_year and in_year.day < 365
-    invariant lowest.funds <= lowest_in_year <= opening
-    invariant if i == 0 or daily[i - 1].day < 365 { in_year == lowest }
-    invariant lowest == Balance { day: 0, funds: opening }
-      or lowest.funds.units == opening.units + net_through(daily, lowest.day)
-    invariant in_year.funds == opening
-      or in_year.funds.units == opening.units + net_through(daily, in_year.day)
     invariant every day in 0..365 {
       lowest_in_year.units <= opening.units + net_through(daily[..i], day)
     }
@@ -82,11 +74,7 @@ pub fn step(opening: Money, flows: [Flow], on_balance: fn(Balance)) -> Course {
 
     balance = Balance { day: flow.day, funds }
     if funds < lowest.funds { lowest = balance }
-    if flow.day < days_in_year {
-      lowest_in_year = lowest.funds
-      spec in_year = lowest
-    }
-
+    if flow.day < days_in_year { lowest_in_year = lowest.funds }
     on_balance(balance)
   }
 

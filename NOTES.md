@@ -4,16 +4,19 @@
 None.
 
 ## Rules that must always hold
-1. Every loss divides exactly, in whole cents, between us and our reinsurers, and nobody's part is
-   negative.
-2. No layer pays more than its limit on a loss, or is restored more often than its terms allow.
-3. A layer pays all that it owes while it has cover left, and earlier losses use it first.
+1. Nothing is recovered twice. Every loss divides exactly, in whole cents, between us and our
+   reinsurers, nobody's part is negative, and on no day have the reinsurers paid more than we have.
+2. No layer pays more than its limit on a loss (or on a claim, if it's per claim), or is restored more
+   often than its terms allow.
+3. A layer pays nothing for other perils or until its deductible is met. Then it pays all that it owes
+   while it has cover left, and earlier losses (or claims, if it's per claim) use it first.
 4. A claim belongs to at most one storm, and counts in exactly one loss.
 5. All plans face the same years, and the same seed gives those years again.
 6. Our funds account for every cent, and never fall lower than the low point that's reported.
 7. Every year that counts in "By 31 Dec" or "Ends short" also counts in "Runs short", and each agrees
    with what `replay` shows for that year and plan.
 8. Whether two plans are too close to call depends only on which years each runs short in.
+9. What a per-claim layer pays depends on neither the hours clause nor the per-loss layers.
 
 ## Other rules
 - Reinstatements go by amount. One restores one whole limit, which several small losses may use a part
@@ -28,12 +31,21 @@ None.
   of the ranking nor the choice of rivals.
 - A storm's windows are opened by its claims. The insurer doesn't place them, and keeps the bottom of
   each window's loss.
-- Every layer applies to every loss, from a storm or not. A layer doesn't drop down when the one below
-  is used up.
+- A layer applies to every loss or claim of its perils, from a storm or not. It doesn't drop down when
+  the one below is used up.
+- A layer's `perils` are the names of perils, exactly as they're written, and never of storms such as
+  "Gale 1". `null` is refused. Two layers that both leave it out count as sharing a peril, even in a
+  study that has none.
+- Per-loss layers see all of a claim that per-claim layers don't pay: what those deduct, their unplaced
+  share, and what they have no cover left for. A claim that they pay in full still opens or joins its
+  loss.
+- A deductible is met in the order that slices take cover, and not in the order that they're paid. So a
+  layer may pay for a later loss before the insurer has paid the earlier ones that it deducted.
 - A layer's `premium` is what's paid for the share that's placed. A loss uses up its whole slice of the
   limit, whatever the share.
 - A loss is dated by its first claim, and takes its cover then, even if a later loss is paid sooner.
-  Losses of the same minute go in the order of their perils, and then of their storms.
+  Losses of the same minute go in the order of their perils, and then of their storms. In a per-claim
+  layer each claim goes by its own minute, with ties as `claims` lists them.
 - A storm that starts in the year belongs to it, and its layers cover all of that storm, even a window
   that opens after 31 December.
 - A season that wraps around the new year is the two ends of the same year. There's no 29 February.
@@ -50,8 +62,10 @@ None.
   minimum has cents. It shows "-" for a 1 in N low when fewer than N years were played.
 - "1 in N" takes the worse year when N doesn't divide the number of years. With 199 years, "1 in 100"
   is the worst year, and with 200 it's the second worst.
-- `replay` puts unrelated claims that reach no layer into one row. It can show any year, even one past
-  the study's `years`.
+- `replay` puts unrelated claims that reach no layer of their peril into one row. It can show any year,
+  even one past the study's `years`.
+- A per-claim layer's "Used up on" is the date of a claim, so it may be later than the date of the row
+  that's marked "used up:", and rows below that one may have used the layer too.
 - `replay`'s chart shows the lowest funds at the end of any day in each month, and January's include
   the opening funds. "Later" covers every day from the next 1 January to the last payment. A row is
   drawn with "!" if it's short, and otherwise with "#".

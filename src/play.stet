@@ -1,13 +1,14 @@
 // Plays one year through one plan.
 import json { Json }
-import ./calendar { Day, day_of }
+import ./calendar { Day }
 import ./cash { earned_by }
 import ./funds { Balance, Course, Flow, net, net_through }
 import ./layers { Cover, price_of }
+import ./ledger { Ledger }
 import ./losses { Loss, cents_in, paid_by }
 import ./money { Amount, Money }
-import ./owed { most_to_reinstate, paid_for, recovered_by, repaid_by, used_by, used_up_day }
-import ./plans { Plan, Split, Tower }
+import ./owed { most_to_reinstate, paid_for, recovered_by, used_by, used_up_day }
+import ./plans { Plan, Split }
 import ./years { Source }
 
 pub data Insurer {
@@ -142,81 +143,15 @@ pub fn Year.play_watched(
     @insurer.is_short(result.course.lowest.funds)
   }
 
-  premium = plan.premium()
-  var tower = Tower.new(plan), flows = @flows + [Flow { day: 0, amount: -premium }]
-  var kept: Money = 0, recovered: Money = 0, reinstatements: Money = 0
-  var used_up_on = List<Day?>.filled(plan.layers.size, none)
+  var ledger = Ledger.new(plan), kept: Money = 0
   in_order = losses.in_date_order(@sources, plan.hours_clause)
   for done, loss in in_order {
-    // These are the claims above, for the losses so far.
+    invariant ledger.layers == plan.layers and ledger.met == in_order[..done]
     invariant kept >= 0
-      and kept.units + recovered.units == in_order[..done].sum(l => l.amount.units)
-    invariant net(flows) == net(@flows) - premium.units + recovered.units - reinstatements.units
-    invariant tower.covers.size == plan.layers.size and used_up_on.size == plan.layers.size
-    invariant every j, layer in plan.layers {
-      tower.covers[j].layer == layer
-        and tower.covers[j].used.units == used_by(layer, in_order[..done])
-        and tower.covers[j].paid.units == paid_for(layer, in_order[..done])
-        and used_up_on[j] == used_up_day(layer, in_order[..done])
-    }
+      and kept.units + ledger.recovered.units == in_order[..done].sum(l => l.amount.units)
 
-    invariant reinstatements.units
-      == plan.layers.sum(layer => price_of(layer, used_by(layer, in_order[..done])))
-    invariant every day: Day {
-      net_through(flows, day)
-        == net_through(@flows, day)
-          - premium.units
-          + recovered_by(plan.layers, in_order[..done], day)
-    }
-
-    split = tower.divide(loss.amount)
-    prove every j, layer in plan.layers {
-      tower.covers[j].layer == layer
-        and tower.covers[j].used.units == used_by(layer, in_order[..done + 1])
-        and tower.covers[j].paid.units == paid_for(layer, in_order[..done + 1])
-        and tower.covers[j].used.units - split.hits[j].used.units
-          == used_by(layer, in_order[..done])
-    }
-
+    split = ledger.settle(loss)
     kept += split.kept
-    spec earlier = recovered
-    for i, hit in split.hits {
-      // The layers below `i` have met this loss, and the others haven't yet.
-      invariant recovered == earlier + split.hits[..i].sum(h => h.paid)
-      invariant net(flows) == net(@flows) - premium.units + recovered.units - reinstatements.units
-      invariant used_up_on.size == plan.layers.size
-      invariant every j, layer in plan.layers {
-        used_up_on[j] == used_up_day(layer, in_order[..if j < i { done + 1 } else { done }])
-      }
-
-      invariant reinstatements.units
-        == plan.layers[..i].sum(layer => price_of(layer, used_by(layer, in_order[..done + 1])))
-          + plan.layers[i..].sum(layer => price_of(layer, used_by(layer, in_order[..done])))
-      invariant every day: Day {
-        net_through(flows, day)
-          == net_through(@flows, day)
-            - premium.units
-            + recovered_by(plan.layers, in_order[..done], day)
-            + plan.layers[..i].sum(
-              layer => repaid_by(layer, used_by(layer, in_order[..done]), loss, day)
-            )
-      }
-
-      prove every day: Day {
-        if hit.used == 0 {
-          repaid_by(plan.layers[i], used_by(plan.layers[i], in_order[..done]), loss, day) == 0
-        }
-      }
-
-      if hit.used == 0 { continue }
-      cover = tower.covers[i]
-      used_before: Amount = cover.used - hit.used
-      recovered += hit.paid
-      reinstatements += cover.layer.cost_to_restore(used_before, hit.used)
-      flows += cash.recoveries(cover.layer, used_before, loss, hit)
-      if cover.is_used_up() { used_up_on[i] = day_of(loss.minute) }
-    }
-
     on_loss(loss, split)
   }
 
@@ -226,6 +161,15 @@ pub fn Year.play_watched(
     owed.recoveries_never_run_ahead(plan, in_order, day)
   }
 
-  course = funds.step(@insurer.opening_funds, flows, on_balance)
-  Outcome { kept, recovered, premium, reinstatements, covers: tower.covers, used_up_on, course }
+  premium = plan.premium()
+  flows = @flows + [Flow { day: 0, amount: -premium }] + ledger.flows
+  Outcome {
+    kept,
+    recovered: ledger.recovered,
+    premium,
+    reinstatements: ledger.reinstatements,
+    covers: ledger.tower.covers,
+    used_up_on: ledger.used_up_on,
+    course: funds.step(@insurer.opening_funds, flows, on_balance),
+  }
 }

@@ -44,12 +44,17 @@ fn payments(claims: [Claim]) -> List<Flow> {
 
 // The insurer pays claims first. As its payments on a loss climb through a layer, the reinsurer
 // pays it back, less the price of restoring that cover. `used_before` is what earlier losses used.
+// If the loss finishes the deductible, its earliest payments in the layer are the deducted ones.
 pub fn recoveries(layer: Layer, used_before: Amount, loss: Loss, hit: Hit) -> List<Flow> {
-  require hit.used <= layer.slice(loss.amount), hit.paid == layer.share_of(hit.used)
-  proved require hit.used.units == cover_for(layer, used_before.units, loss.amount.units)
+  require hit.deducted + hit.used <= layer.slice(loss.amount), hit.paid == layer.share_of(hit.used)
+  proved require hit.used > 0 and (hit.deducted == 0 or used_before == 0)
+
+  // The loss used cover, so every earlier slice either was deducted or used cover too.
+  spec sliced_before = layer.yearly_deductible.units - hit.deducted.units + used_before.units
+  proved require hit.used.units == cover_for(layer, sliced_before, loss.amount.units)
   claim net(result) == hit.paid.units - layer.cost_to_restore(used_before, hit.used).units
   claim every day: Day {
-    net_through(result, day) == repaid_by(layer, used_before.units, loss, day)
+    net_through(result, day) == repaid_by(layer, sliced_before, loss, day)
   }
 
   daily = net_by_day(payments(loss.claims))
@@ -58,12 +63,12 @@ pub fn recoveries(layer: Layer, used_before: Amount, loss: Loss, hit: Hit) -> Li
   for i, payment in daily {
     invariant paid_out.units == -net(daily[..i]) and net(flows) == settled.units
     invariant settled
-      == layer.share_of(min(layer.slice(paid_out), hit.used))
-        - layer.cost_to_restore(used_before, min(layer.slice(paid_out), hit.used))
-    invariant settled.units == due_for(layer, used_before.units, paid_out.units)
+      == layer.share_of(used_so_far(layer, hit, paid_out))
+        - layer.cost_to_restore(used_before, used_so_far(layer, hit, paid_out))
+    invariant settled.units == due_for(layer, sliced_before, paid_out.units)
     invariant every day: Day {
       net_through(flows, day)
-        == due_for(layer, used_before.units, -net_through(daily[..i], day - layer.recovery_days))
+        == due_for(layer, sliced_before, -net_through(daily[..i], day - layer.recovery_days))
     }
 
     prove every day: Int {
@@ -71,13 +76,13 @@ pub fn recoveries(layer: Layer, used_before: Amount, loss: Loss, hit: Hit) -> Li
     }
 
     paid_out -= payment.amount
-    used = min(layer.slice(paid_out), hit.used)
+    used = used_so_far(layer, hit, paid_out)
     prove paid_out.units == -net(daily[..i + 1])
     prove paid_out <= loss.amount
 
     // This rounds the running total, and not each payment, so that no cent goes missing.
     due = layer.share_of(used) - layer.cost_to_restore(used_before, used)
-    prove due.units == due_for(layer, used_before.units, paid_out.units)
+    prove due.units == due_for(layer, sliced_before, paid_out.units)
     if due != settled {
       flows.push(Flow { day: payment.day + layer.recovery_days, amount: due - settled })
     }
@@ -86,4 +91,9 @@ pub fn recoveries(layer: Layer, used_before: Amount, loss: Loss, hit: Hit) -> Li
   }
 
   flows
+}
+
+// How much of the hit's cover has been reached, once the insurer has paid this much of the loss.
+fn used_so_far(layer: Layer, hit: Hit, paid_out: Amount) -> Amount {
+  min(max(layer.slice(paid_out) - hit.deducted, 0), hit.used)
 }

@@ -42,3 +42,8 @@ test "odd cents of a share aren't lost between payments" {
   layer = Layer { ..slow_payer, share_percent: 50 }
   expect recovered(layer, 0, storm([(1, 10.01), (2, 0.01)])) == [(32, 0.01)]
 }
+
+test "in the slice that finishes the deductible, the earliest payments are the deducted ones" {
+  layer = Layer { ..slow_payer, yearly_deductible: 35, reinstatement_percents: [100] }
+  expect recovered(layer, 20, storm([(3, 90), (1, 20), (2, 25)])) == [(32, 9), (33, 13.5)]
+}

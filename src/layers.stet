@@ -14,8 +14,9 @@ pub data Layer {
   attachment: Amount,  // The layer covers the part of a loss that's above this,
   limit: Limit,        // up to this much.
   premium: Amount,
-  share_percent: Share = 100,  // The insurer keeps the rest of the layer's slice.
-  recovery_days: Days = 0,     // How long the reinsurer takes to repay the insurer.
+  share_percent: Share = 100,     // The insurer keeps the rest of the layer's slice.
+  recovery_days: Days = 0,        // How long the reinsurer takes to repay the insurer.
+  yearly_deductible: Amount = 0,  // The insurer keeps the first this much of the year's slices.
 
   // There's one for each time that the limit may be restored: its price, as a part of the premium.
   reinstatement_percents: List<Price> = [],
@@ -157,20 +158,30 @@ proof fn rest_are_unused(layer: Layer, reached: Int, count: Int, used: Int) {
 
 // What one loss took from a layer.
 pub data Hit {
-  used: Amount,  // This is the cover that it used, before the reinsurer's share is taken.
+  deducted: Amount,  // This much of its slice went to the yearly deductible.
+  used: Amount,      // This is the cover that it used, before the reinsurer's share is taken.
   paid: Amount,
 }
 
 // A layer partway through a year.
-pub type Cover { pub readonly layer: Layer, pub readonly used: Amount, pub readonly paid: Amount }
+pub type Cover {
+  pub readonly layer: Layer,
+  pub readonly deducted: Amount,
+  pub readonly used: Amount,
+  pub readonly paid: Amount,
+}
+  // A layer pays nothing until its deductible is met.
+  claim @deducted <= @layer.yearly_deductible
+  claim if @deducted < @layer.yearly_deductible { @used == 0 }
+
   // In a year, a layer pays no more than its limit, and that again for each reinstatement.
   claim @paid <= @used
   claim @used.units <= @layer.limit.units * (1 + @layer.reinstatement_percents.size)
 
 pub fn Cover.new(layer: Layer) -> Cover {
-  claim result.layer == layer and result.used == 0 and result.paid == 0
+  claim result.layer == layer and result.deducted == 0 and result.used == 0 and result.paid == 0
 
-  Cover { layer, used: 0, paid: 0 }
+  Cover { layer, deducted: 0, used: 0, paid: 0 }
 }
 
 // Cover is restored as soon as it's used, for as long as the reinstatements last.
@@ -194,16 +205,22 @@ pub fn Cover.available(self) -> Amount {
 pub fn Cover.is_used_up(self) -> Bool { @available() == 0 }
 
 pub fn Cover.absorb(edit self, loss: Amount) -> Hit {
-  // The layer pays its share of all of its slice that it has cover for.
-  claim result.used == min(max(loss - @layer.attachment, 0), (old self).available())
+  // The slice goes to the deductible first. The layer pays its share of all the rest that it has
+  // cover for.
+  spec whole_slice = min(max(loss - (old @layer).attachment, 0), (old @layer).limit)
+  claim result.deducted == min(whole_slice, @layer.yearly_deductible - old @deducted)
+  claim result.used == min(whole_slice - result.deducted, (old self).available())
   claim result.paid.units == result.used.units * @layer.share_percent.units / 10_000
   claim result.paid <= result.used <= @layer.limit
   claim @used == old @used + result.used and @paid == old @paid + result.paid
-  claim @layer == old @layer
+  claim @deducted == old @deducted + result.deducted and @layer == old @layer
 
-  used = min(@layer.slice(loss), @available())
+  slice = @layer.slice(loss)
+  deducted: Amount = min(slice, @layer.yearly_deductible - @deducted)
+  used: Amount = min(slice - deducted, @available())
   paid = @layer.share_of(used)
+  @deducted += deducted
   @used += used
   @paid += paid
-  Hit { used, paid }
+  Hit { deducted, used, paid }
 }

@@ -27,6 +27,26 @@ test "a share is rounded down, and uses up the whole slice" {
   expect payments(layer, [10.03, 500, 500]) == [0.01, 24.98, 0]
 }
 
+const after_120 = Layer {
+  name: "run",
+  attachment: 50,
+  limit: 100,
+  premium: 8,
+  yearly_deductible: 120,
+}
+
+test "a slice is cut to the limit before it's deducted, and what's deducted uses no cover" {
+  expect payments(after_120, [400, 110, 90, 400, 400]) == [0, 40, 40, 20, 0]
+}
+
+test "a slice counts toward the deductible in full, whatever the share" {
+  expect payments(Layer { ..after_120, share_percent: 50 }, [400, 110, 90]) == [0, 20, 20]
+}
+
+test "a layer pays from the first cent after its deductible" {
+  expect payments(after_120, [150, 70, 50.01]) == [0, 0, 0.01]
+}
+
 test "reinstatements are charged in order, in proportion to what they restore" {
   layer = Layer { ..fifty_over_ten, reinstatement_percents: [0, 100, 150] }
   expect layer.reinstatement_cost(50) == 0

@@ -5,7 +5,7 @@ import ./funds { Flow, net, net_through }
 import ./layers { Layer, price_of }
 import ./losses { Loss }
 import ./money { Amount, Money }
-import ./owed { paid_for, recovered_by, repaid_by, used_by, used_up_day }
+import ./owed { deducted_by, paid_for, recovered_by, repaid_by, sliced_by, used_by, used_up_day }
 import ./plans { Plan, Split, Tower }
 
 pub type Ledger {
@@ -23,6 +23,7 @@ pub type Ledger {
   claim @tower.covers.size == @layers.size and @used_up_on.size == @layers.size
   claim every i, layer in @layers {
     @tower.covers[i].layer == layer
+      and @tower.covers[i].deducted.units == deducted_by(layer, @met)
       and @tower.covers[i].used.units == used_by(layer, @met)
       and @tower.covers[i].paid.units == paid_for(layer, @met)
       and @used_up_on[i] == used_up_day(layer, @met)
@@ -52,6 +53,7 @@ pub fn Ledger.settle(edit self, loss: Loss) -> Split {
   split = @tower.divide(loss.amount)
   prove every j, layer in @layers {
     @tower.covers[j].layer == layer
+      and @tower.covers[j].deducted.units == deducted_by(layer, so_far)
       and @tower.covers[j].used.units == used_by(layer, so_far)
       and @tower.covers[j].paid.units == paid_for(layer, so_far)
       and @tower.covers[j].used.units - split.hits[j].used.units == used_by(layer, earlier)
@@ -72,12 +74,12 @@ pub fn Ledger.settle(edit self, loss: Loss) -> Split {
     invariant every day: Day {
       net_through(@flows, day)
         == recovered_by(@layers, earlier, day)
-          + @layers[..i].sum(layer => repaid_by(layer, used_by(layer, earlier), loss, day))
+          + @layers[..i].sum(layer => repaid_by(layer, sliced_by(layer, earlier), loss, day))
     }
 
     prove every day: Day {
       if hit.used == 0 {
-        repaid_by(@layers[i], used_by(@layers[i], earlier), loss, day) == 0
+        repaid_by(@layers[i], sliced_by(@layers[i], earlier), loss, day) == 0
       }
     }
 

@@ -52,10 +52,14 @@ test "compare shows the minimum that years are judged by" with scenarios {
   })
 }
 
-fn expect_comparison(text: Str, expected: Str) {
+fn expect_output(text: Str, command: Str, expected: Str) {
   with_study(text, () => {
-    expect run_command("compare study.json") == CommandResult { stdout: expected }
+    expect run_command(command) == CommandResult { stdout: expected }
   })
+}
+
+fn expect_comparison(text: Str, expected: Str) {
+  expect_output(text, "compare study.json", expected)
 }
 
 // Every fire is on 31 December, and the reinsurer pays 30 days after the insurer.
@@ -384,4 +388,63 @@ test "a reader that goes away ends the tool with 141" with scenarios {
     process.close_output()
     expect process.wait_for_exit(1m) == 141
   })
+}
+
+test "a layer waits for its deductible, and replay shows what was deducted" with scenarios {
+  text = `
+    {"seed": 5, "years": 1, "insurer": {"opening_funds": 600, "yearly_income": 0},
+     "perils": [
+       {"name": "Gale", "per_year": 3, "season": {"from": "1 Mar", "to": "31 Aug"},
+        "storm": {"claims": {"kind": "fixed", "value": 4},
+        "hours": {"kind": "fixed", "value": 10}}, "size": {"kind": "fixed", "value": 45},
+        "delay_days": {"kind": "uniform", "min": 0, "max": 90}},
+       {"name": "Fire", "per_year": 1, "season": {"from": "1 Jan", "to": "20 Jan"},
+        "size": {"kind": "fixed", "value": 80}, "delay_days": {"kind": "fixed", "value": 5}}],
+     "plans": [
+       {"name": "Run", "layers": [
+         {"name": "Run", "attachment": 50, "limit": 100, "yearly_deductible": 190, "premium": 40,
+          "share_percent": 80, "reinstatement_percents": [50], "recovery_days": 10},
+         {"name": "Top", "attachment": 170, "limit": 100, "premium": 5}]}]}
+    `
+  expected = """
+    == Year 1 from seed 5, under Run ==
+
+    Date    Loss    Claims  Amount  Insurer keeps             Run    Top
+    5 Jan   Fire         1   80.00          80.00               -      -
+    17 Mar  Gale 1       4  180.00         170.00               -  10.00
+    26 May  Gale 2       4  180.00         138.00           32.00  10.00
+    15 Jul  Gale 3       4  180.00          90.00           80.00  10.00
+    25 Jul  Gale 4       4  180.00         122.00  used up: 48.00  10.00
+            Total       17  800.00         600.00          160.00  40.00
+
+    Layer   Limit  Deducted    Used  Restored  Price  Used up on
+    Run    100.00    190.00  200.00    100.00  20.00      25 Jul
+    Top    100.00      0.00   40.00      0.00   0.00           -
+
+    Opening funds    600.00
+    Income             0.00
+    Claims          -800.00
+    Premium          -45.00
+    Reinstatements   -20.00
+    Recovered        200.00
+    Closing funds    -65.00
+
+    Funds are lowest on 6 Sep, at -66.00. They first run short on 3 Sep.
+
+    Lowest funds in each month
+    Jan  475.00       |####################################
+    Feb  475.00       |####################################
+    Mar  475.00       |####################################
+    Apr  385.00       |#############################
+    May  305.00       |#######################
+    Jun  305.00       |#######################
+    Jul  215.00       |################
+    Aug   15.00       |##
+    Sep  -66.00  !!!!!|
+    Oct  -65.00  !!!!!|
+    Nov  -65.00  !!!!!|
+    Dec  -65.00  !!!!!|
+
+    """
+  expect_output(text, "replay study.json 1", expected)
 }

@@ -14,14 +14,29 @@ pub spec fn yearly_cover(layer: Layer) -> Int {
   layer.limit.units * (1 + layer.reinstatement_percents.size)
 }
 
-// Losses use all of their slices, until the year's cover is gone.
-pub spec fn used_by(layer: Layer, losses: [Loss]) -> Int {
-  min(losses.sum(loss => slice_of(layer, loss.amount.units)), yearly_cover(layer))
+pub spec fn sliced_by(layer: Layer, losses: [Loss]) -> Int {
+  claim result >= 0
+
+  losses.sum(loss => slice_of(layer, loss.amount.units))
 }
 
-// A loss gets only the cover that earlier ones have left.
-pub spec fn cover_for(layer: Layer, used_before: Int, cents: Int) -> Int {
-  min(slice_of(layer, cents), yearly_cover(layer) - used_before)
+// The insurer keeps the first of the year's slices, up to the deductible.
+pub spec fn deducted_by(layer: Layer, losses: [Loss]) -> Int {
+  min(sliced_by(layer, losses), layer.yearly_deductible.units)
+}
+
+// All the rest use cover, until the year's cover is gone.
+pub spec fn used_after(layer: Layer, sliced: Int) -> Int {
+  min(max(sliced - layer.yearly_deductible.units, 0), yearly_cover(layer))
+}
+
+pub spec fn used_by(layer: Layer, losses: [Loss]) -> Int {
+  used_after(layer, sliced_by(layer, losses))
+}
+
+// A loss gets only the deductible and the cover that earlier slices have left.
+pub spec fn cover_for(layer: Layer, sliced_before: Int, cents: Int) -> Int {
+  used_after(layer, sliced_before + slice_of(layer, cents)) - used_after(layer, sliced_before)
 }
 
 pub spec fn share_of(layer: Layer, used: Int) -> Int { used * layer.share_percent.units / 10_000 }
@@ -31,7 +46,7 @@ pub spec fn paid_for(layer: Layer, losses: [Loss]) -> Int {
   last = losses.last() else return 0
   earlier = losses[..losses.size - 1]
   paid_for(layer, earlier)
-    + share_of(layer, cover_for(layer, used_by(layer, earlier), last.amount.units))
+    + share_of(layer, cover_for(layer, sliced_by(layer, earlier), last.amount.units))
 }
 
 // The day of the loss that takes the last of the year's cover, if one does.
@@ -48,24 +63,25 @@ pub spec fn used_up_day(layer: Layer, losses: [Loss]) -> Int? {
 
 // What a reinsurer has sent for one loss by the end of a day, less the price of reinstatement. It
 // answers to what the insurer had paid `recovery_days` before.
-pub spec fn repaid_by(layer: Layer, used_before: Int, loss: Loss, day: Int) -> Int {
-  due_for(layer, used_before, paid_by(loss.claims, day - layer.recovery_days))
+pub spec fn repaid_by(layer: Layer, sliced_before: Int, loss: Loss, day: Int) -> Int {
+  due_for(layer, sliced_before, paid_by(loss.claims, day - layer.recovery_days))
 }
 
 // The same, once the insurer has paid this many cents of the loss.
-pub spec fn due_for(layer: Layer, used_before: Int, cents: Int) -> Int {
-  used = cover_for(layer, used_before, cents)
+pub spec fn due_for(layer: Layer, sliced_before: Int, cents: Int) -> Int {
+  used_before = used_after(layer, sliced_before)
+  used = cover_for(layer, sliced_before, cents)
   share_of(layer, used) - (price_of(layer, used_before + used) - price_of(layer, used_before))
 }
 
 // A reinsurer never pays before the insurer has, or before its `recovery_days` have passed.
-pub proof fn insurer_pays_first(layer: Layer, used_before: Int, loss: Loss, day: Int) {
-  require used_before <= yearly_cover(layer)
-  claim repaid_by(layer, used_before, loss, day)
+pub proof fn insurer_pays_first(layer: Layer, sliced_before: Int, loss: Loss, day: Int) {
+  claim repaid_by(layer, sliced_before, loss, day)
     <= slice_of(layer, paid_by(loss.claims, day - layer.recovery_days))
 
-  used = cover_for(layer, used_before, paid_by(loss.claims, day - layer.recovery_days))
-  price_only_rises(layer, used_before, used_before + used)
+  used_before = used_after(layer, sliced_before)
+  used = cover_for(layer, sliced_before, paid_by(loss.claims, day - layer.recovery_days))
+  price_only_rises(layer, sliced_before, used_before + used)
 }
 
 // What all the reinsurers have sent by the end of a day, when the losses come in this order.
@@ -73,7 +89,7 @@ pub spec fn recovered_by(layers: [Layer], losses: [Loss], day: Int) -> Int {
   last = losses.last() else return 0
   earlier = losses[..losses.size - 1]
   recovered_by(layers, earlier, day)
-    + layers.sum(layer => repaid_by(layer, used_by(layer, earlier), last, day))
+    + layers.sum(layer => repaid_by(layer, sliced_by(layer, earlier), last, day))
 }
 
 // Even between them, the reinsurers are never ahead of what the insurer has paid.
@@ -85,9 +101,9 @@ pub proof fn recoveries_never_run_ahead(plan: Plan, losses: [Loss], day: Int) {
     recoveries_never_run_ahead(plan, earlier, day)
     paid = paid_by(last.claims, day)
     prove every layer in plan.layers {
-      repaid_by(layer, used_by(layer, earlier), last, day) <= slice_of(layer, paid)
+      repaid_by(layer, sliced_by(layer, earlier), last, day) <= slice_of(layer, paid)
     } by {
-      insurer_pays_first(layer, used_by(layer, earlier), last, day)
+      insurer_pays_first(layer, sliced_by(layer, earlier), last, day)
     }
 
     slices_fit(plan, plan.layers.size, paid)

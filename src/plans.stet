@@ -40,7 +40,10 @@ pub type Tower { pub readonly covers: List<Cover> }
 
 pub fn Tower.new(plan: Plan) -> Tower {
   claim result.covers.size == plan.layers.size
-  claim every i, cover in result.covers { cover.layer == plan.layers[i] and cover.used == 0 }
+  claim every i, cover in result.covers {
+    cover.layer == plan.layers[i] and cover.deducted == 0 and cover.used == 0
+  }
+
   claim result.covers.sum(cover => cover.paid) == 0
 
   Tower { covers: plan.layers.map(layer => Cover.new(layer)) }
@@ -77,15 +80,17 @@ pub fn Tower.divide(edit self, loss: Amount) -> Split {
   split
 }
 
-// Says that the layer used as much of its slice of the loss as it had cover for, and paid its
-// share.
+// Says that the layer deducted what it still could from its slice of the loss, used as much of the
+// rest as it had cover for, and paid its share.
 spec fn took(before: Cover, loss: Amount, hit: Hit, after: Cover) -> Bool {
   layer = before.layer
   cover_left = layer.limit.units * (1 + layer.reinstatement_percents.size) - before.used.units
-  above_attachment = max(loss.units - layer.attachment.units, 0)
-  hit.used.units == min(above_attachment, min(layer.limit.units, cover_left))
+  slice = min(max(loss.units - layer.attachment.units, 0), layer.limit.units)
+  hit.deducted.units == min(slice, layer.yearly_deductible.units - before.deducted.units)
+    and hit.used.units == min(slice - hit.deducted.units, cover_left)
     and hit.paid.units == hit.used.units * layer.share_percent.units / 10_000
     and after.layer == layer
+    and after.deducted.units == before.deducted.units + hit.deducted.units
     and after.used.units == before.used.units + hit.used.units
     and after.paid.units == before.paid.units + hit.paid.units
 }

@@ -7,7 +7,7 @@ import ./layers { Cover, price_of }
 import ./ledger { Ledger }
 import ./losses { Loss, cents_in, paid_by }
 import ./money { Amount, Money }
-import ./owed { most_to_reinstate, paid_for, recovered_by, used_by, used_up_day }
+import ./owed { deducted_by, most_to_reinstate, paid_for, recovered_by, used_by, used_up_day }
 import ./plans { Plan, Split }
 import ./years { Source }
 
@@ -86,7 +86,8 @@ pub fn Year.play_watched(
   spec losses_met = losses.in_date_order(@sources, plan.hours_clause)
   claim result.used_up_on.size == plan.layers.size
   claim every i, layer in plan.layers {
-    result.covers[i].used.units == used_by(layer, losses_met)
+    result.covers[i].deducted.units == deducted_by(layer, losses_met)
+      and result.covers[i].used.units == used_by(layer, losses_met)
       and result.covers[i].paid.units == paid_for(layer, losses_met)
       and result.used_up_on[i] == used_up_day(layer, losses_met)
   }

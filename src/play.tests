@@ -51,6 +51,7 @@ data SampleLayer {
   premium: Cents,
   wait: Few,
   prices: List<Few>,
+  deductible: Cents?,
 }
 
 data ModelLoss { storm: Int, hour: Int, claims: List<SampleClaim> }
@@ -71,20 +72,25 @@ fn model_losses(claims: [SampleClaim], hours: Int) -> List<ModelLoss> {
 
 const model_days = 365
 
-data ModelLayer { paid: Int, charged: Int, used_up_on: Day? }
+data ModelLayer { deducted: Int, paid: Int, charged: Int, used_up_on: Day? }
 
 // Adds what the layer pays and charges to `by_day`.
 fn model_layer(layer: Layer, in_order: [ModelLoss], edit by_day: List<Int>) -> ModelLayer {
   limit = layer.limit.units
   prices = layer.reinstatement_percents.map(percent => layer.premium.units * percent.units / 10_000)
   var restored = List.filled(prices.size, 0), available = limit
-  var totals = ModelLayer { paid: 0, charged: 0, used_up_on: none }
+  var totals = ModelLayer { deducted: 0, paid: 0, charged: 0, used_up_on: none }
   for loss in in_order {
     var height = 0, used = 0
     for item in loss.claims.sorted_by(item => item.hour / 24 + item.delay) {
       for _ in 0..item.cents {
         height += 1
         if available == 0 or not (0 < height - layer.attachment.units <= limit) { continue }
+        if totals.deducted < layer.yearly_deductible.units {
+          totals.deducted += 1
+          continue
+        }
+
         used += 1
         share = layer.share_percent.units
         paid = used * share / 10_000 - (used - 1) * share / 10_000
@@ -117,6 +123,7 @@ fn sample_plan(samples: [SampleLayer], hours_clause: Int) -> Plan {
       premium: Money.units(sample.premium),
       share_percent: layers.Percent.units(10_000 - 3333 * sample.unplaced),
       recovery_days: sample.wait,
+      yearly_deductible: Money.units(sample.deductible else 0),
       reinstatement_percents: sample.prices.map(price => layers.Percent(50 * price)),
     })
 
@@ -160,6 +167,7 @@ test "a year matches the slow model" (
   for layer in plan.layers { expected.push(model_layer(layer, in_order, edit by_day)) }
 
   expect outcome.covers.map(cover => cover.paid.units) == expected.map(layer => layer.paid)
+  expect outcome.covers.map(cover => cover.deducted.units) == expected.map(layer => layer.deducted)
   expect outcome.used_up_on == expected.map(layer => layer.used_up_on)
   expect outcome.recovered.units == expected.sum(layer => layer.paid)
   expect outcome.reinstatements.units == expected.sum(layer => layer.charged)

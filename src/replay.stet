@@ -32,7 +32,7 @@ pub fn report(year: Year, plan: Plan) -> Text {
   if small_count > 0 {
     split = Split {
       kept: small_total,
-      hits: List.filled(plan.layers.size, Hit { used: 0, paid: 0 }),
+      hits: List.filled(plan.layers.size, Hit { deducted: 0, used: 0, paid: 0 }),
     }
 
     entries.push(Entry { date: "", name: "Other claims", claims: small_count, split })
@@ -86,16 +86,24 @@ fn loss_table(entries: [Entry], outcome: Outcome) -> Text {
 }
 
 fn layer_table(outcome: Outcome) -> Text {
-  var rows: List<List<Text>> = [["Layer", "Limit", "Used", "Restored", "Price", "Used up on"]]
+  var rows: List<List<Text>> = [
+    ["Layer", "Limit", "Deducted", "Used", "Restored", "Price", "Used up on"],
+  ]
   for i, cover in outcome.covers {
     rows.push([
       cover.layer.name,
       exact(cover.layer.limit),
+      exact(cover.deducted),
       exact(cover.used),
       exact(cover.restored()),
       exact(cover.layer.reinstatement_cost(cover.used)),
       outcome.used_up_on[i].map(day => day_text(day)) else "-",
     ])
+  }
+
+  if outcome.covers.all(cover => cover.layer.yearly_deductible == 0) {
+    column = rows[0].find("Deducted") else panic("it's one of the headings")
+    for edit row in rows { _ = row.remove(column) }
   }
 
   table_of(rows, text_columns: 1)

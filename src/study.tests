@@ -27,6 +27,7 @@ test "a study has the defaults that README.md gives" {
   expect brief.plans[1].hours_clause == 72 and brief.plans[1].layers[0].share_percent == 100
   high = brief.plans[1].layers[1]
   expect high.recovery_days == 0 and high.reinstatement_percents.is_empty()
+  expect high.yearly_deductible == 0
 }
 
 test "a mistake in a study is refused, with its place" {
@@ -46,6 +47,8 @@ test "a mistake in a study is refused, with its place" {
     == `"plans[1]": the layers' premiums are too large to count`
   expect refusal(`"share_percent": 80`, `"share_percent": 101`)
     == `"plans[1].layers[1].share_percent": must be more than 0 and at most 100`
+  expect refusal(`"share_percent": 80`, `"yearly_deductible": -0.01`)
+    == `"plans[1].layers[1].yearly_deductible": must be 0 to 1000000000000000`
   expect refusal(`"30 Nov"`, `"31 Nov"`)
     == `"perils[0].season.to": must be a date such as 14 Sep, in a year of 365 days`
   expect refusal(`"mean": 200`, `"mean": 0`)

@@ -60,6 +60,18 @@ test "a year is short by 31 December even if its low point comes later" {
   expect kinds_of_short([(5, 51), (400, 100)]) == (1, 1, 1)
 }
 
+test "a year in which a layer only deducts isn't a hit" {
+  insurer = Insurer { opening_funds: 100, yearly_income: 0 }
+  layer = Layer { name: "Run", attachment: 30, limit: 100, premium: 0, yearly_deductible: 20 }
+  plan = Plan { name: "Plan", layers: [layer] }
+  amount: Amount = each(50, 50.01)
+  claims: List<Claim> = [Claim { minute: 0, amount, paid_on: 0 }]
+  year = Year.new(insurer, [Source { name: "Fire", kind: :unrelated, claims }])
+  var summary = Summary { plan, layers: [LayerSummary {}] }
+  summary.add(insurer, 1, year.play(plan))
+  expect summary.layers[0].years_hit == if amount == 50 { 0 } else { 1 }
+}
+
 // The rival's short years come first, and overlap the plan's by `both`.
 fn is_close(only_rival: Size, only_this: Size, both: Size) -> Bool {
   var rival = BitSet.new(), this = BitSet.new()

@@ -4,7 +4,7 @@ import ./funds { Flow, net, net_by_day, net_through }
 import ./layers { Hit, Layer }
 import ./losses { Loss, cents_in, paid_by }
 import ./money { Amount, Money, fraction_of }
-import ./owed { cover_for, due_for, repaid_by }
+import ./owed { cover_for, due_for, is_for, repaid_by }
 import ./years { Claim, Source }
 
 // The flows that are the same under every plan. Income arrives evenly through the year.
@@ -47,7 +47,7 @@ fn payments(claims: [Claim]) -> List<Flow> {
 // If the loss finishes the deductible, its earliest payments in the layer are the deducted ones.
 pub fn recoveries(layer: Layer, used_before: Amount, loss: Loss, hit: Hit) -> List<Flow> {
   require hit.deducted + hit.used <= layer.slice(loss.amount), hit.paid == layer.share_of(hit.used)
-  proved require hit.used > 0 and (hit.deducted == 0 or used_before == 0)
+  proved require is_for(layer, loss) and hit.used > 0 and (hit.deducted == 0 or used_before == 0)
 
   // The loss used cover, so every earlier slice either was deducted or used cover too.
   spec sliced_before = layer.yearly_deductible.units - hit.deducted.units + used_before.units

@@ -4,7 +4,7 @@ import ./losses { in_date_order }
 
 fn storm(payments_by_day: [(Day, Amount)]) -> List<Source> {
   claims = payments_by_day.map(((paid_on, amount)) => Claim { minute: 0, amount, paid_on })
-  [Source { name: "gale", kind: :storm, claims }]
+  [Source { name: "gale", peril: "gale", kind: :storm, claims }]
 }
 
 // Returns what comes back for a storm, after an earlier loss of the given size.

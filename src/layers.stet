@@ -1,6 +1,7 @@
 // One reinsurance layer: its terms, and how a year's losses use it up.
 import json { Json }
 import ./calendar { Days }
+import ./losses { Loss }
 import ./money { Amount, Money, fraction_of, max_amount }
 import ./names { Name }
 
@@ -8,9 +9,12 @@ pub type Percent = Decimal(2)
 pub type Share = Percent where 0 < it <= 100
 pub type Price = Percent where it >= 0
 pub type Limit = Money where 0 < it <= max_amount
+pub type PerilNames = Set<Name> where it.size > 0, "must name at least one peril"
 
 pub data Layer {
   name: Name,
+  perils: PerilNames? = none,  // Without this, the layer covers every peril.
+
   attachment: Amount,  // The layer covers the part of a loss that's above this,
   limit: Limit,        // up to this much.
   premium: Amount,
@@ -26,7 +30,12 @@ pub data Layer {
     premium_with_reinstatements(premium, reinstatement_percents) is not none,
     "the premium and its reinstatements are too large to count"
 
-pub Layer is Json
+pub Layer is Json { null_is_none = false }
+
+pub fn Layer.applies_to(self, loss: Loss) -> Bool {
+  names = @perils else return true
+  names.has(loss.peril)
+}
 
 // The part of a loss that lies within the layer.
 pub fn Layer.slice(self, loss: Amount) -> Amount { min(max(loss - @attachment, 0), @limit) }
@@ -179,7 +188,10 @@ pub type Cover {
   claim @used.units <= @layer.limit.units * (1 + @layer.reinstatement_percents.size)
 
 pub fn Cover.new(layer: Layer) -> Cover {
-  claim result.layer == layer and result.deducted == 0 and result.used == 0 and result.paid == 0
+  claim identical(result.layer, layer)
+    and result.deducted == 0
+    and result.used == 0
+    and result.paid == 0
 
   Cover { layer, deducted: 0, used: 0, paid: 0 }
 }
@@ -213,7 +225,7 @@ pub fn Cover.absorb(edit self, loss: Amount) -> Hit {
   claim result.paid.units == result.used.units * @layer.share_percent.units / 10_000
   claim result.paid <= result.used <= @layer.limit
   claim @used == old @used + result.used and @paid == old @paid + result.paid
-  claim @deducted == old @deducted + result.deducted and @layer == old @layer
+  claim @deducted == old @deducted + result.deducted and identical(@layer, old @layer)
 
   slice = @layer.slice(loss)
   deducted: Amount = min(slice, @layer.yearly_deductible - @deducted)

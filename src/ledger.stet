@@ -22,7 +22,7 @@ pub type Ledger {
   // Each layer has paid all that it owes, to the earliest losses first, until its cover was gone.
   claim @tower.covers.size == @layers.size and @used_up_on.size == @layers.size
   claim every i, layer in @layers {
-    @tower.covers[i].layer == layer
+    identical(@tower.covers[i].layer, layer)
       and @tower.covers[i].deducted.units == deducted_by(layer, @met)
       and @tower.covers[i].used.units == used_by(layer, @met)
       and @tower.covers[i].paid.units == paid_for(layer, @met)
@@ -34,7 +34,7 @@ pub type Ledger {
   claim every day: Day { net_through(@flows, day) == recovered_by(@layers, @met, day) }
 
 pub fn Ledger.new(plan: Plan) -> Ledger {
-  claim result.layers == plan.layers and result.met.is_empty() and result.recovered == 0
+  claim identical(result.layers, plan.layers) and result.met.is_empty() and result.recovered == 0
 
   Ledger {
     tower: Tower.new(plan),
@@ -45,14 +45,14 @@ pub fn Ledger.new(plan: Plan) -> Ledger {
 
 // Divides the next loss, and records what each layer pays and charges for it.
 pub fn Ledger.settle(edit self, loss: Loss) -> Split {
-  claim @layers == old @layers and @met == old @met + [loss]
+  claim identical(@layers, old @layers) and @met == old @met + [loss]
   claim result.kept >= 0 and @recovered == old @recovered + loss.amount - result.kept
 
   spec earlier = @met
   spec so_far = earlier + [loss]
-  split = @tower.divide(loss.amount)
+  split = @tower.divide(loss)
   prove every j, layer in @layers {
-    @tower.covers[j].layer == layer
+    identical(@tower.covers[j].layer, layer)
       and @tower.covers[j].deducted.units == deducted_by(layer, so_far)
       and @tower.covers[j].used.units == used_by(layer, so_far)
       and @tower.covers[j].paid.units == paid_for(layer, so_far)

@@ -9,6 +9,7 @@ pub type Hours = Int where 1 <= it <= 365 * 24
 // A stretch of one storm, or one unrelated claim. It's dated by its first claim.
 pub type Loss {
   pub readonly name: Str,
+  pub readonly peril: Str,
   pub readonly kind: Kind,
   pub readonly minute: Minute,
   pub readonly amount: Amount,
@@ -89,6 +90,7 @@ pub fn in_date_order(sources: [Source], hours: Hours) -> List<Loss> {
       amount = claims.sum(item => item.amount)
       losses.push(Loss {
         name: source.name,
+        peril: source.peril,
         kind: source.kind,
         minute: claims[0].minute,
         amount,
@@ -154,7 +156,10 @@ spec fn obeys_hours_clause(loss: Loss, hours: Int) -> Bool {
 }
 
 spec fn is_from(loss: Loss, sources: [Source]) -> Bool {
-  sources.get(loss.source) is some(source) and loss.name == source.name and loss.kind == source.kind
+  sources.get(loss.source) is some(source)
+    and loss.name == source.name
+    and loss.peril == source.peril
+    and loss.kind == source.kind
 }
 
 // How often the claim appears in the losses of the source that's at this position.

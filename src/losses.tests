@@ -2,7 +2,12 @@ import ./years { Kind }
 
 // Each claim is for 1, so a loss's amount is the number of its claims.
 fn source(name: Str, kind: Kind, minutes: [Minute]) -> Source {
-  Source { name, kind, claims: minutes.map(minute => Claim { minute, amount: 1, paid_on: 0 }) }
+  Source {
+    name,
+    peril: name,
+    kind,
+    claims: minutes.map(minute => Claim { minute, amount: 1, paid_on: 0 }),
+  }
 }
 
 fn described(sources: [Source], hours: Hours) -> List<Text> {

@@ -448,3 +448,84 @@ test "a layer waits for its deductible, and replay shows what was deducted" with
     """
   expect_output(text, "replay study.json 1", expected)
 }
+
+test "layers for different perils stand side by side" with scenarios {
+  text = `
+    {"seed": 89, "years": 1, "insurer": {"opening_funds": 400, "yearly_income": 365},
+     "perils": [
+       {"name": "Gale", "per_year": 1, "storm": {"claims": {"kind": "fixed", "value": 3},
+        "hours": {"kind": "fixed", "value": 10}}, "size": {"kind": "fixed", "value": 40},
+        "delay_days": {"kind": "fixed", "value": 10}},
+       {"name": "Fire", "per_year": 2, "size": {"kind": "fixed", "value": 90},
+        "delay_days": {"kind": "fixed", "value": 10}},
+       {"name": "Theft", "per_year": 1, "size": {"kind": "fixed", "value": 70},
+        "delay_days": {"kind": "fixed", "value": 10}}],
+     "plans": [
+       {"name": "Side by side", "layers": [
+         {"name": "Wind", "perils": ["Gale"], "attachment": 50, "limit": 100, "premium": 20},
+         {"name": "Blaze", "perils": ["Fire"], "attachment": 20, "limit": 60, "premium": 15},
+         {"name": "Both", "perils": ["Fire", "Gale"], "attachment": 150, "limit": 50, "premium": 5}]}]}
+    `
+  expected = """
+    == Year 1 from seed 89, under Side by side ==
+
+    Date    Loss          Claims  Amount  Insurer keeps   Wind           Blaze  Both
+    22 Aug  Gale 1             3  120.00          50.00  70.00               -     -
+    28 Aug  Fire               1   90.00          30.00      -  used up: 60.00     -
+    15 Nov  Fire               1   90.00          90.00      -               -     -
+            Other claims       1   70.00          70.00      -               -     -
+            Total              6  370.00         240.00  70.00           60.00  0.00
+
+    Layer   Limit   Used  Restored  Price  Used up on
+    Wind   100.00  70.00      0.00   0.00           -
+    Blaze   60.00  60.00      0.00   0.00      28 Aug
+    Both    50.00   0.00      0.00   0.00           -
+
+    Opening funds    400.00
+    Income           365.00
+    Claims          -370.00
+    Premium          -40.00
+    Reinstatements     0.00
+    Recovered        130.00
+    Closing funds    485.00
+
+    Funds are lowest on 1 Jan, at 361.00. They never run short.
+
+    Lowest funds in each month
+    Jan  361.00  |#############################
+    Feb  392.00  |################################
+    Mar  420.00  |##################################
+    Apr  451.00  |####################################
+    May  481.00  |#######################################
+    Jun  457.00  |#####################################
+    Jul  472.00  |######################################
+    Aug  503.00  |########################################
+    Sep  460.00  |#####################################
+    Oct  484.00  |#######################################
+    Nov  449.00  |####################################
+    Dec  455.00  |#####################################
+
+    """
+  expect_output(text, "replay study.json 1", expected)
+}
+
+test "a misspelled peril is refused by name" with scenarios {
+  text = `
+    {"insurer": {"opening_funds": 100, "yearly_income": 100},
+     "perils": [
+       {"name": "Hurricane", "per_year": 1, "size": {"kind": "fixed", "value": 10},
+        "delay_days": {"kind": "fixed", "value": 0}},
+       {"name": "Fire", "per_year": 1, "size": {"kind": "fixed", "value": 10},
+        "delay_days": {"kind": "fixed", "value": 0}}],
+     "plans": [
+       {"name": "Typo", "layers": [
+         {"name": "Cat", "perils": ["Fire", "Huricane"], "attachment": 5, "limit": 10,
+          "premium": 1}]}]}
+    `
+  with_study(text, () => {
+    expect run_command("compare study.json") == CommandResult {
+      exit_code: 2,
+      stderr: "stormyears: study.json: \"plans[0].layers[0].perils\": no peril is named Huricane\n",
+    }
+  })
+}

@@ -5,6 +5,32 @@ import ./layers { Layer, price_is_within_terms, price_of, price_only_rises }
 import ./losses { Loss, paid_by }
 import ./plans { Plan }
 
+pub spec fn is_for(layer: Layer, loss: Loss) -> Bool {
+  if layer.perils is some(names) { names.has(loss.peril) } else { true }
+}
+
+// A layer sees nothing of a loss that it isn't for.
+pub spec fn seen_by(layer: Layer, loss: Loss, cents: Int) -> Int {
+  if is_for(layer, loss) { cents } else { 0 }
+}
+
+pub spec fn share_a_peril(a: Layer, b: Layer) -> Bool {
+  names = a.perils else return true
+  others = b.perils else return true
+  any name in names { others.has(name) }
+}
+
+// Any two layers that could meet the same loss are listed from the lowest up, and don't overlap.
+pub spec fn never_overlap(layers: [Layer]) -> Bool {
+  every j in 0..layers.size {
+    every i in 0..j {
+      if share_a_peril(layers[i], layers[j]) {
+        layers[i].attachment.units + layers[i].limit.units <= layers[j].attachment.units
+      }
+    }
+  }
+}
+
 // The part of a loss of this size that lies within the layer.
 pub spec fn slice_of(layer: Layer, cents: Int) -> Int {
   min(max(cents - layer.attachment.units, 0), layer.limit.units)
@@ -17,7 +43,7 @@ pub spec fn yearly_cover(layer: Layer) -> Int {
 pub spec fn sliced_by(layer: Layer, losses: [Loss]) -> Int {
   claim result >= 0
 
-  losses.sum(loss => slice_of(layer, loss.amount.units))
+  losses.sum(loss => slice_of(layer, seen_by(layer, loss, loss.amount.units)))
 }
 
 // The insurer keeps the first of the year's slices, up to the deductible.
@@ -45,8 +71,13 @@ pub spec fn share_of(layer: Layer, used: Int) -> Int { used * layer.share_percen
 pub spec fn paid_for(layer: Layer, losses: [Loss]) -> Int {
   last = losses.last() else return 0
   earlier = losses[..losses.size - 1]
-  paid_for(layer, earlier)
-    + share_of(layer, cover_for(layer, sliced_by(layer, earlier), last.amount.units))
+  paid_for(layer, earlier) + paid_on(layer, earlier, last)
+}
+
+// What it pays for one loss that comes after these.
+pub spec fn paid_on(layer: Layer, earlier: [Loss], loss: Loss) -> Int {
+  cents = seen_by(layer, loss, loss.amount.units)
+  share_of(layer, cover_for(layer, sliced_by(layer, earlier), cents))
 }
 
 // The day of the loss that takes the last of the year's cover, if one does.
@@ -64,7 +95,11 @@ pub spec fn used_up_day(layer: Layer, losses: [Loss]) -> Int? {
 // What a reinsurer has sent for one loss by the end of a day, less the price of reinstatement. It
 // answers to what the insurer had paid `recovery_days` before.
 pub spec fn repaid_by(layer: Layer, sliced_before: Int, loss: Loss, day: Int) -> Int {
-  due_for(layer, sliced_before, paid_by(loss.claims, day - layer.recovery_days))
+  due_for(
+    layer,
+    sliced_before,
+    seen_by(layer, loss, paid_by(loss.claims, day - layer.recovery_days)),
+  )
 }
 
 // The same, once the insurer has paid this many cents of the loss.
@@ -77,10 +112,14 @@ pub spec fn due_for(layer: Layer, sliced_before: Int, cents: Int) -> Int {
 // A reinsurer never pays before the insurer has, or before its `recovery_days` have passed.
 pub proof fn insurer_pays_first(layer: Layer, sliced_before: Int, loss: Loss, day: Int) {
   claim repaid_by(layer, sliced_before, loss, day)
-    <= slice_of(layer, paid_by(loss.claims, day - layer.recovery_days))
+    <= slice_of(layer, seen_by(layer, loss, paid_by(loss.claims, day - layer.recovery_days)))
 
   used_before = used_after(layer, sliced_before)
-  used = cover_for(layer, sliced_before, paid_by(loss.claims, day - layer.recovery_days))
+  used = cover_for(
+    layer,
+    sliced_before,
+    seen_by(layer, loss, paid_by(loss.claims, day - layer.recovery_days)),
+  )
   price_only_rises(layer, sliced_before, used_before + used)
 }
 
@@ -101,26 +140,28 @@ pub proof fn recoveries_never_run_ahead(plan: Plan, losses: [Loss], day: Int) {
     recoveries_never_run_ahead(plan, earlier, day)
     paid = paid_by(last.claims, day)
     prove every layer in plan.layers {
-      repaid_by(layer, sliced_by(layer, earlier), last, day) <= slice_of(layer, paid)
+      repaid_by(layer, sliced_by(layer, earlier), last, day)
+        <= slice_of(layer, seen_by(layer, last, paid))
     } by {
       insurer_pays_first(layer, sliced_by(layer, earlier), last, day)
     }
 
-    slices_fit(plan, plan.layers.size, paid)
+    slices_fit(plan, plan.layers.size, last, paid)
   }
 }
 
-// Layers don't overlap, so the slices of the lowest `count` fit in the loss, and below their top.
-proof fn slices_fit(plan: Plan, count: Int, cents: Int) {
+// The layers that meet a loss don't overlap. So the slices of the first `count` fit in the loss,
+// and below any later layer that meets it.
+proof fn slices_fit(plan: Plan, count: Int, loss: Loss, cents: Int) {
   require 0 <= count <= plan.layers.size, cents >= 0
 
-  spec total = plan.layers[..count].sum(layer => slice_of(layer, cents))
+  spec total = plan.layers[..count].sum(layer => slice_of(layer, seen_by(layer, loss, cents)))
   claim total <= cents
-  claim if count > 0 {
-    total <= plan.layers[count - 1].attachment.units + plan.layers[count - 1].limit.units
+  claim every j in count..plan.layers.size {
+    if is_for(plan.layers[j], loss) { total <= plan.layers[j].attachment.units }
   }
 
-  if count > 0 { slices_fit(plan, count - 1, cents) }
+  if count > 0 { slices_fit(plan, count - 1, loss, cents) }
 }
 
 // The most that a plan's terms allow its reinstatements to cost, in ten-thousandths of a cent.

@@ -1,21 +1,39 @@
 // A cover plan, and how it divides each loss between the insurer and its reinsurers.
 import json { Json }
 import ./layers { Cover, Hit, Layer }
-import ./losses { Hours }
+import ./losses { Hours, Loss }
 import ./money { Amount, Money, max_amount }
 import ./names { Name, are_distinct }
+import ./owed { never_overlap, seen_by }
 
 pub data Plan { name: Name, layers: List<Layer>, hours_clause: Hours = 72 }
-  where is_stacked(layers), "each layer must attach at or above the top of the one before it",
+  where is_stacked(layers),
+    "each layer must attach at or above the top of the one before it, for each peril that it covers",
     has_countable_cost(layers), "the layers' premiums are too large to count",
     are_distinct(layers, layer => layer.name), "two layers have the same name"
 
 pub Plan is Json
 
+// This keeps the top so far for each peril, since there may be too many layers to try every pair.
 fn is_stacked(layers: [Layer]) -> Bool {
-  every i in 1..layers.size {
-    layers[i - 1].attachment + layers[i - 1].limit <= layers[i].attachment
+  claim result == never_overlap(layers)
+
+  var top_by_peril = Map<Name, Money>(), top_for_all: Money = 0, highest: Money = 0
+  for layer in layers {
+    top = layer.attachment + layer.limit
+    if layer.perils is some(names) {
+      if layer.attachment < top_for_all { return false }
+      if names.any(name => layer.attachment < (top_by_peril.get(name) else 0)) { return false }
+      for name in names { top_by_peril[name] = top }
+    } else {
+      if layer.attachment < highest { return false }
+      top_for_all = top
+    }
+
+    highest = max(highest, top)
   }
+
+  true
 }
 
 fn has_countable_cost(layers: [Layer]) -> Bool {
@@ -32,16 +50,14 @@ pub fn Plan.premium(self) -> Amount { @layers.sum(layer => layer.premium) }
 // Who pays for one loss. There's a hit for each layer of the plan, even if it's for nothing.
 pub data Split { kept: Money, hits: List<Hit> }
 
-// A plan's layers partway through a year, from the lowest to the highest.
+// A plan's layers partway through a year, in the plan's order.
 pub type Tower { pub readonly covers: List<Cover> }
-  claim every i in 1..@covers.size {
-    @covers[i - 1].layer.attachment + @covers[i - 1].layer.limit <= @covers[i].layer.attachment
-  }
+  claim never_overlap(@covers.map(cover => cover.layer))
 
 pub fn Tower.new(plan: Plan) -> Tower {
   claim result.covers.size == plan.layers.size
   claim every i, cover in result.covers {
-    cover.layer == plan.layers[i] and cover.deducted == 0 and cover.used == 0
+    identical(cover.layer, plan.layers[i]) and cover.deducted == 0 and cover.used == 0
   }
 
   claim result.covers.sum(cover => cover.paid) == 0
@@ -49,8 +65,8 @@ pub fn Tower.new(plan: Plan) -> Tower {
   Tower { covers: plan.layers.map(layer => Cover.new(layer)) }
 }
 
-pub fn Tower.divide(edit self, loss: Amount) -> Split {
-  claim result.kept + result.hits.sum(hit => hit.paid) == loss
+pub fn Tower.divide(edit self, loss: Loss) -> Split {
+  claim result.kept + result.hits.sum(hit => hit.paid) == loss.amount
 
   // The insurer never makes money from a loss, as it would if two layers paid for the same part.
   claim result.kept >= 0
@@ -59,20 +75,21 @@ pub fn Tower.divide(edit self, loss: Amount) -> Split {
   claim result.hits.size == @covers.size == (old @covers).size
   claim every i, hit in result.hits { took(old @covers[i], loss, hit, @covers[i]) }
   claim @covers.sum(cover => cover.paid)
-    == (old @covers).sum(cover => cover.paid) + loss - result.kept
+    == (old @covers).sum(cover => cover.paid) + loss.amount - result.kept
 
   spec before = @covers
-  var split = Split { kept: loss, hits: [] }
+  var split = Split { kept: loss.amount, hits: [] }
   for i in 0..@covers.size {
     invariant split.hits.size == i and @covers.size == before.size
-    invariant split.kept + split.hits.sum(hit => hit.paid) == loss
+    invariant split.kept + split.hits.sum(hit => hit.paid) == loss.amount
 
-    // The layers so far have paid no more than the top of the last, which the next starts above.
-    invariant if i > 0 {
-      loss - split.kept <= before[i - 1].layer.attachment + before[i - 1].layer.limit
+    // The layers so far have paid no more than the attachment of any that has yet to meet the loss.
+    invariant every j in i..before.size {
+      if before[j].layer.applies_to(loss) { loss.amount - split.kept <= before[j].layer.attachment }
     }
 
-    hit = @covers[i].absorb(loss)
+    seen: Amount = if @covers[i].layer.applies_to(loss) { loss.amount } else { 0 }
+    hit = @covers[i].absorb(seen)
     split.kept -= hit.paid
     split.hits.push(hit)
   }
@@ -82,14 +99,15 @@ pub fn Tower.divide(edit self, loss: Amount) -> Split {
 
 // Says that the layer deducted what it still could from its slice of the loss, used as much of the
 // rest as it had cover for, and paid its share.
-spec fn took(before: Cover, loss: Amount, hit: Hit, after: Cover) -> Bool {
+spec fn took(before: Cover, loss: Loss, hit: Hit, after: Cover) -> Bool {
   layer = before.layer
   cover_left = layer.limit.units * (1 + layer.reinstatement_percents.size) - before.used.units
-  slice = min(max(loss.units - layer.attachment.units, 0), layer.limit.units)
+  slice =
+    min(max(seen_by(layer, loss, loss.amount.units) - layer.attachment.units, 0), layer.limit.units)
   hit.deducted.units == min(slice, layer.yearly_deductible.units - before.deducted.units)
     and hit.used.units == min(slice - hit.deducted.units, cover_left)
     and hit.paid.units == hit.used.units * layer.share_percent.units / 10_000
-    and after.layer == layer
+    and identical(after.layer, layer)
     and after.deducted.units == before.deducted.units + hit.deducted.units
     and after.used.units == before.used.units + hit.used.units
     and after.paid.units == before.paid.units + hit.paid.units

@@ -147,7 +147,7 @@ pub fn Year.play_watched(
   var ledger = Ledger.new(plan), kept: Money = 0
   in_order = losses.in_date_order(@sources, plan.hours_clause)
   for done, loss in in_order {
-    invariant ledger.layers == plan.layers and ledger.met == in_order[..done]
+    invariant identical(ledger.layers, plan.layers) and ledger.met == in_order[..done]
     invariant kept >= 0
       and kept.units + ledger.recovered.units == in_order[..done].sum(l => l.amount.units)
 

@@ -1,9 +1,10 @@
 import ./layers { Layer }
 import ./years { Claim }
+import ./names
 
 fn storm_on(day: Day, amount: Amount) -> Source {
   claims: List<Claim> = [Claim { minute: day * 1440, amount, paid_on: day + 10 }]
-  Source { name: "storm", kind: :storm, claims }
+  Source { name: "storm", peril: "storm", kind: :storm, claims }
 }
 
 // The first storm costs 30 to keep and 20 to reinstate. The second finds the restored limit, and
@@ -41,7 +42,15 @@ type Few = Int where 0 <= it <= 3
 type Cents = Int where 0 <= it <= 60
 type Hour = Int where 0 <= it <= 100
 
+type SamplePeril = fire | gale | flood
+
 // Storm 0 stands for an unrelated claim.
+table peril_of(storm: Few) -> SamplePeril {
+  0     => :fire
+  1..=2 => :gale
+  3     => :flood
+}
+
 data SampleClaim { storm: Few, hour: Hour, cents: Cents, delay: Few }
 
 data SampleLayer {
@@ -52,9 +61,10 @@ data SampleLayer {
   wait: Few,
   prices: List<Few>,
   deductible: Cents?,
+  perils: List<SamplePeril>,  // None at all stands for every peril.
 }
 
-data ModelLoss { storm: Int, hour: Int, claims: List<SampleClaim> }
+data ModelLoss { storm: Few, hour: Int, claims: List<SampleClaim> }
 
 fn model_losses(claims: [SampleClaim], hours: Int) -> List<ModelLoss> {
   var found = List<ModelLoss>()
@@ -81,6 +91,7 @@ fn model_layer(layer: Layer, in_order: [ModelLoss], edit by_day: List<Int>) -> M
   var restored = List.filled(prices.size, 0), available = limit
   var totals = ModelLayer { deducted: 0, paid: 0, charged: 0, used_up_on: none }
   for loss in in_order {
+    if layer.perils is some(names) and not names.has(peril_of(loss.storm).name) { continue }
     var height = 0, used = 0
     for item in loss.claims.sorted_by(item => item.hour / 24 + item.delay) {
       for _ in 0..item.cents {
@@ -114,10 +125,13 @@ fn model_layer(layer: Layer, in_order: [ModelLoss], edit by_day: List<Int>) -> M
 }
 
 fn sample_plan(samples: [SampleLayer], hours_clause: Int) -> Plan {
-  var stack = List<Layer>(), top = 0
+  var stack = List<Layer>(), tops = [0; 3]
   for i, sample in samples {
+    covered = SamplePeril.all.filter(peril => sample.perils.is_empty() or sample.perils.has(peril))
+    top = covered.map(peril => tops[Int(peril)]).max() else panic("a layer covers some peril")
     stack.push(Layer {
       name: "layer {i}",
+      perils: layers.PerilNames.of(Set.of(sample.perils.map(peril => names.Name(peril.name)))),
       attachment: Money.units(top + sample.gap),
       limit: Money.units(sample.width + 1),
       premium: Money.units(sample.premium),
@@ -127,7 +141,7 @@ fn sample_plan(samples: [SampleLayer], hours_clause: Int) -> Plan {
       reinstatement_percents: sample.prices.map(price => layers.Percent(50 * price)),
     })
 
-    top += sample.gap + sample.width + 1
+    for peril in covered { tops[Int(peril)] = top + sample.gap + sample.width + 1 }
   }
 
   Plan { name: "sample", layers: stack, hours_clause }
@@ -136,6 +150,7 @@ fn sample_plan(samples: [SampleLayer], hours_clause: Int) -> Plan {
 fn sample_sources(claims: [SampleClaim]) -> List<Source> {
   List.filled_by(4, storm => Source {
     name: "{storm}",
+    peril: peril_of(storm).name,
     kind: if storm == 0 { :unrelated } else { :storm },
     claims: claims
       .filter(item => item.storm == storm)

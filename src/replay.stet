@@ -47,9 +47,11 @@ pub fn report(year: Year, plan: Plan) -> Text {
   sections.join("\n")
 }
 
-// A storm has a row of its own, and so does a claim that reaches a layer, even a used-up one.
+// A storm has a row of its own, and so does a claim that reaches a layer of its peril, even if
+// that layer deducts it or is used up.
 fn is_notable(loss: Loss, plan: Plan) -> Bool {
-  loss.kind == :storm or plan.layers.any(layer => layer.slice(loss.amount) > 0)
+  loss.kind == :storm
+    or plan.layers.any(layer => layer.applies_to(loss) and layer.slice(loss.amount) > 0)
 }
 
 fn loss_table(entries: [Entry], outcome: Outcome) -> Text {

@@ -19,9 +19,15 @@ test "a year is told loss by loss" {
   }
 
   year = Year.new(Insurer { opening_funds: 200, yearly_income: 0 }, [
-    Source { name: "Gale 1", kind: :storm, claims: [claim_on(31, 130), claim_on(34, 150)] },
+    Source {
+      name: "Gale 1",
+      peril: "Gale",
+      kind: :storm,
+      claims: [claim_on(31, 130), claim_on(34, 150)],
+    },
     Source {
       name: "Fire",
+      peril: "Fire",
       kind: :unrelated,
       claims: [claim_on(0, 10), claim_on(1, 30), claim_on(360, 40)],
     },
@@ -102,7 +108,7 @@ fn paying_after(recovery_days: Int) -> Plan {
 }
 
 test "funds that wait into the next year for a reinsurer are still low then" {
-  fire = Source { name: "Fire", kind: :unrelated, claims: [claim_on(354, 100)] }
+  fire = Source { name: "Fire", peril: "Fire", kind: :unrelated, claims: [claim_on(354, 100)] }
   year = Year.new(Insurer { opening_funds: 50, yearly_income: 0 }, [fire])
   expect chart_rows(report(year, paying_after(2)))[11..] == ["Dec -50.00", "Later -50.00"]
   expect chart_rows(report(year, paying_after(1)))[11..] == ["Dec -50.00", "Later 40.00"]
@@ -124,7 +130,7 @@ test "the chart and the low point agree with the funds on every day" (
     minimum_funds: Money(minimum),
   }
 
-  year = Year.new(insurer, [Source { name: "Fire", kind: :unrelated, claims }])
+  year = Year.new(insurer, [Source { name: "Fire", peril: "Fire", kind: :unrelated, claims }])
   text = report(year, paying_after(wait))
 
   last_payments = claims.map(item => item.paid_on + if item.amount > 10 { wait } else { 0 })

@@ -21,8 +21,29 @@ pub data Study {
 
 pub Study is Json
 
-// An unknown field is refused, since a misspelled term would silently change the cover.
-pub fn read(text: [u8]) -> Study { json.decode_strict<Study>(text, accepts_non_finite: false) }
+pub data UnknownPeril { plan: Size, layer: Size, name: Text }
+
+pub UnknownPeril is Shown {
+  fn text(self) -> Text {
+    "\"plans[{@plan}].layers[{@layer}].perils\": no peril is named {@name}"
+  }
+}
+
+// An unknown field or peril is refused, since a misspelled term would silently change the cover.
+pub fn read(text: [u8]) -> Study {
+  study = json.decode_strict<Study>(text, accepts_non_finite: false)
+  known = Set.of(study.perils.map(peril => peril.name))
+  for i, plan in study.plans {
+    for j, layer in plan.layers {
+      names = layer.perils else continue
+      for name in names {
+        if not known.has(name) { fail UnknownPeril { plan: i, layer: j, name } }
+      }
+    }
+  }
+
+  study
+}
 
 pub fn Study.year(self, number: YearNumber) -> Year {
   Year.new(@insurer, years.generate(@perils, @seed, number))

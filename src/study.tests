@@ -1,3 +1,4 @@
+import ./layers { Layer }
 import ./samples { small_study }
 
 const example: [u8] = embed "../examples/coast.json"
@@ -27,12 +28,12 @@ test "a study has the defaults that README.md gives" {
   expect brief.plans[1].hours_clause == 72 and brief.plans[1].layers[0].share_percent == 100
   high = brief.plans[1].layers[1]
   expect high.recovery_days == 0 and high.reinstatement_percents.is_empty()
-  expect high.yearly_deductible == 0
+  expect high.perils is none and high.yearly_deductible == 0
 }
 
 test "a mistake in a study is refused, with its place" {
   expect refusal(`"limit": 300`, `"limit": 300.01`)
-    == `"plans[1]": each layer must attach at or above the top of the one before it`
+    == `"plans[1]": each layer must attach at or above the top of the one before it, for each peril that it covers`
   expect refusal(`"limit": 300`, `"limit": 0`)
     == `"plans[1].layers[0].limit": must be more than 0 and at most 1000000000000000`
   expect refusal(`"limit": 300`, `"limit": 299.999`)
@@ -61,6 +62,28 @@ test "a mistake in a study is refused, with its place" {
   expect refusal(`"years": 300,`, `"years": 300`)
     == `must be JSON, but has a syntax error at line 4, column 3`
   expect refusal(`"recovery_days"`, `"recovery"`).ends_with("Did you mean recovery_days?")
+}
+
+test "a layer's perils have to be some of the study's, each named once" {
+  share = `"share_percent": 80`
+  expect refusal(share, `"perils": ["Leak", "Gale"]`) == "accepted"
+  expect refusal(share, `"perils": []`)
+    == `"plans[1].layers[1].perils": must name at least one peril`
+  expect refusal(share, `"perils": null`) == `"plans[1].layers[1].perils": is null`
+  expect refusal(share, `"perils": ["Leak", "Gale", "Leak"]`)
+    == `"plans[1].layers[1].perils[2]": appears twice`
+  expect refusal(share, `"perils": ["Leak", "Gale 1"]`)
+    == `"plans[1].layers[1].perils": no peril is named Gale 1`
+}
+
+test "a layer for one peril ignores another that has the name of one of its storms" {
+  lookalike = read(small_study.replace("Leak", "Gale 1"))
+  layer = Layer { name: "All", perils: Set.of(["Gale 1"]), attachment: 0, limit: 9999, premium: 0 }
+  year = lookalike.year(1)
+  (leaks, storm) = (year.sources.last() else never, year.sources[0])
+  expect leaks.name == storm.name and leaks.claims.size > 0
+  expect year.play(Plan { name: "Plan", layers: [layer] }).recovered
+    == leaks.claims.sum(item => item.amount)
 }
 
 test "a plan faces the same years whatever other plans there are" {

@@ -39,7 +39,7 @@ fn kinds_of_short(payments: [(Day, Amount)]) -> (Int, Int, Int) {
   layer = Layer { name: "Cat", attachment: 30, limit: 100, premium: 0, recovery_days: 10 }
   plan = Plan { name: "Plan", layers: [layer] }
   claims = payments.map(((paid_on, amount)) => Claim { minute: 0, amount, paid_on })
-  year = Year.new(insurer, [Source { name: "Fire", kind: :unrelated, claims }])
+  year = Year.new(insurer, [Source { name: "Fire", peril: "Fire", kind: :unrelated, claims }])
   var summary = Summary { plan, layers: [LayerSummary {}] }
   summary.add(insurer, 1, year.play(plan))
   (summary.years_short(), summary.years_short_by_31_dec, summary.years_ending_short)
@@ -66,7 +66,7 @@ test "a year in which a layer only deducts isn't a hit" {
   plan = Plan { name: "Plan", layers: [layer] }
   amount: Amount = each(50, 50.01)
   claims: List<Claim> = [Claim { minute: 0, amount, paid_on: 0 }]
-  year = Year.new(insurer, [Source { name: "Fire", kind: :unrelated, claims }])
+  year = Year.new(insurer, [Source { name: "Fire", peril: "Fire", kind: :unrelated, claims }])
   var summary = Summary { plan, layers: [LayerSummary {}] }
   summary.add(insurer, 1, year.play(plan))
   expect summary.layers[0].years_hit == if amount == 50 { 0 } else { 1 }

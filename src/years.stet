@@ -36,7 +36,7 @@ pub type Kind = storm | unrelated
 
 // One storm's claims, or all the claims of a peril that has no storms. A claim is kept in just one
 // Source, which is why it can't belong to two storms.
-pub data Source { name: Text, kind: Kind, claims: List<Claim> }
+pub data Source { name: Text, peril: Text, kind: Kind, claims: List<Claim> }
   where every i in 1..claims.size { claims[i - 1].minute <= claims[i].minute }
 
 pub table Excess | message: Str {
@@ -67,7 +67,12 @@ pub fn generate(perils: [Peril], seed: Int, year: YearNumber) -> List<Source> {
 fn Peril.draw_sources(self, edit room: Room, edit rng: Rng) -> List<Source> {
   starts = @draw_starts(edit rng)
   shape = @storm else return [
-    Source { name: @name, kind: :unrelated, claims: @draw_claims(starts, edit room, edit rng) },
+    Source {
+      name: @name,
+      peril: @name,
+      kind: :unrelated,
+      claims: @draw_claims(starts, edit room, edit rng),
+    },
   ]
 
   var storms = List<Source>()
@@ -75,7 +80,7 @@ fn Peril.draw_sources(self, edit room: Room, edit rng: Rng) -> List<Source> {
     minutes = shape.draw_minutes(start, edit rng)
     if minutes.is_empty() { continue }
     claims = @draw_claims(minutes, edit room, edit rng)
-    storms.push(Source { name: "{@name} {storms.size + 1}", kind: :storm, claims })
+    storms.push(Source { name: "{@name} {storms.size + 1}", peril: @name, kind: :storm, claims })
   }
 
   storms

@@ -14,6 +14,7 @@ pub type PerilNames = Set<Name> where it.size > 0, "must name at least one peril
 pub data Layer {
   name: Name,
   perils: PerilNames? = none,  // Without this, the layer covers every peril.
+  per_claim: Bool = false,     // It meets each claim by itself, before the per-loss layers.
 
   attachment: Amount,  // The layer covers the part of a loss that's above this,
   limit: Limit,        // up to this much.
@@ -33,6 +34,7 @@ pub data Layer {
 pub Layer is Json { null_is_none = false }
 
 pub fn Layer.applies_to(self, loss: Loss) -> Bool {
+  if @per_claim != loss.per_claim { return false }
   names = @perils else return true
   names.has(loss.peril)
 }
@@ -170,6 +172,7 @@ pub data Hit {
   deducted: Amount,  // This much of its slice went to the yearly deductible.
   used: Amount,      // This is the cover that it used, before the reinsurer's share is taken.
   paid: Amount,
+  is_last: Bool,  // It took the last of the year's cover.
 }
 
 // A layer partway through a year.
@@ -224,6 +227,7 @@ pub fn Cover.absorb(edit self, loss: Amount) -> Hit {
   claim result.used == min(whole_slice - result.deducted, (old self).available())
   claim result.paid.units == result.used.units * @layer.share_percent.units / 10_000
   claim result.paid <= result.used <= @layer.limit
+  claim result.is_last == (result.used > 0 and @is_used_up())
   claim @used == old @used + result.used and @paid == old @paid + result.paid
   claim @deducted == old @deducted + result.deducted and identical(@layer, old @layer)
 
@@ -234,5 +238,5 @@ pub fn Cover.absorb(edit self, loss: Amount) -> Hit {
   @deducted += deducted
   @used += used
   @paid += paid
-  Hit { deducted, used, paid }
+  Hit { deducted, used, paid, is_last: used > 0 and @is_used_up() }
 }

@@ -89,7 +89,7 @@ pub fn Ledger.settle(edit self, loss: Loss) -> Split {
     @recovered += hit.paid
     @reinstatements += cover.layer.cost_to_restore(used_before, hit.used)
     @flows += cash.recoveries(cover.layer, used_before, loss, hit)
-    if cover.is_used_up() { @used_up_on[i] = day_of(loss.minute) }
+    if hit.is_last { @used_up_on[i] = day_of(loss.minute) }
   }
 
   @met = proof_only(so_far)

@@ -6,7 +6,8 @@ import ./years { Claim, Kind, Source }
 // The hours clause: how long a stretch of one storm may count as a single loss.
 pub type Hours = Int where 1 <= it <= 365 * 24
 
-// A stretch of one storm, or one unrelated claim. It's dated by its first claim.
+// A stretch of one storm, or one unrelated claim. It's dated by its first claim. To a per-claim
+// layer, every claim is a loss by itself.
 pub type Loss {
   pub readonly name: Str,
   pub readonly peril: Str,
@@ -14,7 +15,9 @@ pub type Loss {
   pub readonly minute: Minute,
   pub readonly amount: Amount,
   pub readonly claims: [Claim],
-  pub readonly source: Size,  // Where its source is among the year's.
+  pub readonly source: Size,     // Where its source is among the year's.
+  pub readonly start: Size,      // Where its first claim is among that source's.
+  pub readonly per_claim: Bool,  // Which kind of layer it's for.
 }
   claim @amount.units == cents_in(@claims)
 
@@ -31,7 +34,7 @@ pub fn in_date_order(sources: [Source], hours: Hours) -> List<Loss> {
       == sources.sum(source => paid_by(source.claims, day))
   }
 
-  claim every loss in result { obeys_hours_clause(loss, hours) }
+  claim every loss in result { obeys_hours_clause(loss, hours) and not loss.per_claim }
 
   // Each loss is of one source, and a source's losses hold each of its claims exactly once.
   claim every loss in result { is_from(loss, sources) }
@@ -67,6 +70,7 @@ pub fn in_date_order(sources: [Source], hours: Hours) -> List<Loss> {
     spec earlier = losses.sum(loss => loss.amount.units)
     spec before = losses
     windows = cut_into_windows(source.claims, minutes)
+    var start: Size = 0
     for i, claims in windows {
       invariant losses.sum(loss => loss.amount.units)
         == earlier + cents_in(windows[..i].flat_map(w => w))
@@ -96,12 +100,66 @@ pub fn in_date_order(sources: [Source], hours: Hours) -> List<Loss> {
         amount,
         claims,
         source: at,
+        start,
+        per_claim: false,
       })
+
+      start += claims.size
     }
   }
 
   losses.sort_by(loss => (loss.minute, loss.source))
   losses
+}
+
+// Returns each claim by itself, in date order. Those of the same minute are in the order that the
+// sources list them.
+pub fn each_claim(sources: [Source]) -> List<Loss> {
+  claim every single in result { is_one_claim(single, sources) }
+  claim every at, source in sources {
+    every start in 0..source.claims.size {
+      any single in result { single.source == at and single.start == start }
+    }
+  }
+
+  claim every j in 0..result.size {
+    every i in 0..j {
+      result[i].minute < result[j].minute
+        or (result[i].minute == result[j].minute and is_listed_before(result[i], result[j]))
+    }
+  }
+
+  var singles = List<Loss>()
+  for at, source in sources {
+    for start, item in source.claims {
+      singles.push(Loss {
+        name: source.name,
+        peril: source.peril,
+        kind: source.kind,
+        minute: item.minute,
+        amount: item.amount,
+        claims: source.claims[start..start + 1],
+        source: at,
+        start,
+        per_claim: true,
+      })
+    }
+  }
+
+  singles.sort_by_int(single => single.minute)
+  singles
+}
+
+pub spec fn is_one_claim(single: Loss, sources: [Source]) -> Bool {
+  single.per_claim
+    and is_from(single, sources)
+    and sources[single.source].claims.get(single.start) is some(item)
+    and single.claims == [item]
+    and single.minute == item.minute
+}
+
+pub spec fn is_listed_before(a: Loss, b: Loss) -> Bool {
+  a.source < b.source or (a.source == b.source and a.start < b.start)
 }
 
 // Each window opens at the first claim that's not in an earlier one. A window of no minutes holds

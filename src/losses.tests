@@ -33,3 +33,9 @@ test "storms that overlap don't share claims, or take in unrelated ones" {
 test "a year with no claims has no losses" {
   expect described([source("fire", :unrelated, [])], 72).is_empty()
 }
+
+test "single claims go by their own minutes, with ties as they're listed" {
+  sources = [source("a", :storm, [10, 30, 30]), source("fire", :unrelated, [10, 20, 30])]
+  expect each_claim(sources).map(single => "{single.name} {single.start}")
+    == ["a 0", "fire 0", "fire 1", "a 1", "a 2", "fire 2"]
+}

@@ -529,3 +529,117 @@ test "a misspelled peril is refused by name" with scenarios {
     }
   })
 }
+
+test "a per-loss layer sees only what a per-claim layer leaves" with scenarios {
+  text = `
+    {"seed": 104, "years": 1, "insurer": {"opening_funds": 500, "yearly_income": 0},
+     "perils": [
+       {"name": "Gale", "per_year": 1, "season": {"from": "1 Feb", "to": "20 Feb"},
+        "storm": {"claims": {"kind": "fixed", "value": 4},
+        "hours": {"kind": "fixed", "value": 10}}, "size": {"kind": "fixed", "value": 100},
+        "delay_days": {"kind": "uniform", "min": 0, "max": 150}},
+       {"name": "Fire", "per_year": 2, "season": {"from": "1 Jan", "to": "20 Jan"},
+        "size": {"kind": "fixed", "value": 170}, "delay_days": {"kind": "fixed", "value": 5}}],
+     "plans": [
+       {"name": "Programme", "layers": [
+         {"name": "Cat", "attachment": 150, "limit": 300, "premium": 30},
+         {"name": "Risk", "per_claim": true, "attachment": 40, "limit": 80, "premium": 16,
+          "share_percent": 50, "reinstatement_percents": [0, 100], "recovery_days": 200}]}]}
+    `
+  expected = """
+    == Year 1 from seed 104, under Programme ==
+
+    Date    Loss    Claims  Amount  Insurer keeps     Cat            Risk
+    8 Jan   Fire         1  170.00         130.00       -           40.00
+    14 Feb  Gale 1       4  400.00         150.00  170.00  used up: 80.00
+            Total        5  570.00         280.00  170.00          120.00
+
+    Layer   Limit    Used  Restored  Price  Used up on
+    Cat    300.00  170.00      0.00   0.00           -
+    Risk    80.00  240.00    160.00  16.00      14 Feb
+
+    Opening funds    500.00
+    Income             0.00
+    Claims          -570.00
+    Premium          -46.00
+    Reinstatements   -16.00
+    Recovered        290.00
+    Closing funds    158.00
+
+    Funds are lowest on 11 Jul, at 54.00. They never run short.
+
+    Lowest funds in each month
+    Jan    284.00  |########################################
+    Feb    284.00  |########################################
+    Mar    184.00  |##########################
+    Apr    114.00  |#################
+    May    114.00  |#################
+    Jun     84.00  |############
+    Jul     54.00  |########
+    Aug     94.00  |##############
+    Sep     94.00  |##############
+    Oct     94.00  |##############
+    Nov     94.00  |##############
+    Dec    114.00  |#################
+    Later  114.00  |#################
+
+    """
+  expect_output(text, "replay study.json 1", expected)
+}
+
+test "claims take a per-claim layer's cover by their own dates" with scenarios {
+  text = `
+    {"seed": 149, "years": 1, "insurer": {"opening_funds": 700, "yearly_income": 0},
+     "perils": [
+       {"name": "Flood", "per_year": 1, "season": {"from": "1 Mar", "to": "5 Mar"},
+        "storm": {"claims": {"kind": "fixed", "value": 4},
+        "hours": {"kind": "fixed", "value": 480}}, "size": {"kind": "fixed", "value": 100},
+        "delay_days": {"kind": "fixed", "value": 30}},
+       {"name": "Fire", "per_year": 2, "season": {"from": "6 Mar", "to": "31 Mar"},
+        "size": {"kind": "fixed", "value": 90}, "delay_days": {"kind": "fixed", "value": 0}}],
+     "plans": [
+       {"name": "Each claim", "hours_clause": 504, "layers": [
+         {"name": "Risk", "per_claim": true, "attachment": 50, "limit": 50,
+          "yearly_deductible": 10, "premium": 20, "reinstatement_percents": [0, 0]},
+         {"name": "Single", "perils": ["Fire"], "attachment": 60, "limit": 100, "premium": 5}]}]}
+    `
+  expected = """
+    == Year 1 from seed 149, under Each claim ==
+
+    Date    Loss     Claims  Amount  Insurer keeps             Risk  Single
+    5 Mar   Flood 1       4  400.00         290.00  used up: 110.00       -
+    7 Mar   Fire          1   90.00          50.00            40.00       -
+    17 Mar  Fire          1   90.00          60.00                -   30.00
+            Total         6  580.00         400.00           150.00   30.00
+
+    Layer    Limit  Deducted    Used  Restored  Price  Used up on
+    Risk     50.00     10.00  150.00    100.00   0.00      15 Mar
+    Single  100.00      0.00   30.00      0.00   0.00           -
+
+    Opening funds    700.00
+    Income             0.00
+    Claims          -580.00
+    Premium          -25.00
+    Reinstatements     0.00
+    Recovered        180.00
+    Closing funds    275.00
+
+    Funds are lowest on 21 Apr, at 275.00. They never run short.
+
+    Lowest funds in each month
+    Jan  675.00  |########################################
+    Feb  675.00  |########################################
+    Mar  565.00  |##################################
+    Apr  275.00  |#################
+    May  275.00  |#################
+    Jun  275.00  |#################
+    Jul  275.00  |#################
+    Aug  275.00  |#################
+    Sep  275.00  |#################
+    Oct  275.00  |#################
+    Nov  275.00  |#################
+    Dec  275.00  |#################
+
+    """
+  expect_output(text, "replay study.json 1", expected)
+}

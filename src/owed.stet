@@ -6,7 +6,8 @@ import ./losses { Loss, paid_by }
 import ./plans { Plan }
 
 pub spec fn is_for(layer: Layer, loss: Loss) -> Bool {
-  if layer.perils is some(names) { names.has(loss.peril) } else { true }
+  layer.per_claim == loss.per_claim
+    and if layer.perils is some(names) { names.has(loss.peril) } else { true }
 }
 
 // A layer sees nothing of a loss that it isn't for.
@@ -24,7 +25,7 @@ pub spec fn share_a_peril(a: Layer, b: Layer) -> Bool {
 pub spec fn never_overlap(layers: [Layer]) -> Bool {
   every j in 0..layers.size {
     every i in 0..j {
-      if share_a_peril(layers[i], layers[j]) {
+      if layers[i].per_claim == layers[j].per_claim and share_a_peril(layers[i], layers[j]) {
         layers[i].attachment.units + layers[i].limit.units <= layers[j].attachment.units
       }
     }

@@ -8,18 +8,23 @@ import ./owed { never_overlap, seen_by }
 
 pub data Plan { name: Name, layers: List<Layer>, hours_clause: Hours = 72 }
   where is_stacked(layers),
-    "each layer must attach at or above the top of the one before it, for each peril that it covers",
+    "each layer must attach at or above the top of the one before it, among those of its kind (per claim or per loss) that share a peril",
     has_countable_cost(layers), "the layers' premiums are too large to count",
     are_distinct(layers, layer => layer.name), "two layers have the same name"
 
 pub Plan is Json
 
-// This keeps the top so far for each peril, since there may be too many layers to try every pair.
 fn is_stacked(layers: [Layer]) -> Bool {
   claim result == never_overlap(layers)
 
+  is_kind_stacked(layers, per_claim: false) and is_kind_stacked(layers, per_claim: true)
+}
+
+// This keeps the top so far for each peril, since there may be too many layers to try every pair.
+fn is_kind_stacked(layers: [Layer], per_claim: Bool) -> Bool {
   var top_by_peril = Map<Name, Money>(), top_for_all: Money = 0, highest: Money = 0
   for layer in layers {
+    if layer.per_claim != per_claim { continue }
     top = layer.attachment + layer.limit
     if layer.perils is some(names) {
       if layer.attachment < top_for_all { return false }
@@ -46,6 +51,8 @@ fn has_countable_cost(layers: [Layer]) -> Bool {
 }
 
 pub fn Plan.premium(self) -> Amount { @layers.sum(layer => layer.premium) }
+
+pub fn Plan.has_per_claim_layers(self) -> Bool { @layers.any(layer => layer.per_claim) }
 
 // Who pays for one loss. There's a hit for each layer of the plan, even if it's for nothing.
 pub data Split { kept: Money, hits: List<Hit> }
@@ -79,6 +86,7 @@ pub fn Tower.divide(edit self, loss: Loss) -> Split {
 
   spec before = @covers
   var split = Split { kept: loss.amount, hits: [] }
+  split.hits.reserve(@covers.size)
   for i in 0..@covers.size {
     invariant split.hits.size == i and @covers.size == before.size
     invariant split.kept + split.hits.sum(hit => hit.paid) == loss.amount
@@ -107,6 +115,7 @@ spec fn took(before: Cover, loss: Loss, hit: Hit, after: Cover) -> Bool {
   hit.deducted.units == min(slice, layer.yearly_deductible.units - before.deducted.units)
     and hit.used.units == min(slice - hit.deducted.units, cover_left)
     and hit.paid.units == hit.used.units * layer.share_percent.units / 10_000
+    and hit.is_last == (0 < hit.used.units == cover_left)
     and identical(after.layer, layer)
     and after.deducted.units == before.deducted.units + hit.deducted.units
     and after.used.units == before.used.units + hit.used.units

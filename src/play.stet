@@ -4,10 +4,10 @@ import ./calendar { Day }
 import ./cash { earned_by }
 import ./funds { Balance, Course, Flow, net, net_through }
 import ./layers { Cover, price_of }
-import ./ledger { Ledger }
 import ./losses { Loss, cents_in, paid_by }
 import ./money { Amount, Money }
 import ./owed { deducted_by, most_to_reinstate, paid_for, recovered_by, used_by, used_up_day }
+import ./per_claim
 import ./plans { Plan, Split }
 import ./years { Source }
 
@@ -65,8 +65,8 @@ pub fn Year.play(self, plan: Plan) -> Outcome {
   @play_watched(plan, (_, _) => {}, _ => {})
 }
 
-// Passes on each loss as it's divided, and then each day's funds, both in date order. An Outcome
-// doesn't keep these, since a run holds many Outcomes at once.
+// Passes on each loss as the per-loss layers see and divide it, and then each day's funds, both in
+// date order. An Outcome doesn't keep these, since a run holds many Outcomes at once.
 pub fn Year.play_watched(
   self,
   plan: Plan,
@@ -83,23 +83,28 @@ pub fn Year.play_watched(
   claim every i, cover in result.covers { cover.layer == plan.layers[i] }
 
   // Each layer pays all that it owes, to the earliest losses first, until its cover is gone.
-  spec losses_met = losses.in_date_order(@sources, plan.hours_clause)
+  spec claims_met = losses.each_claim(@sources)
+  spec net_sources = per_claim.settle(plan, @sources).remainders else @sources
+  spec losses_met = losses.in_date_order(net_sources, plan.hours_clause)
   claim result.used_up_on.size == plan.layers.size
   claim every i, layer in plan.layers {
-    result.covers[i].deducted.units == deducted_by(layer, losses_met)
-      and result.covers[i].used.units == used_by(layer, losses_met)
-      and result.covers[i].paid.units == paid_for(layer, losses_met)
-      and result.used_up_on[i] == used_up_day(layer, losses_met)
+    met = if layer.per_claim { claims_met } else { losses_met }
+    result.covers[i].deducted.units == deducted_by(layer, met)
+      and result.covers[i].used.units == used_by(layer, met)
+      and result.covers[i].paid.units == paid_for(layer, met)
+      and result.used_up_on[i] == used_up_day(layer, met)
   }
+
+  spec all_met = claims_met + losses_met
 
   // The insurer is charged the premiums, and the price of the cover that was restored.
   claim result.premium.units == plan.layers.sum(layer => layer.premium.units)
   claim result.reinstatements.units
-    == plan.layers.sum(layer => price_of(layer, used_by(layer, losses_met)))
+    == plan.layers.sum(layer => price_of(layer, used_by(layer, all_met)))
 
   // That price is never more than all of the terms' percentages of the premiums.
   claim 0 <= result.reinstatements.units * 10_000 <= most_to_reinstate(plan.layers) by {
-    owed.prices_are_within_terms(plan.layers, losses_met)
+    owed.prices_are_within_terms(plan.layers, all_met)
   }
 
   // On no day have the reinsurers paid more than the insurer has, so claims never raise its funds.
@@ -123,29 +128,31 @@ pub fn Year.play_watched(
   claim result.course.lowest == opening
     or (result.course.lowest.funds < opening.funds
       and result.course.lowest.funds.units
-        == funds_on(self, plan, losses_met, result.course.lowest.day))
+        == funds_on(self, plan, all_met, result.course.lowest.day))
   claim every day: Day {
-    result.course.lowest.funds.units <= funds_on(self, plan, losses_met, day)
+    result.course.lowest.funds.units <= funds_on(self, plan, all_met, day)
   }
 
   claim every day in 0..result.course.lowest.day {
-    result.course.lowest.funds.units < funds_on(self, plan, losses_met, day)
+    result.course.lowest.funds.units < funds_on(self, plan, all_met, day)
   }
 
   // The low within the year is the lowest of the opening funds and those of its 365 days.
   spec in_year = result.course.lowest_in_year
   claim in_year <= opening.funds
-  claim every day in 0..365 { in_year.units <= funds_on(self, plan, losses_met, day) }
+  claim every day in 0..365 { in_year.units <= funds_on(self, plan, all_met, day) }
   claim in_year == opening.funds
-    or any day in 0..365 { in_year.units == funds_on(self, plan, losses_met, day) }
+    or any day in 0..365 { in_year.units == funds_on(self, plan, all_met, day) }
 
   // A year that's short by 31 December, or that ends short, also runs short.
   claim if @insurer.is_short(in_year) or @insurer.is_short(result.course.closing) {
     @insurer.is_short(result.course.lowest.funds)
   }
 
-  var ledger = Ledger.new(plan), kept: Money = 0
-  in_order = losses.in_date_order(@sources, plan.hours_clause)
+  settled = per_claim.settle(plan, @sources)
+  var ledger = take settled.ledger, kept: Money = 0
+  remainders: [Source] = if settled.remainders is some(left) { left } else { @sources }
+  in_order = losses.in_date_order(remainders, plan.hours_clause)
   for done, loss in in_order {
     invariant identical(ledger.layers, plan.layers) and ledger.met == in_order[..done]
     invariant kept >= 0

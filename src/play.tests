@@ -62,6 +62,7 @@ data SampleLayer {
   prices: List<Few>,
   deductible: Cents?,
   perils: List<SamplePeril>,  // None at all stands for every peril.
+  per_claim: Bool,
 }
 
 data ModelLoss { storm: Few, hour: Int, claims: List<SampleClaim> }
@@ -82,15 +83,22 @@ fn model_losses(claims: [SampleClaim], hours: Int) -> List<ModelLoss> {
 
 const model_days = 365
 
-data ModelLayer { deducted: Int, paid: Int, charged: Int, used_up_on: Day? }
+// `paid` has one figure for each loss.
+data ModelLayer { deducted: Int, paid: List<Int>, charged: Int, used_up_on: Day? }
 
 // Adds what the layer pays and charges to `by_day`.
 fn model_layer(layer: Layer, in_order: [ModelLoss], edit by_day: List<Int>) -> ModelLayer {
   limit = layer.limit.units
   prices = layer.reinstatement_percents.map(percent => layer.premium.units * percent.units / 10_000)
   var restored = List.filled(prices.size, 0), available = limit
-  var totals = ModelLayer { deducted: 0, paid: 0, charged: 0, used_up_on: none }
-  for loss in in_order {
+  var totals = ModelLayer {
+    deducted: 0,
+    paid: List.filled(in_order.size, 0),
+    charged: 0,
+    used_up_on: none,
+  }
+
+  for at, loss in in_order {
     if layer.perils is some(names) and not names.has(peril_of(loss.storm).name) { continue }
     var height = 0, used = 0
     for item in loss.claims.sorted_by(item => item.hour / 24 + item.delay) {
@@ -113,7 +121,7 @@ fn model_layer(layer: Layer, in_order: [ModelLoss], edit by_day: List<Int>) -> M
           available -= 1
         }
 
-        totals.paid += paid
+        totals.paid[at] += paid
         totals.charged += charge
         by_day[item.hour / 24 + item.delay + layer.recovery_days] += paid - charge
         if available == 0 { totals.used_up_on = loss.hour / 24 }
@@ -124,14 +132,34 @@ fn model_layer(layer: Layer, in_order: [ModelLoss], edit by_day: List<Int>) -> M
   totals
 }
 
+// The per-claim layers go first, and the others see only what's left of each claim.
+fn model_plan(plan: Plan, claims: [SampleClaim], edit by_day: List<Int>) -> List<ModelLayer> {
+  singles = model_losses(claims, 0)
+  var results = Map<Int, ModelLayer>(), left = singles.map(single => single.claims[0])
+  for i, layer in plan.layers {
+    if not layer.per_claim { continue }
+    results[i] = model_layer(layer, singles, edit by_day)
+    for at, paid in results[i].paid { left[at].cents -= paid }
+  }
+
+  in_order = model_losses(left, plan.hours_clause)
+  for i, layer in plan.layers {
+    if not layer.per_claim { results[i] = model_layer(layer, in_order, edit by_day) }
+  }
+
+  List.filled_by(plan.layers.size, i => results[i])
+}
+
 fn sample_plan(samples: [SampleLayer], hours_clause: Int) -> Plan {
-  var stack = List<Layer>(), tops = [0; 3]
+  var stack = List<Layer>(), tops_by_kind = [[0; 3]; 2]
   for i, sample in samples {
+    edit tops = tops_by_kind[if sample.per_claim { 1 } else { 0 }]
     covered = SamplePeril.all.filter(peril => sample.perils.is_empty() or sample.perils.has(peril))
     top = covered.map(peril => tops[Int(peril)]).max() else panic("a layer covers some peril")
     stack.push(Layer {
       name: "layer {i}",
       perils: layers.PerilNames.of(Set.of(sample.perils.map(peril => names.Name(peril.name)))),
+      per_claim: sample.per_claim,
       attachment: Money.units(top + sample.gap),
       limit: Money.units(sample.width + 1),
       premium: Money.units(sample.premium),
@@ -177,16 +205,15 @@ test "a year matches the slow model" (
     List.filled_by(model_days, day => Int(income) * (day + 1) / 365 - Int(income) * day / 365)
   by_day[0] -= stack.sum(layer => layer.premium)
   for item in claims { by_day[item.hour / 24 + item.delay] -= item.cents }
-  in_order = model_losses(claims, hours + 1)
-  var expected = List<ModelLayer>()
-  for layer in plan.layers { expected.push(model_layer(layer, in_order, edit by_day)) }
+  expected = model_plan(plan, claims, edit by_day)
+  paid = expected.map(layer => layer.paid.sum())
 
-  expect outcome.covers.map(cover => cover.paid.units) == expected.map(layer => layer.paid)
+  expect outcome.covers.map(cover => cover.paid.units) == paid
   expect outcome.covers.map(cover => cover.deducted.units) == expected.map(layer => layer.deducted)
   expect outcome.used_up_on == expected.map(layer => layer.used_up_on)
-  expect outcome.recovered.units == expected.sum(layer => layer.paid)
+  expect outcome.recovered.units == paid.sum()
   expect outcome.reinstatements.units == expected.sum(layer => layer.charged)
-  expect outcome.kept.units == claims.sum(item => item.cents) - expected.sum(layer => layer.paid)
+  expect outcome.kept.units == claims.sum(item => item.cents) - paid.sum()
 
   var cents = 100, lowest = Balance { day: 0, funds: 1 }
   for day, change in by_day {

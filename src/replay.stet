@@ -5,7 +5,7 @@ import ./funds { Balance }
 import ./layers { Hit }
 import ./losses { Loss }
 import ./money { Money, exact }
-import ./plans { Plan, Split }
+import ./plans { Plan, Split, Tower }
 import ./play { Insurer, Outcome, Year }
 import ./tables { table_of }
 
@@ -15,12 +15,14 @@ data Entry { date: Text, name: Text, claims: Int, split: Split }
 pub fn report(year: Year, plan: Plan) -> Text {
   var entries = List<Entry>(), small_count = 0, small_total: Money = 0
   var balances = List<Balance>()
+  by_claim = claim_hits(year, plan)
   outcome = year.play_watched(
     plan,
     (loss, split) => {
-      if is_notable(loss, plan) {
+      if is_notable(loss, plan, by_claim) {
         date = day_text(day_of(loss.minute))
-        entries.push(Entry { date, name: loss.name, claims: loss.claims.size, split })
+        whole = with_claim_hits(split, loss, by_claim)
+        entries.push(Entry { date, name: loss.name, claims: loss.claims.size, split: whole })
       } else {
         small_count += 1
         small_total += split.kept
@@ -32,7 +34,7 @@ pub fn report(year: Year, plan: Plan) -> Text {
   if small_count > 0 {
     split = Split {
       kept: small_total,
-      hits: List.filled(plan.layers.size, Hit { deducted: 0, used: 0, paid: 0 }),
+      hits: List.filled(plan.layers.size, Hit { deducted: 0, used: 0, paid: 0, is_last: false }),
     }
 
     entries.push(Entry { date: "", name: "Other claims", claims: small_count, split })
@@ -47,16 +49,51 @@ pub fn report(year: Year, plan: Plan) -> Text {
   sections.join("\n")
 }
 
-// A storm has a row of its own, and so does a claim that reaches a layer of its peril, even if
-// that layer deducts it or is used up.
-fn is_notable(loss: Loss, plan: Plan) -> Bool {
-  loss.kind == :storm
-    or plan.layers.any(layer => layer.applies_to(loss) and layer.slice(loss.amount) > 0)
+// What each claim that reaches a per-claim layer takes from the layers, by its source and its
+// position there.
+type ClaimHits = Map<(Size, Size), List<Hit>>
+
+// Playing a year doesn't keep these, as only this report needs them.
+fn claim_hits(year: Year, plan: Plan) -> ClaimHits {
+  var tower = Tower.new(plan), by_claim = ClaimHits()
+  if not plan.has_per_claim_layers() { return by_claim }
+  for single in losses.each_claim(year.sources) {
+    if reaches_a_layer(single, plan) {
+      by_claim[(single.source, single.start)] = tower.divide(single).hits
+    }
+  }
+
+  by_claim
+}
+
+// Adds what the per-claim layers did for the loss's claims, so that the split is of the whole loss.
+fn with_claim_hits(take split: Split, loss: Loss, by_claim: ClaimHits) -> Split {
+  for position in loss.start..loss.start + loss.claims.size {
+    hits = by_claim.get((loss.source, position)) else continue
+    for i, hit in hits {
+      edit total = split.hits[i]
+      total.deducted += hit.deducted
+      total.used += hit.used
+      total.paid += hit.paid
+      if hit.is_last { total.is_last = true }
+    }
+  }
+
+  split
+}
+
+// A storm has a row of its own, and so does a claim that reaches a layer of either kind.
+fn is_notable(loss: Loss, plan: Plan, by_claim: ClaimHits) -> Bool {
+  loss.kind == :storm or reaches_a_layer(loss, plan) or by_claim.has((loss.source, loss.start))
+}
+
+// This counts a layer that deducts its slice, or that's used up.
+fn reaches_a_layer(loss: Loss, plan: Plan) -> Bool {
+  plan.layers.any(layer => layer.applies_to(loss) and layer.slice(loss.amount) > 0)
 }
 
 fn loss_table(entries: [Entry], outcome: Outcome) -> Text {
   var rows: List<List<Text>> = [["Date", "Loss", "Claims", "Amount", "Insurer keeps"]]
-  first_layer_column = rows[0].size
   rows[0] += outcome.covers.map(cover => Text(cover.layer.name))
   for entry in entries {
     amount = entry.split.kept + entry.split.hits.sum(hit => hit.paid)
@@ -68,16 +105,8 @@ fn loss_table(entries: [Entry], outcome: Outcome) -> Text {
       exact(entry.split.kept),
     ]
 
-    cells += entry.split.hits.map(hit => if hit.used == 0 { "-" } else { exact(hit.paid) })
+    cells += entry.split.hits.map(hit_text)
     rows.push(cells)
-  }
-
-  for i, cover in outcome.covers {
-    if not cover.is_used_up() { continue }
-    last = entries.find_last_where(entry => entry.split.hits[i].used > 0)
-      else panic("some loss used the layer")
-    edit cell = rows[1 + last][first_layer_column + i]
-    cell = "used up: {cell}"
   }
 
   count = entries.sum(entry => entry.claims).with_commas()
@@ -85,6 +114,11 @@ fn loss_table(entries: [Entry], outcome: Outcome) -> Text {
   totals += outcome.covers.map(cover => exact(cover.paid))
   rows.push(totals)
   table_of(rows, text_columns: 2)
+}
+
+fn hit_text(hit: Hit) -> Text {
+  if hit.used == 0 { return "-" }
+  if hit.is_last { "used up: {exact(hit.paid)}" } else { exact(hit.paid) }
 }
 
 fn layer_table(outcome: Outcome) -> Text {

@@ -28,12 +28,13 @@ test "a study has the defaults that README.md gives" {
   expect brief.plans[1].hours_clause == 72 and brief.plans[1].layers[0].share_percent == 100
   high = brief.plans[1].layers[1]
   expect high.recovery_days == 0 and high.reinstatement_percents.is_empty()
-  expect high.perils is none and high.yearly_deductible == 0
+  expect high.perils is none and not high.per_claim and high.yearly_deductible == 0
 }
 
 test "a mistake in a study is refused, with its place" {
   expect refusal(`"limit": 300`, `"limit": 300.01`)
-    == `"plans[1]": each layer must attach at or above the top of the one before it, for each peril that it covers`
+    == `"plans[1]": each layer must attach at or above the top of the one before it, `
+      + `among those of its kind (per claim or per loss) that share a peril`
   expect refusal(`"limit": 300`, `"limit": 0`)
     == `"plans[1].layers[0].limit": must be more than 0 and at most 1000000000000000`
   expect refusal(`"limit": 300`, `"limit": 299.999`)

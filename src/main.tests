@@ -643,3 +643,115 @@ test "claims take a per-claim layer's cover by their own dates" with scenarios {
     """
   expect_output(text, "replay study.json 1", expected)
 }
+
+// Its second plan combines named perils, per-claim layers and deductibles.
+const programme_study = `
+  {"seed": 7, "years": 200,
+   "insurer": {"opening_funds": 2500, "yearly_income": 2400, "minimum_funds": 200},
+   "perils": [
+     {"name": "Gale", "per_year": 2.5, "swing": 0.5,
+      "storm": {"claims": {"kind": "uniform", "min": 2, "max": 14},
+      "hours": {"kind": "uniform", "min": 6, "max": 120}},
+      "size": {"kind": "lognormal", "mean": 90, "sd": 120, "cap": 900},
+      "delay_days": {"kind": "exponential", "mean": 40}},
+     {"name": "Fire", "per_year": 2,
+      "size": {"kind": "pareto", "min": 150, "shape": 1.6, "cap": 2500},
+      "delay_days": {"kind": "uniform", "min": 20, "max": 200}},
+     {"name": "Theft", "per_year": 8, "size": {"kind": "exponential", "mean": 40},
+      "delay_days": {"kind": "fixed", "value": 10}}],
+   "plans": [
+     {"name": "Cat only", "layers": [
+       {"name": "Cat", "attachment": 900, "limit": 1500, "premium": 220,
+        "reinstatement_percents": [100], "recovery_days": 30}]},
+     {"name": "Programme", "hours_clause": 96, "layers": [
+       {"name": "Run", "perils": ["Gale"], "attachment": 200, "limit": 700,
+        "yearly_deductible": 1000.5, "premium": 150, "share_percent": 90,
+        "reinstatement_percents": [0], "recovery_days": 45},
+       {"name": "Risk low", "per_claim": true, "perils": ["Fire", "Gale"], "attachment": 200,
+        "limit": 300, "yearly_deductible": 100, "premium": 210, "share_percent": 66.67,
+        "reinstatement_percents": [33.33, 100], "recovery_days": 20},
+       {"name": "Cat", "per_claim": false, "attachment": 900, "limit": 1500, "premium": 150,
+        "reinstatement_percents": [100], "recovery_days": 30},
+       {"name": "Risk high", "per_claim": true, "perils": ["Fire"], "attachment": 500,
+        "limit": 1000, "premium": 110, "recovery_days": 60}]}]}
+  `
+
+test "years lists a plan with every kind of layer" with scenarios {
+  expected = """
+    year,plan,claims,kept,recovered,premium,reinstatements,lowest_funds,lowest_day,closing_funds,runs_short,layers_used_up
+    1,Cat only,2388.55,2279.24,109.31,220.00,16.03,1605.86,138,2384.73,0,0
+    1,Programme,2388.55,1685.66,702.89,620.00,67.74,1205.86,138,2526.60,0,0
+    2,Cat only,1658.20,1658.20,0.00,220.00,0.00,2286.57,1,3021.80,0,0
+    2,Programme,1658.20,1536.17,122.03,620.00,42.70,1886.57,1,2701.13,0,0
+    3,Cat only,3836.34,3758.36,77.98,220.00,11.43,910.21,505,910.21,0,0
+    3,Programme,3836.34,2897.56,938.78,620.00,283.25,953.52,411,1099.19,0,0
+    4,Cat only,2141.24,1592.06,549.18,220.00,80.54,1779.14,160,3007.40,0,0
+    4,Programme,2141.24,1505.93,635.31,620.00,132.01,1438.76,160,2642.06,0,0
+    5,Cat only,3514.83,2928.52,586.31,220.00,85.99,1307.15,418,1665.49,0,0
+    5,Programme,3514.83,2691.80,823.03,620.00,153.95,1035.24,418,1434.25,0,0
+    6,Cat only,1517.78,1517.78,0.00,220.00,0.00,2286.57,1,3162.22,0,0
+    6,Programme,1517.78,1254.65,263.13,620.00,63.53,1886.57,1,2961.82,0,0
+    7,Cat only,1869.33,1869.33,0.00,220.00,0.00,2286.57,1,2810.67,0,0
+    7,Programme,1869.33,1327.01,542.32,620.00,90.34,1886.57,1,2862.65,0,0
+    8,Cat only,1950.98,1613.39,337.59,220.00,49.51,1429.84,100,3017.10,0,0
+    8,Programme,1950.98,1613.39,337.59,620.00,42.36,1052.23,100,2624.25,0,0
+
+    """
+  expect_output(programme_study.replace(`"years": 200`, `"years": 8`), "years study.json", expected)
+}
+
+test "compare sums up a plan with every kind of layer" with scenarios {
+  expected = """
+    200 years from seed 7. Claims average 2,615 a year.
+
+    Cost in an average year
+    Plan       Premium  Reinstatements  Recovered  Net cost  Claims kept
+    Cat only       220              34        240        14        2,375
+    Programme      620             109        651        78        1,964
+
+    Lowest funds (they open at 2,500, and are short below 200)
+    Plan       Runs short        95% range  By 31 Dec  Ends short  1 in 10  1 in 100  1 in 200   Worst  In year
+    Cat only       10.00%  6.57% to 14.94%      8.00%       6.50%      146    -2,286    -2,511  -2,511       83
+    Programme      10.00%  6.57% to 14.94%      8.00%       3.00%      138    -1,302    -1,452  -1,452       83
+
+    When protection runs out
+    Plan       Layer      Average paid     Hit  Used up  Median date  First in year
+    Cat only   Cat                 240  51.00%    0.00%            -              -
+    Programme  Run                 221  37.50%    6.50%        3 Nov             11
+    Programme  Risk low            188  78.00%    5.00%        8 Oct             10
+    Programme  Cat                 158  46.00%    0.00%            -              -
+    Programme  Risk high            84  24.50%    3.50%       11 Sep             53
+
+    From cheapest to dearest
+    Cat only   costs least
+    Programme  costs 64 a year more than Cat only, and runs short no less often (too close to call)
+
+    """
+  expect_output(programme_study, "compare study.json", expected)
+}
+
+test "an overlap is refused even with other layers between" with scenarios {
+  text = `
+    {"insurer": {"opening_funds": 100, "yearly_income": 100},
+     "perils": [
+       {"name": "Hurricane", "per_year": 1, "size": {"kind": "fixed", "value": 10},
+        "delay_days": {"kind": "fixed", "value": 0}},
+       {"name": "Fire", "per_year": 1, "size": {"kind": "fixed", "value": 10},
+        "delay_days": {"kind": "fixed", "value": 0}}],
+     "plans": [
+       {"name": "Twice", "layers": [
+         {"name": "A", "perils": ["Fire"], "attachment": 5, "limit": 10, "premium": 1},
+         {"name": "B", "perils": ["Hurricane"], "attachment": 0, "limit": 5, "premium": 1},
+         {"name": "C", "per_claim": true, "attachment": 0, "limit": 5, "premium": 1},
+         {"name": "D", "attachment": 14.99, "limit": 10, "premium": 1}]}]}
+    `
+  with_study(text, () => {
+    refused = run_command("compare study.json")
+    expect refused.exit_code == 2 and refused.stdout == ""
+    expect refused.stderr.contains("each layer must attach at or above")
+  })
+
+  with_study(text.replace("14.99", "15"), () => {
+    expect run_command("compare study.json").exit_code == 0
+  })
+}

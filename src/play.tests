@@ -31,6 +31,31 @@ test "a run of storms uses up a layer, and the funds dip until the reinsurer pay
   expect outcome.course.closing == 245
 }
 
+// The per-claim layer pays 60 of the claim of 100, but not until day 210. The other layer sees the
+// remaining 40 as soon as the insurer has paid, and the price of reinstatement isn't added to it.
+test "only the remainder climbs, even while the per-claim reinsurer hasn't paid" {
+  cat = Layer { name: "cat", attachment: 10, limit: 500, premium: 0, recovery_days: 1 }
+  risk = Layer {
+    name: "risk",
+    per_claim: true,
+    attachment: 40,
+    limit: 60,
+    premium: 5,
+    recovery_days: 200,
+    reinstatement_percents: [100],
+  }
+
+  var changes = List<(Day, Money)>()
+  year = Year.new(Insurer { opening_funds: 105, yearly_income: 0 }, [storm_on(0, 100)])
+  _ = year.play_watched(
+    Plan { name: "both", layers: [cat, risk] },
+    (_, _) => {},
+    balance => changes.push((balance.day, balance.funds)),
+  )
+  changes.dedup_by(change => change.1)
+  expect changes == [(0, 100), (10, 0), (11, 30), (210, 85)]
+}
+
 test "funds that are just at the minimum aren't short" {
   insurer = Insurer { opening_funds: 9, yearly_income: 0, minimum_funds: 5 }
   expect not insurer.is_short(5) and insurer.is_short(4.99)
@@ -222,4 +247,15 @@ test "a year matches the slow model" (
   }
 
   expect outcome.course.lowest == lowest and outcome.course.closing.units == cents
+}
+
+test "a per-claim layer pays the same whatever the hours clause and the per-loss layers" (
+  claims: List<SampleClaim>,
+  stack: List<SampleLayer>,
+  hours: Hour,
+) {
+  year = Year.new(Insurer { opening_funds: 0, yearly_income: 0 }, sample_sources(claims))
+  plan = sample_plan(stack, hours + 1)
+  alone = Plan { name: "alone", layers: plan.layers.filter(layer => layer.per_claim) }
+  expect year.play(plan).covers.filter(cover => cover.layer.per_claim) == year.play(alone).covers
 }

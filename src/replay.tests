@@ -72,6 +72,47 @@ test "a year is told loss by loss" {
     """
 }
 
+// The first fire is deducted, the second takes all the cover, and the third finds no cover. Neither
+// the small fire nor the theft reaches a layer of its own peril.
+test "an unrelated claim has a row just if it has a slice in a layer of its peril" {
+  risk = Layer {
+    name: "Risk",
+    perils: Set.of(["Fire"]),
+    per_claim: true,
+    attachment: 0.5,
+    limit: 10,
+    premium: 0,
+    yearly_deductible: 10,
+  }
+
+  fires: List<Claim> = [claim_on(0, 0.5), claim_on(1, 20), claim_on(2, 10.5), claim_on(3, 20)]
+  year = Year.new(Insurer { opening_funds: 0, yearly_income: 0 }, [
+    Source { name: "Fire", peril: "Fire", kind: :unrelated, claims: fires },
+    Source { name: "Theft", peril: "Theft", kind: :unrelated, claims: [claim_on(1, 70)] },
+  ])
+
+  expect report(year, Plan { name: "Plan", layers: [risk] }).starts_with("""
+    Date   Loss          Claims  Amount  Insurer keeps            Risk
+    2 Jan  Fire               1   20.00          20.00               -
+    3 Jan  Fire               1   10.50           0.50  used up: 10.00
+    4 Jan  Fire               1   20.00          20.00               -
+           Other claims       2   70.50          70.50               -
+           Total              5  121.00         111.00           10.00
+    """)
+}
+
+test "a per-claim layer's cell counts only the claims in that stretch of a storm" {
+  risk = Layer { name: "Risk", per_claim: true, attachment: 0, limit: 50, premium: 0 }
+  claims: List<Claim> = [claim_on(0, 1), claim_on(1, 2), claim_on(5, 4), claim_on(6, 8)]
+  storm = Source { name: "Gale 1", peril: "Gale", kind: :storm, claims }
+  year = Year.new(Insurer { opening_funds: 0, yearly_income: 0 }, [storm])
+  expect report(year, Plan { name: "Plan", layers: [risk] }).starts_with("""
+    Date   Loss    Claims  Amount  Insurer keeps   Risk
+    1 Jan  Gale 1       2    3.00           0.00   3.00
+    6 Jan  Gale 1       2   12.00           0.00  12.00
+    """)
+}
+
 test "with no claims, funds are short only if they open short" (insurer: Insurer) {
   bare = Plan { name: "Bare", layers: [] }
   expect report(Year.new(Insurer { opening_funds: 0, yearly_income: 0 }, []), bare)

@@ -175,6 +175,8 @@ pub data Hit {
   is_last: Bool,  // It took the last of the year's cover.
 }
 
+pub const no_hit = Hit { deducted: 0, used: 0, paid: 0, is_last: false }
+
 // A layer partway through a year.
 pub type Cover {
   pub readonly layer: Layer,
@@ -232,6 +234,7 @@ pub fn Cover.absorb(edit self, loss: Amount) -> Hit {
   claim @deducted == old @deducted + result.deducted and identical(@layer, old @layer)
 
   slice = @layer.slice(loss)
+  if slice == 0 { return no_hit }
   deducted: Amount = min(slice, @layer.yearly_deductible - @deducted)
   used: Amount = min(slice - deducted, @available())
   paid = @layer.share_of(used)

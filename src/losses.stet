@@ -50,6 +50,7 @@ pub fn in_date_order(sources: [Source], hours: Hours) -> List<Loss> {
   }
 
   var losses = List<Loss>()
+  losses.reserve(sources.sum(source => if source.kind == :storm { 1 } else { source.claims.size }))
   for at, source in sources {
     invariant every day: Day {
       losses.sum(loss => paid_by(loss.claims, day))
@@ -130,6 +131,7 @@ pub fn each_claim(sources: [Source]) -> List<Loss> {
   }
 
   var singles = List<Loss>()
+  singles.reserve(sources.sum(source => source.claims.size))
   for at, source in sources {
     for start, item in source.claims {
       singles.push(Loss {

@@ -2,7 +2,7 @@
 import unicode
 import ./calendar { Month, day_of, day_text, days_in_year }
 import ./funds { Balance }
-import ./layers { Hit }
+import ./layers { Hit, no_hit }
 import ./losses { Loss }
 import ./money { Money, exact }
 import ./plans { Plan, Split, Tower }
@@ -32,10 +32,7 @@ pub fn report(year: Year, plan: Plan) -> Text {
   )
 
   if small_count > 0 {
-    split = Split {
-      kept: small_total,
-      hits: List.filled(plan.layers.size, Hit { deducted: 0, used: 0, paid: 0, is_last: false }),
-    }
+    split = Split { kept: small_total, hits: List.filled(plan.layers.size, no_hit) }
 
     entries.push(Entry { date: "", name: "Other claims", claims: small_count, split })
   }

@@ -18,6 +18,14 @@ study 9980000 > full.json
 "$PROGRAM" years full.json > out
 grep -q ',500000000000000.00,500000000000000.00,500000000000000.00,.*,1$' out
 
+# A per-claim layer pays half of every claim, after its deductible.
+sed 's/"layers": \[/&{"name": "Each", "per_claim": true, "perils": ["Flood of claims"], "attachment": 0,\
+  "limit": 1e15, "share_percent": 50, "premium": 0, "yearly_deductible": 1e14},/' full.json > each.json
+"$PROGRAM" years each.json > out
+claims=$(sed -n 's/^1,Huge,\([0-9]*\).*/\1/p' out)
+recovered=$(((claims - 100000000000000) / 2 + 500000000000000))
+grep -q ",$((claims - recovered)).00,$recovered.00," out
+
 study 1e15 > over.json
 code=0
 "$PROGRAM" compare over.json > out 2> err || code=$?

@@ -63,8 +63,8 @@ currency, with up to two decimal places. A field is required unless a default is
 | The insurer | `opening_funds`; `yearly_income`, after expenses and before claims and reinsurance; `minimum_funds` [0], below which it's short |
 | A peril | `name`; `per_year`, the average number of events; `size` and `delay_days`, the distributions of a claim's amount and of the wait until it's paid; `season` [all year], as `{"from": "1 Nov", "to": "15 Mar"}`; `swing` [0]; `storm` [none] |
 | A storm | `claims` and `hours`, the distributions of how many claims it brings and how long it lasts. Without `storm`, each of a peril's events is one unrelated claim |
-| A plan | `name`; `layers`, from the lowest up and not overlapping; `hours_clause` [72] |
-| A layer | `name`; `attachment` and `limit`; `premium`; `share_percent` [100]; `reinstatement_percents` [none]; `recovery_days` [0] |
+| A plan | `name`; `layers`, from the lowest up and not overlapping, with the exceptions [below](#kinds-of-layer); `hours_clause` [72] |
+| A layer | `name`; `attachment` and `limit`; `premium`; `share_percent` [100]; `reinstatement_percents` [none]; `recovery_days` [0]; `perils` [all]; `per_claim` [false]; `yearly_deductible` [0] |
 
 The number of events in a year is Poisson. `swing` bunches them into bad years: each year's rate is
 `per_year` times a lognormal factor whose mean is 1 and whose standard deviation is `swing`.
@@ -81,6 +81,38 @@ draw then counts as the cap.
 A count of claims or a delay is drawn and then rounded. So the two ends of a uniform one come up half
 as often as the numbers between them: 1 to 3 claims gives 2 half of the time.
 
+## Kinds of layer
+
+A layer has three optional fields that may be combined. [examples/programme.json](examples/programme.json)
+uses them all. It adds a per-claim fire layer to Tower, and then a layer that waits for a run of storms,
+which brings the years that end short down from 0.21% to 0.03%.
+
+    tmp/stormyears compare examples/programme.json
+    tmp/stormyears replay examples/programme.json 258 --plan Programme
+
+- **`perils`** is a list of the study's peril names, and the layer ignores every other peril. An empty
+  list, a repeated name or an unknown name is refused.
+- **`per_claim`**, if it's true, has the layer meet each claim by itself, even within a storm. Its terms
+  work as they do for a loss. Claims take its cover in the order of their own dates and times, with ties
+  as `claims` lists them, and it pays `recovery_days` after each claim is paid. The other layers are per
+  loss, and see only the *remainder* of each claim: the claim less what the per-claim layers pay on it,
+  before any price of reinstatement. That's so whether or not those reinsurers have paid yet.
+- **`yearly_deductible`** has the insurer keep the first this much of the layer's slices in the year, in
+  the order that they take cover. A slice is cut to the limit first, and counts in full whatever the
+  share. What's deducted uses no cover and costs no reinstatement. In the slice that finishes the
+  deductible, the insurer's earliest payments are the deducted ones. So a layer of 100 above 50, with a
+  deductible of 120, pays 0, 40 and 40 on losses of 400, 110 and 90.
+
+Two layers of the same kind (per claim, or per loss) that share a peril see the same amount. So they must
+be listed from the lowest up and not overlap, even with others between them. Any other two may overlap,
+and come in either order.
+
+Reports keep the plan's order of layers, and a year in which a layer only deducts isn't a "Hit".
+`replay` shows whole losses. A per-claim layer's cell is its total for that loss's claims, "used up:" marks
+the loss whose claim took its last cover, and "-" means that no cover was used. An unrelated claim has its
+own row if it has a slice in a layer that covers its peril, even if that's deducted or finds no cover. If
+the plan has a deductible, the table of layers shows how much each layer "Deducted".
+
 ## How a year is played
 
 1. The year starts with the opening funds and fresh layers. Premiums are paid on 1 January, and income
@@ -88,13 +120,16 @@ as often as the numbers between them: 1 to 3 claims gives 2 half of the time.
 2. Claims are grouped into losses. A storm's first claim opens a window of `hours_clause` hours, and
    that storm's claims within it are one loss. Its next claim opens another. An unrelated claim is a
    loss by itself.
-3. Losses meet the layers in date order. A layer covers the part of a loss above its `attachment`,
-   up to its `limit` and the cover that it has left. The reinsurer pays `share_percent` of that,
-   rounded down to a cent, and the insurer keeps all the rest.
+3. Claims meet the per-claim layers of their peril in date order, each as if it were a loss. Then what
+   remains of each loss meets the per-loss layers of its peril, in date order. A layer's slice is the
+   part above its `attachment`, up to its `limit`. After any deductible, it covers as much of that as it
+   has cover left for. The reinsurer pays `share_percent` of what's covered, rounded down to a cent, and
+   the insurer keeps all the rest.
 4. Used cover is restored at once, while reinstatements last. `[100, 50]` restores two whole limits,
    the first for 100% of the premium and the second for 50%. A part of one costs that part.
 5. The insurer pays each claim after its delay. As its payments on a loss climb through a layer, the
-   reinsurer pays it back `recovery_days` later, less the price of the reinstatement.
+   reinsurer pays it back `recovery_days` later, less the price of the reinstatement. Only the
+   remainder of each claim climbs through the per-loss layers.
 6. The year runs short if the funds are below the minimum at the start or at the end of any day,
    up to its last payment. So a year can run short while it waits for a reinsurer.
 
@@ -137,7 +172,7 @@ only tested:
 - **Reading the study, the statistics and all that's printed,** including that each year is tallied
   once, whether two plans are too close to call, the verdicts on running short in `years` and `replay`,
   and `replay`'s row for each loss and the daily funds behind its chart. test/audit.py takes the claims
-  that the built program lists for 300 years of two studies, and works out again the figures in
+  that the built program lists for 300 years of three studies, and works out again the figures in
   `years`, in `compare`'s three tables and its ranking, and in `replay` for some of those years,
   including all that run short.
 

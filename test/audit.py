@@ -1,7 +1,8 @@
 #!/usr/bin/env python3
 """Works out a study's results again from its listed claims, and compares them to the cent.
 
-It audits the example, and awkward.json, which has odd cents, a minimum and long waits.
+It audits the examples, and awkward.json, which has odd cents, a minimum, long waits and every kind
+of layer.
 """
 import csv
 import json
@@ -18,8 +19,10 @@ HERE = os.path.dirname(os.path.abspath(__file__))
 YEARS = 300
 
 # Money is in cents, and 1 January is day 1.
-Loss = namedtuple("Loss", "day name is_storm amount payments")
-Cover = namedtuple("Cover", "used paid charged used_up_on")  # The first two have one for each loss.
+Claim = namedtuple("Claim", "minute source peril is_storm paid_day amount")
+Loss = namedtuple("Loss", "day name peril is_storm amount claims")  # claims has their positions in the year's.
+# The first three have one for each loss, and last is the loss that took the last cover.
+Cover = namedtuple("Cover", "sliced used paid deducted charged used_up_on last")
 Year = namedtuple("Year", "losses covers funds amounts counts")  # funds[0] is the opening funds.
 
 
@@ -35,50 +38,89 @@ def cents(amount):
     return int(Decimal(amount) * 100)
 
 
+def read_claim(row):
+    minute = int(row["day"]) * 1440 + int(row["time"][:2]) * 60 + int(row["time"][3:])
+    is_storm = row["kind"] == "storm"
+    peril = row["source"].rsplit(" ", 1)[0] if is_storm else row["source"]
+    return Claim(minute, row["source"], peril, is_storm, int(row["paid_day"]), cents(row["amount"]))
+
+
 def group_losses(claims, hours):
-    """Returns the losses in date order, each with its payments as (day paid, cents)."""
+    """Returns the losses in date order. With no hours, each claim is a loss by itself."""
     losses, latest = [], {}
-    for claim in claims:
-        minute = int(claim["day"]) * 1440 + int(claim["time"][:2]) * 60 + int(claim["time"][3:])
-        loss = latest.get(claim["source"])
-        if claim["kind"] != "storm" or loss is None or minute >= loss[0] + hours * 60:
-            loss = latest[claim["source"]] = (minute, [], claim)
+    for i, claim in enumerate(claims):
+        loss = latest.get(claim.source)
+        if not claim.is_storm or loss is None or claim.minute >= loss[0].minute + hours * 60:
+            loss = latest[claim.source] = (claim, [])
             losses.append(loss)
-        loss[1].append((int(claim["paid_day"]), cents(claim["amount"])))
+        loss[1].append(i)
     return [
-        Loss(minute // 1440, first["source"], first["kind"] == "storm",
-             sum(amount for _, amount in payments), sorted(payments))
-        for minute, payments, first in sorted(losses, key=lambda loss: loss[0])
+        Loss(first.minute // 1440, first.source, first.peril, first.is_storm,
+             sum(claims[i].amount for i in members), members)
+        for first, members in sorted(losses, key=lambda loss: loss[0].minute)
     ]
 
 
-def play_layer(layer, losses, by_day):
+def play_layer(layer, losses, claims, by_day):
     """Adds the layer's payments to by_day, and returns its Cover."""
     limit, percents = cents(layer["limit"]), layer.get("reinstatement_percents", [])
     attachment, capacity = cents(layer["attachment"]), limit * (1 + len(percents))
     prices = [cents(layer["premium"]) * cents(percent) // 10000 for percent in percents]
-    placed = cents(layer.get("share_percent", 100))
+    placed, deductible = cents(layer.get("share_percent", 100)), cents(layer.get("yearly_deductible", 0))
 
     def charge(used):
         return sum(price * min(max(used - i * limit, 0), limit) // limit for i, price in enumerate(prices))
 
-    earlier, uses, shares, used_up_on = 0, [], [], None
-    for loss in losses:
-        paid_out = settled = used = share = 0
-        for day, amount in loss.payments if loss.amount > attachment else []:
+    earlier, deducted, slices, uses, shares, used_up_on, last = 0, 0, [], [], [], None, None
+    for at, loss in enumerate(losses):
+        paid_out = settled = sliced = used = share = 0
+        is_reached = loss.amount > attachment and loss.peril in layer.get("perils", [loss.peril])
+        for day, amount in sorted((claims[i].paid_day, claims[i].amount) for i in loss.claims) if is_reached else []:
             paid_out += amount
-            used = min(max(paid_out - attachment, 0), limit, capacity - earlier)
+            sliced = min(max(paid_out - attachment, 0), limit)
+            used = min(max(sliced - (deductible - deducted), 0), capacity - earlier)
             share = used * placed // 10000
             due = share - (charge(earlier + used) - charge(earlier)) if used else 0
             if due != settled:
                 by_day[day + layer.get("recovery_days", 0)] += due - settled
             settled = due
         earlier += used
+        deducted = min(deducted + sliced, deductible)
+        slices.append(sliced)
         uses.append(used)
         shares.append(share)
         if used and earlier == capacity:
-            used_up_on = loss.day
-    return Cover(uses, shares, charge(earlier), used_up_on)
+            used_up_on, last = loss.day, at
+    return Cover(slices, uses, shares, deducted, charge(earlier), used_up_on, last)
+
+
+def by_loss(cover, singles, losses):
+    """Turns a per-claim layer's figures for each claim into totals for each loss."""
+    loss_of = {i: at for at, loss in enumerate(losses) for i in loss.claims}
+    totals = [[0] * len(losses) for _ in range(3)]
+    for total, figures in zip(totals, cover):
+        for single, figure in zip(singles, figures):
+            total[loss_of[single.claims[0]]] += figure
+    last = None if cover.last is None else loss_of[singles[cover.last].claims[0]]
+    return cover._replace(sliced=totals[0], used=totals[1], paid=totals[2], last=last)
+
+
+def play_layers(plan, claims, by_day):
+    """Returns the whole losses, and each layer's Cover."""
+    hours, layers = plan.get("hours_clause", 72), plan["layers"]
+    losses, left, covers = group_losses(claims, hours), list(claims), {}
+    for layer in (layer for layer in layers if layer.get("per_claim")):
+        singles = group_losses(claims, 0)
+        cover = play_layer(layer, singles, claims, by_day)
+        covers[layer["name"]] = by_loss(cover, singles, losses)
+        for single, paid in zip(singles, cover.paid):
+            [i] = single.claims
+            if paid:
+                left[i] = left[i]._replace(amount=left[i].amount - paid)
+    remainders = [loss._replace(amount=sum(left[i].amount for i in loss.claims)) for loss in losses]
+    for layer in (layer for layer in layers if not layer.get("per_claim")):
+        covers[layer["name"]] = play_layer(layer, remainders, left, by_day)
+    return losses, [covers[layer["name"]] for layer in layers]
 
 
 def play(insurer, plan, claims):
@@ -86,15 +128,14 @@ def play(insurer, plan, claims):
     by_day = Counter({day: income * day // 365 - income * (day - 1) // 365 for day in range(1, 366)})
     by_day[1] -= premium
     for claim in claims:
-        by_day[int(claim["paid_day"])] -= cents(claim["amount"])
-    losses = group_losses(claims, plan.get("hours_clause", 72))
-    covers = [play_layer(layer, losses, by_day) for layer in plan["layers"]]
+        by_day[claim.paid_day] -= claim.amount
+    losses, covers = play_layers(plan, claims, by_day)
 
     funds = [cents(insurer["opening_funds"])]
     for day in range(1, max(by_day) + 1):
         funds.append(funds[-1] + by_day[day])
 
-    total = sum(cents(claim["amount"]) for claim in claims)
+    total = sum(claim.amount for claim in claims)
     recovered, lowest = sum(sum(cover.paid) for cover in covers), min(funds)
     amounts = dict(claims=total, kept=total - recovered, recovered=recovered, premium=premium,
                    reinstatements=sum(cover.charged for cover in covers),
@@ -124,36 +165,39 @@ def expect_equal(printed, expected):
     assert printed == expected, f"\nprinted:  {printed}\nexpected: {expected}"
 
 
-def loss_rows(plan, year):
+def loss_rows(year):
     listed, small = [], []
     for i, loss in enumerate(year.losses):
-        if not loss.is_storm and all(loss.amount <= cents(x["attachment"]) for x in plan["layers"]):
+        if not loss.is_storm and not any(cover.sliced[i] for cover in year.covers):
             small.append(loss.amount)
             continue
         kept = loss.amount - sum(cover.paid[i] for cover in year.covers)
-        row = [day_text(loss.day), loss.name, f"{len(loss.payments):,}", exact(loss.amount), exact(kept)]
+        row = [day_text(loss.day), loss.name, f"{len(loss.claims):,}", exact(loss.amount), exact(kept)]
         for cover in year.covers:
-            mark = "used up: " if cover.used_up_on and not any(cover.used[i + 1:]) else ""
+            mark = "used up: " if cover.last == i else ""
             row.append(mark + exact(cover.paid[i]) if cover.used[i] else "-")
         listed.append(row)
     if small:
         listed.append(["Other claims", f"{len(small):,}", *[exact(sum(small))] * 2, *"-" * len(year.covers)])
-    count = sum(len(loss.payments) for loss in year.losses)
+    count = sum(len(loss.claims) for loss in year.losses)
     totals = [year.amounts["claims"], year.amounts["kept"], *(sum(cover.paid) for cover in year.covers)]
     return listed + [["Total", f"{count:,}", *map(exact, totals)]]
 
 
-def layer_row(layer, cover):
+def layer_row(layer, cover, has_deductible):
     limit, used = cents(layer["limit"]), sum(cover.used)
     restored = min(used, limit * len(layer.get("reinstatement_percents", [])))
     used_up = day_text(cover.used_up_on) if cover.used_up_on else "-"
-    return [layer["name"], *map(exact, [limit, used, restored, cover.charged]), used_up]
+    deducted = [cover.deducted] if has_deductible else []
+    return [layer["name"], *map(exact, [limit, *deducted, used, restored, cover.charged]), used_up]
 
 
 def check_replay(report, insurer, plan, year):
     _, losses, *layers, account, [[low_point]], chart = tables(report)
-    expect_equal(losses[1:], loss_rows(plan, year))
-    expect_equal([row for table in layers for row in table[1:]], list(map(layer_row, plan["layers"], year.covers)))
+    expect_equal(losses[1:], loss_rows(year))
+    has_deductible = any(layer.get("yearly_deductible") for layer in plan["layers"])
+    expect_equal([row for table in layers for row in table[1:]],
+                 [layer_row(*pair, has_deductible) for pair in zip(plan["layers"], year.covers)])
 
     amounts, minimum = year.amounts, cents(insurer["minimum_funds"])
     expect_equal(account, [[label, exact(amount)] for label, amount in [
@@ -255,7 +299,7 @@ def audit(path, *seed):
     insurer, plans = study["insurer"], study["plans"]
     played = []
     for number in range(1, YEARS + 1):
-        claims = rows("claims", path, number, *seed)
+        claims = list(map(read_claim, rows("claims", path, number, *seed)))
         played.append([play(insurer, plan, claims) for plan in plans])
 
     results = rows("years", path, "--years", YEARS, *seed)
@@ -275,4 +319,5 @@ def audit(path, *seed):
 
 
 audit("../examples/coast.json")
+audit("../examples/programme.json")
 audit("awkward.json", "--seed", 8)

@@ -40,6 +40,22 @@
         { "name": "All", "attachment": 0, "limit": 15, "premium": 21,
           "reinstatement_percents": [50, 50], "recovery_days": 45 }
       ]
+    },
+    {
+      "name": "Mixed",
+      "hours_clause": 30,
+      "layers": [
+        { "name": "Leaks", "perils": ["Leak"], "attachment": 1.5, "limit": 3, "premium": 0.99,
+          "yearly_deductible": 0.77, "reinstatement_percents": [120] },
+        { "name": "Each squall", "perils": ["Squall"], "per_claim": true, "attachment": 0, "limit": 2.5,
+          "premium": 7, "yearly_deductible": 3.01, "reinstatement_percents": [0, 33.33, 500, 0, 0],
+          "recovery_days": 90 },
+        { "name": "Squalls", "perils": ["Squall"], "attachment": 1, "limit": 6, "premium": 2,
+          "yearly_deductible": 9, "share_percent": 77.77, "recovery_days": 2 },
+        { "name": "Each", "per_claim": true, "attachment": 2.5, "limit": 8, "premium": 4.44,
+          "share_percent": 33.33, "reinstatement_percents": [100] },
+        { "name": "Both", "perils": ["Leak", "Squall"], "attachment": 7, "limit": 12, "premium": 1 }
+      ]
     }
   ]
 }

@@ -65,6 +65,11 @@ Tower     costs 906,418 a year more than One shot, and cuts short years from 1.0
 Low only  costs 862,185 a year more than Tower, and runs short no less often (too close to call)
 REPORT
 
+# README.md quotes the second example's years that end short.
+expect_exit 0 "$PROGRAM" compare "$(dirname "$0")/../examples/programme.json"
+expect_text out 'Tower           1.19%  1.00% to 1.42%      1.11%       0.21%'
+expect_text out 'Programme       1.15%  0.96% to 1.38%      1.11%       0.03%'
+
 expect_exit 2 "$PROGRAM" compare missing
 expect_text err 'no such file or folder'
 

@@ -75,5 +75,5 @@ None.
   plans or one plan's layers.
 - Nothing is cut down to fit. An amount, a year's claims, a layer's cover with its reinstatements and a
   plan's highest cost may each be up to 1e15, a delay or a storm up to 1e9 days, and an hours clause up
-  to a year. A year may have 10,000,000 claims, which can take 3 GB for each core, or 7 GB in `replay`.
+  to a year. A year may have 10,000,000 claims, which can take 3 GB for each core, or 8 GB in `replay`.
   A year that passes these stops the run, and `years` may have printed earlier rows by then.

@@ -137,19 +137,24 @@ the plan has a deductible, the table of layers shows how much each layer "Deduct
 
 Proved, for any year's claims and any plan, if the year is played to its end:
 
-- Each loss divides exactly between the insurer and the layers, and nobody's part is negative. Their
-  parts for the year add up to the year's claims.
+- Each claim divides exactly between the per-claim layers and its remainder, which keeps the claim's
+  dates. Each loss of those remainders divides exactly between the insurer and the per-loss layers.
+  Nobody's part is negative, and their parts for the year add up to the year's claims.
 - Each claim counts in exactly one loss, which is of its own storm. No loss runs past the hours clause
   or is closed before it, and an unrelated claim is a loss by itself.
-- Over the year, each layer pays its share of all of each loss's slice that it has cover for, and
-  earlier losses use the cover first. It never pays more than its limit on a loss, or more in a year
-  than its limit and its reinstatements, and no more is restored than those allow. It's reported as
-  used up on the date of the loss that took the last of its cover.
-- Losses of the same minute are taken in the order that the year lists their perils and storms.
+- A layer pays nothing for other perils, or until its deductible is met. Then it pays its share of all
+  of each loss's slice that it has cover for, and earlier losses use the deductible and the cover first.
+  It never pays more than its limit on a loss, or more in a year than its limit and its reinstatements,
+  and no more is restored than those allow. It's reported as used up on the date of the loss that took
+  the last of its cover.
+- A per-claim layer does the same with each claim in place of a loss. What it pays depends only on its
+  own terms and the year's claims, and so on neither the hours clause nor any other layer.
+- Losses of the same minute are taken in the order that the year lists their perils and storms, and a
+  per-claim layer takes claims of the same minute in the order that the year lists them.
 - Reinstatements cost what step 4 says, with each whole price and then its part rounded down. They
   never cost more than all their percentages of the premium. Cover that isn't used isn't charged for.
 - Income, claims and recoveries move on the days that steps 1 and 5 give. A reinsurer never pays
-  before the insurer has, and on no day have the reinsurers together paid more than the insurer.
+  before the insurer has, and on no day have the reinsurers together sent more than the insurer has paid.
 - The funds never go below the year's low point, and its date is the first time that they reach it.
   The closing funds are the opening funds and the income, less the claims kept, the premiums and the
   reinstatements.
@@ -161,20 +166,24 @@ Proved, for any year's claims and any plan, if the year is played to its end:
 - In `compare` and `years`, every plan plays the very same year, which depends only on the perils, the
   seed and the year's number.
 
+It's also proved that the check on overlaps refuses a plan just if two layers of the same kind share a
+peril, and the later one attaches below the top of the earlier.
+
 [src/owed.stet](src/owed.stet) defines what a layer owes for these proofs. They start from a year's
 claims and stop at its outcome and that tally, so drawing the claims and the rest of the reporting are
 only tested:
 
-- **The draws:** each distribution's shape and cap, the rounding, the day that each claim falls due,
-  the spread of events over a season and of claims over a storm, and that perils, years and seeds
-  don't move together. The statistical tests use fixed seeds and allow about four standard errors, so
-  a small bias could pass. The example has to give the figures that are shown above.
-- **Reading the study, the statistics and all that's printed,** including that each year is tallied
-  once, whether two plans are too close to call, the verdicts on running short in `years` and `replay`,
-  and `replay`'s row for each loss and the daily funds behind its chart. test/audit.py takes the claims
-  that the built program lists for 300 years of three studies, and works out again the figures in
-  `years`, in `compare`'s three tables and its ranking, and in `replay` for some of those years,
-  including all that run short.
+- **The draws:** each distribution's shape and cap, the rounding, each claim's peril and the day that it
+  falls due, the spread of events over a season and of claims over a storm, and that perils, years and
+  seeds don't move together. The statistical tests use fixed seeds and allow about four standard errors,
+  so a small bias could pass. The examples have to give the figures that are shown above.
+- **Reading the study, the statistics and all that's printed,** including that a layer's perils are the
+  study's, that each year is tallied once, whether two plans are too close to call, the verdicts on
+  running short in `years` and `replay`, `replay`'s row for each loss, which adds the per-claim layers'
+  parts back in, and the daily funds behind its chart. test/audit.py takes the claims that the built
+  program lists for 300 years of three studies, and works out again the figures in `years`, in
+  `compare`'s three tables and its ranking, and in `replay` for some of those years, including all that
+  run short.
 
 Playing a year is also compared with a slow model that hands out cover a cent at a time.
 test/growth.py checks that a study which is very large in any one way still takes seconds.

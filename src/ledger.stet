@@ -5,7 +5,10 @@ import ./funds { Flow, net, net_through }
 import ./layers { Layer, price_of }
 import ./losses { Loss }
 import ./money { Amount, Money }
-import ./owed { deducted_by, paid_for, recovered_by, repaid_by, sliced_by, used_by, used_up_day }
+import ./owed {
+  charged_for, deducted_by, paid_for, paid_on, recovered_by, repaid_by, sliced_by, used_by,
+  used_up_day,
+}
 import ./plans { Plan, Split, Tower }
 
 pub type Ledger {
@@ -29,7 +32,7 @@ pub type Ledger {
       and @used_up_on[i] == used_up_day(layer, @met)
   }
   claim @recovered == @tower.covers.sum(cover => cover.paid)
-  claim @reinstatements.units == @layers.sum(layer => price_of(layer, used_by(layer, @met)))
+  claim @reinstatements.units == charged_for(@layers, @met)
   claim net(@flows) == @recovered.units - @reinstatements.units
   claim every day: Day { net_through(@flows, day) == recovered_by(@layers, @met, day) }
 
@@ -47,6 +50,8 @@ pub fn Ledger.new(plan: Plan) -> Ledger {
 pub fn Ledger.settle(edit self, loss: Loss) -> Split {
   claim identical(@layers, old @layers) and @met == old @met + [loss]
   claim result.kept >= 0 and @recovered == old @recovered + loss.amount - result.kept
+  claim result.kept.units
+    == loss.amount.units - @layers.sum(layer => paid_on(layer, old @met, loss))
 
   spec earlier = @met
   spec so_far = earlier + [loss]
@@ -58,6 +63,9 @@ pub fn Ledger.settle(edit self, loss: Loss) -> Split {
       and @tower.covers[j].paid.units == paid_for(layer, so_far)
       and @tower.covers[j].used.units - split.hits[j].used.units == used_by(layer, earlier)
   }
+
+  prove every j, layer in @layers { split.hits[j].paid.units == paid_on(layer, earlier, loss) }
+  prove split.hits.sum(hit => hit.paid).units == @layers.sum(layer => paid_on(layer, earlier, loss))
 
   for i, hit in split.hits {
     // The layers before `i` have met this loss, and the others haven't yet.

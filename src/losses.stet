@@ -58,6 +58,7 @@ pub fn in_date_order(sources: [Source], hours: Hours) -> List<Loss> {
     }
 
     invariant every loss in losses { is_from(loss, sources) and loss.source < at }
+    invariant every loss in losses { obeys_hours_clause(loss, hours) and not loss.per_claim }
 
     invariant every j in 0..losses.size {
       every i in 0..j { are_apart(losses[i], losses[j], hours) }
@@ -83,6 +84,11 @@ pub fn in_date_order(sources: [Source], hours: Hours) -> List<Loss> {
 
       invariant losses.size == before.size + i
       invariant every k in 0..before.size { losses[k] == before[k] }
+      invariant every k in before.size..losses.size {
+        losses[k].source == at and losses[k].minute == windows[k - before.size][0].minute
+      }
+
+      invariant every loss in losses { obeys_hours_clause(loss, hours) and not loss.per_claim }
 
       invariant every other in 0..sources.size {
         every item: Claim {
@@ -133,7 +139,16 @@ pub fn each_claim(sources: [Source]) -> List<Loss> {
   var singles = List<Loss>()
   singles.reserve(sources.sum(source => source.claims.size))
   for at, source in sources {
+    invariant every single in singles { single.source < at }
+    invariant are_as_listed(singles)
+
     for start, item in source.claims {
+      invariant every single in singles {
+        single.source < at or (single.source == at and single.start < start)
+      }
+
+      invariant are_as_listed(singles)
+
       singles.push(Loss {
         name: source.name,
         peril: source.peril,
@@ -152,7 +167,7 @@ pub fn each_claim(sources: [Source]) -> List<Loss> {
   singles
 }
 
-pub spec fn is_one_claim(single: Loss, sources: [Source]) -> Bool {
+spec fn is_one_claim(single: Loss, sources: [Source]) -> Bool {
   single.per_claim
     and is_from(single, sources)
     and sources[single.source].claims.get(single.start) is some(item)
@@ -160,7 +175,13 @@ pub spec fn is_one_claim(single: Loss, sources: [Source]) -> Bool {
     and single.minute == item.minute
 }
 
-pub spec fn is_listed_before(a: Loss, b: Loss) -> Bool {
+spec fn are_as_listed(singles: [Loss]) -> Bool {
+  every j in 0..singles.size {
+    every i in 0..j { is_listed_before(singles[i], singles[j]) }
+  }
+}
+
+spec fn is_listed_before(a: Loss, b: Loss) -> Bool {
   a.source < b.source or (a.source == b.source and a.start < b.start)
 }
 

@@ -15,19 +15,26 @@ pub spec fn seen_by(layer: Layer, loss: Loss, cents: Int) -> Int {
   if is_for(layer, loss) { cents } else { 0 }
 }
 
-pub spec fn share_a_peril(a: Layer, b: Layer) -> Bool {
+spec fn share_a_peril(a: Layer, b: Layer) -> Bool {
   names = a.perils else return true
   others = b.perils else return true
   any name in names { others.has(name) }
 }
 
-// Any two layers that could meet the same loss are listed from the lowest up, and don't overlap.
-pub spec fn never_overlap(layers: [Layer]) -> Bool {
+// Two layers that could meet the same loss have to be listed from the lowest up, and not overlap.
+pub spec fn fits_below(earlier: Layer, later: Layer) -> Bool {
+  if earlier.per_claim == later.per_claim and share_a_peril(earlier, later) {
+    earlier.attachment.units + earlier.limit.units <= later.attachment.units
+  } else {
+    true
+  }
+}
+
+// Says that of every layer of one kind, and each that's listed before it.
+pub spec fn never_overlap(layers: [Layer], per_claim: Bool) -> Bool {
   every j in 0..layers.size {
     every i in 0..j {
-      if layers[i].per_claim == layers[j].per_claim and share_a_peril(layers[i], layers[j]) {
-        layers[i].attachment.units + layers[i].limit.units <= layers[j].attachment.units
-      }
+      if layers[j].per_claim == per_claim { fits_below(layers[i], layers[j]) }
     }
   }
 }
@@ -121,7 +128,7 @@ pub proof fn insurer_pays_first(layer: Layer, sliced_before: Int, loss: Loss, da
     sliced_before,
     seen_by(layer, loss, paid_by(loss.claims, day - layer.recovery_days)),
   )
-  price_only_rises(layer, sliced_before, used_before + used)
+  price_only_rises(layer, used_before, used_before + used)
 }
 
 // What all the reinsurers have sent by the end of a day, when the losses come in this order.
@@ -132,13 +139,16 @@ pub spec fn recovered_by(layers: [Layer], losses: [Loss], day: Int) -> Int {
     + layers.sum(layer => repaid_by(layer, sliced_by(layer, earlier), last, day))
 }
 
-// Even between them, the reinsurers are never ahead of what the insurer has paid.
-pub proof fn recoveries_never_run_ahead(plan: Plan, losses: [Loss], day: Int) {
-  claim recovered_by(plan.layers, losses, day) <= losses.sum(loss => paid_by(loss.claims, day))
+// Even between them, the reinsurers are never ahead of what the insurer has paid on these losses,
+// whatever they met first.
+pub proof fn recoveries_never_run_ahead(plan: Plan, first: [Loss], losses: [Loss], day: Int) {
+  claim recovered_by(plan.layers, first + losses, day) - recovered_by(plan.layers, first, day)
+    <= losses.sum(loss => paid_by(loss.claims, day))
 
   if losses.last() is some(last) {
-    earlier = losses[..losses.size - 1]
-    recoveries_never_run_ahead(plan, earlier, day)
+    recoveries_never_run_ahead(plan, first, losses[..losses.size - 1], day)
+    earlier = first + losses[..losses.size - 1]
+    prove first + losses == earlier + [last]
     paid = paid_by(last.claims, day)
     prove every layer in plan.layers {
       repaid_by(layer, sliced_by(layer, earlier), last, day)
@@ -148,6 +158,76 @@ pub proof fn recoveries_never_run_ahead(plan: Plan, losses: [Loss], day: Int) {
     }
 
     slices_fit(plan, plan.layers.size, last, paid)
+  }
+}
+
+// For a single claim, the reinsurers send nothing before it's paid, and never more than they owe.
+pub proof fn claim_is_paid_first(layers: [Layer], earlier: [Loss], single: Loss, day: Int) {
+  require single.claims.size == 1
+  claim recovered_by(layers, earlier + [single], day) - recovered_by(layers, earlier, day)
+    <= if single.claims[0].paid_on <= day {
+      layers.sum(layer => paid_on(layer, earlier, single))
+    } else {
+      0
+    }
+
+  prove single.amount.units == single.claims[0].amount.units
+  prove every layer in layers {
+    repaid_by(layer, sliced_by(layer, earlier), single, day)
+      <= if single.claims[0].paid_on <= day { paid_on(layer, earlier, single) } else { 0 }
+  } by {
+    used_before = used_by(layer, earlier)
+    cents = seen_by(layer, single, single.amount.units)
+    price_only_rises(
+      layer,
+      used_before,
+      used_before + cover_for(layer, sliced_by(layer, earlier), cents),
+    )
+    prove paid_by(single.claims, day - layer.recovery_days)
+      == if single.claims[0].paid_on <= day - layer.recovery_days { single.amount.units } else { 0 }
+  }
+}
+
+// Says that the layer fares just the same on two runs of losses.
+pub spec fn fares_alike(layer: Layer, a: [Loss], b: [Loss]) -> Bool {
+  sliced_by(layer, a) == sliced_by(layer, b)
+    and paid_for(layer, a) == paid_for(layer, b)
+    and used_up_day(layer, a) == used_up_day(layer, b)
+}
+
+// Losses that a layer isn't for make no difference to it, whether they come after its own,
+pub proof fn later_are_ignored(layer: Layer, own: [Loss], others: [Loss]) {
+  require every loss in others { not is_for(layer, loss) }
+  claim fares_alike(layer, own + others, own)
+
+  if others.last() is some(last) {
+    later_are_ignored(layer, own, others[..others.size - 1])
+    prove own + others == (own + others[..others.size - 1]) + [last]
+  }
+}
+
+// or before them.
+pub proof fn earlier_are_ignored(layer: Layer, others: [Loss], own: [Loss]) {
+  require every loss in others { not is_for(layer, loss) }
+  claim fares_alike(layer, others + own, own)
+
+  if own.last() is some(last) {
+    earlier_are_ignored(layer, others, own[..own.size - 1])
+    prove others + own == (others + own[..own.size - 1]) + [last]
+  } else {
+    later_are_ignored(layer, own, others)
+    prove others + own == own + others
+  }
+}
+
+// A layer pays nothing for other perils, or until its deductible is met.
+pub proof fn pays_only_when_due(layer: Layer, earlier: [Loss], loss: Loss) {
+  claim if layer.perils is some(names) and not names.has(loss.peril) {
+    paid_on(layer, earlier, loss) == 0
+  }
+
+  claim if sliced_by(layer, earlier + [loss]) <= layer.yearly_deductible.units {
+    paid_on(layer, earlier, loss) == 0
   }
 }
 
@@ -165,6 +245,11 @@ proof fn slices_fit(plan: Plan, count: Int, loss: Loss, cents: Int) {
   if count > 0 { slices_fit(plan, count - 1, loss, cents) }
 }
 
+// What the layers charge in all for the cover that these losses use.
+pub spec fn charged_for(layers: [Layer], losses: [Loss]) -> Int {
+  layers.sum(layer => price_of(layer, used_by(layer, losses)))
+}
+
 // The most that a plan's terms allow its reinstatements to cost, in ten-thousandths of a cent.
 pub spec fn most_to_reinstate(layers: [Layer]) -> Int {
   layers.sum(
@@ -173,9 +258,7 @@ pub spec fn most_to_reinstate(layers: [Layer]) -> Int {
 }
 
 pub proof fn prices_are_within_terms(layers: [Layer], losses: [Loss]) {
-  claim 0
-    <= layers.sum(layer => price_of(layer, used_by(layer, losses))) * 10_000
-    <= most_to_reinstate(layers)
+  claim 0 <= charged_for(layers, losses) * 10_000 <= most_to_reinstate(layers)
 
   if layers.last() is some(top) {
     prices_are_within_terms(layers[..layers.size - 1], losses)

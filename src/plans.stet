@@ -4,7 +4,7 @@ import ./layers { Cover, Hit, Layer }
 import ./losses { Hours, Loss }
 import ./money { Amount, Money, max_amount }
 import ./names { Name, are_distinct }
-import ./owed { never_overlap, seen_by }
+import ./owed { fits_below, is_for, never_overlap, seen_by }
 
 pub data Plan { name: Name, layers: List<Layer>, hours_clause: Hours = 72 }
   where is_stacked(layers),
@@ -15,15 +15,57 @@ pub data Plan { name: Name, layers: List<Layer>, hours_clause: Hours = 72 }
 pub Plan is Json
 
 fn is_stacked(layers: [Layer]) -> Bool {
-  claim result == never_overlap(layers)
+  claim result == (never_overlap(layers, false) and never_overlap(layers, true))
 
   is_kind_stacked(layers, per_claim: false) and is_kind_stacked(layers, per_claim: true)
 }
 
 // This keeps the top so far for each peril, since there may be too many layers to try every pair.
 fn is_kind_stacked(layers: [Layer], per_claim: Bool) -> Bool {
+  claim result == never_overlap(layers, per_claim)
+
   var top_by_peril = Map<Name, Money>(), top_for_all: Money = 0, highest: Money = 0
-  for layer in layers {
+  for at, layer in layers {
+    invariant every j in 0..at {
+      every i in 0..j {
+        if layers[j].per_claim == per_claim { fits_below(layers[i], layers[j]) }
+      }
+    }
+
+    // Each figure is at or above the top of every layer so far that it stands for,
+    invariant every i in 0..at {
+      if layers[i].per_claim == per_claim {
+        layers[i].attachment + layers[i].limit <= highest
+          and if layers[i].perils is some(names) {
+            every name in names {
+              layers[i].attachment + layers[i].limit <= (top_by_peril.get(name) else 0)
+            }
+          } else {
+            layers[i].attachment + layers[i].limit <= top_for_all
+          }
+      }
+    }
+
+    // and is the top of one of them.
+    invariant highest == 0 or any i in 0..at {
+      layers[i].per_claim == per_claim and layers[i].attachment + layers[i].limit == highest
+    }
+
+    invariant top_for_all == 0 or any i in 0..at {
+      layers[i].per_claim == per_claim
+        and layers[i].perils is none
+        and layers[i].attachment + layers[i].limit == top_for_all
+    }
+
+    invariant every name, top in top_by_peril {
+      any i in 0..at {
+        layers[i].per_claim == per_claim
+          and layers[i].perils is some(names)
+          and names.has(name)
+          and layers[i].attachment + layers[i].limit == top
+      }
+    }
+
     if layer.per_claim != per_claim { continue }
     top = layer.attachment + layer.limit
     if layer.perils is some(names) {
@@ -59,7 +101,9 @@ pub data Split { kept: Money, hits: List<Hit> }
 
 // A plan's layers partway through a year, in the plan's order.
 pub type Tower { pub readonly covers: List<Cover> }
-  claim never_overlap(@covers.map(cover => cover.layer))
+  claim every j in 0..@covers.size {
+    every i in 0..j { fits_below(@covers[i].layer, @covers[j].layer) }
+  }
 
 pub fn Tower.new(plan: Plan) -> Tower {
   claim result.covers.size == plan.layers.size
@@ -93,7 +137,7 @@ pub fn Tower.divide(edit self, loss: Loss) -> Split {
 
     // The layers so far have paid no more than the attachment of any that has yet to meet the loss.
     invariant every j in i..before.size {
-      if before[j].layer.applies_to(loss) { loss.amount - split.kept <= before[j].layer.attachment }
+      if is_for(before[j].layer, loss) { loss.amount - split.kept <= before[j].layer.attachment }
     }
 
     seen: Amount = if @covers[i].layer.applies_to(loss) { loss.amount } else { 0 }

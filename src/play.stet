@@ -3,10 +3,13 @@ import json { Json }
 import ./calendar { Day }
 import ./cash { earned_by }
 import ./funds { Balance, Course, Flow, net, net_through }
-import ./layers { Cover, price_of }
+import ./layers { Cover }
 import ./losses { Loss, cents_in, paid_by }
 import ./money { Amount, Money }
-import ./owed { deducted_by, most_to_reinstate, paid_for, recovered_by, used_by, used_up_day }
+import ./owed {
+  charged_for, deducted_by, fares_alike, most_to_reinstate, paid_for, recovered_by, used_by,
+  used_up_day,
+}
 import ./per_claim
 import ./plans { Plan, Split }
 import ./years { Source }
@@ -80,12 +83,13 @@ pub fn Year.play_watched(
   // All that's recovered comes out of this plan's layers, whose own claims limit what they pay.
   claim result.recovered == result.covers.sum(cover => cover.paid)
   claim result.covers.size == plan.layers.size
-  claim every i, cover in result.covers { cover.layer == plan.layers[i] }
+  claim every i, cover in result.covers { identical(cover.layer, plan.layers[i]) }
 
-  // Each layer pays all that it owes, to the earliest losses first, until its cover is gone.
+  // Each layer pays all that it owes, to the earliest losses first, until its cover is gone. For a
+  // per-claim layer, that depends on nothing but its own terms and the year's claims.
   spec claims_met = losses.each_claim(@sources)
-  spec net_sources = per_claim.settle(plan, @sources).remainders else @sources
-  spec losses_met = losses.in_date_order(net_sources, plan.hours_clause)
+  spec first = per_claim.settle(plan, @sources)
+  spec losses_met = losses.in_date_order(first.remainders else @sources, plan.hours_clause)
   claim result.used_up_on.size == plan.layers.size
   claim every i, layer in plan.layers {
     met = if layer.per_claim { claims_met } else { losses_met }
@@ -95,12 +99,11 @@ pub fn Year.play_watched(
       and result.used_up_on[i] == used_up_day(layer, met)
   }
 
-  spec all_met = claims_met + losses_met
+  spec all_met = first.ledger.met + losses_met
 
   // The insurer is charged the premiums, and the price of the cover that was restored.
   claim result.premium.units == plan.layers.sum(layer => layer.premium.units)
-  claim result.reinstatements.units
-    == plan.layers.sum(layer => price_of(layer, used_by(layer, all_met)))
+  claim result.reinstatements.units == charged_for(plan.layers, all_met)
 
   // That price is never more than all of the terms' percentages of the premiums.
   claim 0 <= result.reinstatements.units * 10_000 <= most_to_reinstate(plan.layers) by {
@@ -153,24 +156,44 @@ pub fn Year.play_watched(
   var ledger = take settled.ledger, kept: Money = 0
   remainders: [Source] = if settled.remainders is some(left) { left } else { @sources }
   in_order = losses.in_date_order(remainders, plan.hours_clause)
+  spec singles = ledger.met
+  spec on_claims = ledger.recovered.units
   for done, loss in in_order {
-    invariant identical(ledger.layers, plan.layers) and ledger.met == in_order[..done]
+    invariant identical(ledger.layers, plan.layers) and ledger.met == singles + in_order[..done]
     invariant kept >= 0
-      and kept.units + ledger.recovered.units == in_order[..done].sum(l => l.amount.units)
+      and kept.units + ledger.recovered.units - on_claims
+        == in_order[..done].sum(l => l.amount.units)
 
     split = ledger.settle(loss)
     kept += split.kept
     on_loss(loss, split)
   }
 
+  prove ledger.met == singles + in_order and ledger.met == all_met
   prove every day: Day {
-    recovered_by(plan.layers, in_order, day) <= @sources.sum(s => paid_by(s.claims, day))
+    recovered_by(plan.layers, all_met, day) <= @sources.sum(s => paid_by(s.claims, day))
   } by {
-    owed.recoveries_never_run_ahead(plan, in_order, day)
+    owed.recoveries_never_run_ahead(plan, singles, in_order, day)
+  }
+
+  prove every layer in plan.layers {
+    if layer.per_claim { fares_alike(layer, all_met, claims_met) }
+  } by {
+    if layer.per_claim { owed.later_are_ignored(layer, singles, in_order) }
+  }
+
+  prove every layer in plan.layers {
+    if not layer.per_claim { fares_alike(layer, all_met, losses_met) }
+  } by {
+    if not layer.per_claim { owed.earlier_are_ignored(layer, singles, in_order) }
   }
 
   premium = plan.premium()
   flows = @flows + [Flow { day: 0, amount: -premium }] + ledger.flows
+  prove every day: Day {
+    @insurer.opening_funds.units + net_through(flows, day) == funds_on(self, plan, all_met, day)
+  }
+
   Outcome {
     kept,
     recovered: ledger.recovered,

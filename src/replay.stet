@@ -48,7 +48,7 @@ pub fn report(year: Year, plan: Plan) -> Text {
 
 // What each claim that reaches a per-claim layer takes from the layers, by its source and its
 // position there.
-type ClaimHits = Map<(Size, Size), List<Hit>>
+type ClaimHits = Map<(Int, Int), List<Hit>>
 
 // Playing a year doesn't keep these, as only this report needs them.
 fn claim_hits(year: Year, plan: Plan) -> ClaimHits {

@@ -52,17 +52,8 @@ pub fn in_date_order(sources: [Source], hours: Hours) -> List<Loss> {
   var losses = List<Loss>()
   losses.reserve(sources.sum(source => if source.kind == :storm { 1 } else { source.claims.size }))
   for at, source in sources {
-    invariant every day: Day {
-      losses.sum(loss => paid_by(loss.claims, day))
-        == sources[..at].sum(s => paid_by(s.claims, day))
-    }
-
     invariant every loss in losses { is_from(loss, sources) and loss.source < at }
     invariant every loss in losses { obeys_hours_clause(loss, hours) and not loss.per_claim }
-
-    invariant every j in 0..losses.size {
-      every i in 0..j { are_apart(losses[i], losses[j], hours) }
-    }
 
     minutes = match source.kind {
       :storm => hours * minutes_in_hour
@@ -87,8 +78,6 @@ pub fn in_date_order(sources: [Source], hours: Hours) -> List<Loss> {
       invariant every k in before.size..losses.size {
         losses[k].source == at and losses[k].minute == windows[k - before.size][0].minute
       }
-
-      invariant every loss in losses { obeys_hours_clause(loss, hours) and not loss.per_claim }
 
       invariant every other in 0..sources.size {
         every item: Claim {
@@ -143,12 +132,6 @@ pub fn each_claim(sources: [Source]) -> List<Loss> {
     invariant are_as_listed(singles)
 
     for start, item in source.claims {
-      invariant every single in singles {
-        single.source < at or (single.source == at and single.start < start)
-      }
-
-      invariant are_as_listed(singles)
-
       singles.push(Loss {
         name: source.name,
         peril: source.peril,

@@ -148,7 +148,6 @@ pub proof fn recoveries_never_run_ahead(plan: Plan, first: [Loss], losses: [Loss
   if losses.last() is some(last) {
     recoveries_never_run_ahead(plan, first, losses[..losses.size - 1], day)
     earlier = first + losses[..losses.size - 1]
-    prove first + losses == earlier + [last]
     paid = paid_by(last.claims, day)
     prove every layer in plan.layers {
       repaid_by(layer, sliced_by(layer, earlier), last, day)
@@ -171,7 +170,6 @@ pub proof fn claim_is_paid_first(layers: [Layer], earlier: [Loss], single: Loss,
       0
     }
 
-  prove single.amount.units == single.claims[0].amount.units
   prove every layer in layers {
     repaid_by(layer, sliced_by(layer, earlier), single, day)
       <= if single.claims[0].paid_on <= day { paid_on(layer, earlier, single) } else { 0 }
@@ -183,8 +181,6 @@ pub proof fn claim_is_paid_first(layers: [Layer], earlier: [Loss], single: Loss,
       used_before,
       used_before + cover_for(layer, sliced_by(layer, earlier), cents),
     )
-    prove paid_by(single.claims, day - layer.recovery_days)
-      == if single.claims[0].paid_on <= day - layer.recovery_days { single.amount.units } else { 0 }
   }
 }
 
@@ -200,10 +196,7 @@ pub proof fn later_are_ignored(layer: Layer, own: [Loss], others: [Loss]) {
   require every loss in others { not is_for(layer, loss) }
   claim fares_alike(layer, own + others, own)
 
-  if others.last() is some(last) {
-    later_are_ignored(layer, own, others[..others.size - 1])
-    prove own + others == (own + others[..others.size - 1]) + [last]
-  }
+  if others.size > 0 { later_are_ignored(layer, own, others[..others.size - 1]) }
 }
 
 // or before them.
@@ -211,12 +204,10 @@ pub proof fn earlier_are_ignored(layer: Layer, others: [Loss], own: [Loss]) {
   require every loss in others { not is_for(layer, loss) }
   claim fares_alike(layer, others + own, own)
 
-  if own.last() is some(last) {
+  if own.size > 0 {
     earlier_are_ignored(layer, others, own[..own.size - 1])
-    prove others + own == (others + own[..own.size - 1]) + [last]
   } else {
     later_are_ignored(layer, own, others)
-    prove others + own == own + others
   }
 }
 

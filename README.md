@@ -186,7 +186,8 @@ only tested:
   run short.
 
 Playing a year is also compared with a slow model that hands out cover a cent at a time.
-test/growth.py checks that a study which is very large in any one way still takes seconds.
+test/growth.py and test/growth_layers.py check that a study which is very large in any one way still takes
+seconds.
 
 Checked as it runs: the study's ranges, that layers don't overlap, that no sum overflows, and that the
 lowest row of `replay`'s chart is the low point above it, in the same month.

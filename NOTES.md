@@ -1,7 +1,11 @@
 # Notes
 
 ## Open questions
-None.
+- **Should a reinsurer advance money for a claim that we pay after its deadline?** The ticket for
+  `settle_within_days` brings every later recovery forward to the deadline. For such a claim the
+  reinsurer would then pay before we have, which rule 1 forbids, and the ticket doesn't name that rule.
+  So that recovery comes on the day that we pay the claim. If the offer really is an advance, rule 1 has
+  to change, and the deadline is worth more than the reports show.
 
 ## Rules that must always hold
 1. Nothing is recovered twice. Every loss divides exactly, in whole cents, between us and our
@@ -17,6 +21,9 @@ None.
    with what `replay` shows for that year and plan.
 8. Whether two plans are too close to call depends only on which years each runs short in.
 9. What a per-claim layer pays depends on neither the hours clause nor the per-loss layers.
+10. A deadline changes only when money moves. What each layer pays and charges in the year, and the
+    closing funds, are the same as without it.
+11. A deadline never makes a recovery later, and never moves another layer's.
 
 ## Other rules
 - Reinstatements go by amount. One restores one whole limit, which several small losses may use a part
@@ -41,6 +48,10 @@ None.
   loss.
 - A deductible is met in the order that slices take cover, and not in the order that they're paid. So a
   layer may pay for a later loss before the insurer has paid the earlier ones that it deducted.
+- A deadline counts from the day of a loss's first claim, whatever the time of day, and even if
+  per-claim layers pay all of that claim. It may fall after 31 December.
+- Where a reinstatement costs more than the recovery that it comes off, a deadline brings that net
+  payment forward too. So a deadline can lower the funds on some days.
 - A layer's `premium` is what's paid for the share that's placed. A loss uses up its whole slice of the
   limit, whatever the share.
 - A loss is dated by its first claim, and takes its cover then, even if a later loss is paid sooner.

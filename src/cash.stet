@@ -84,7 +84,7 @@ pub fn recoveries(layer: Layer, used_before: Amount, loss: Loss, hit: Hit) -> Li
     due = layer.share_of(used) - layer.cost_to_restore(used_before, used)
     prove due.units == due_for(layer, sliced_before, paid_out.units)
     if due != settled {
-      flows.push(Flow { day: payment.day + layer.recovery_days, amount: due - settled })
+      flows.push(Flow { day: layer.recovery_day(loss, payment.day), amount: due - settled })
     }
 
     settled = due

@@ -47,3 +47,21 @@ test "in the slice that finishes the deductible, the earliest payments are the d
   layer = Layer { ..slow_payer, yearly_deductible: 35, reinstatement_percents: [100] }
   expect recovered(layer, 20, storm([(3, 90), (1, 20), (2, 25)])) == [(32, 9), (33, 13.5)]
 }
+
+test "a deadline brings forward only the recoveries that would come after it" {
+  layer = Layer { ..slow_payer, settle_within_days: 40 }
+  expect recovered(layer, 0, storm([(4, 20), (24, 15)])) == [(34, 10), (40, 15)]
+  expect recovered(layer, 0, storm([(9, 20), (10, 15), (11, 5)])) == [(39, 10), (40, 15), (40, 5)]
+}
+
+test "a claim that's paid after the deadline is repaid that day, and not in advance" {
+  layer = Layer { ..slow_payer, settle_within_days: 40 }
+  expect recovered(layer, 0, storm([(39, 20), (40, 15), (41, 5), (900, 1)]))
+    == [(40, 10), (40, 15), (41, 5), (900, 1)]
+}
+
+test "a reinstatement's price moves with its recovery, even if it's the larger" {
+  layer = Layer { ..slow_payer, settle_within_days: 0, reinstatement_percents: [100] }
+  expect recovered(layer, 0, storm([(0, 20)])) == [(0, 9)]
+  expect recovered(Layer { ..layer, premium: 150 }, 0, storm([(0, 20)])) == [(0, -20)]
+}

@@ -1,6 +1,6 @@
 // One reinsurance layer: its terms, and how a year's losses use it up.
 import json { Json }
-import ./calendar { Days }
+import ./calendar { Day, Days, day_of }
 import ./losses { Loss }
 import ./money { Amount, Money, fraction_of, max_amount }
 import ./names { Name }
@@ -19,9 +19,10 @@ pub data Layer {
   attachment: Amount,  // The layer covers the part of a loss that's above this,
   limit: Limit,        // up to this much.
   premium: Amount,
-  share_percent: Share = 100,     // The insurer keeps the rest of the layer's slice.
-  recovery_days: Days = 0,        // How long the reinsurer takes to repay the insurer.
-  yearly_deductible: Amount = 0,  // The insurer keeps the first this much of the year's slices.
+  share_percent: Share = 100,        // The insurer keeps the rest of the layer's slice.
+  recovery_days: Days = 0,           // How long the reinsurer takes to repay the insurer.
+  settle_within_days: Days? = none,  // Its deadline for that, from the date of each loss.
+  yearly_deductible: Amount = 0,     // The insurer keeps the first this much of the year's slices.
 
   // There's one for each time that the limit may be restored: its price, as a part of the premium.
   reinstatement_percents: List<Price> = [],
@@ -45,6 +46,15 @@ pub fn Layer.slice(self, loss: Amount) -> Amount { min(max(loss - @attachment, 0
 // What the reinsurer pays for cover that's used. An odd part of a cent stays with the insurer.
 pub fn Layer.share_of(self, used: Amount) -> Amount {
   fraction_of(used, @share_percent.units, 10_000)
+}
+
+// The day that the reinsurer repays what the insurer paid of a loss on `paid_on`. A deadline brings
+// that forward, but never to before the insurer has paid.
+pub fn Layer.recovery_day(self, loss: Loss, paid_on: Day) -> Day {
+  usual = paid_on + @recovery_days
+  days = @settle_within_days else return usual
+  deadline = day_of(loss.minute) + days
+  max(min(usual, deadline), paid_on)
 }
 
 // How much of the limit may be restored in a year.

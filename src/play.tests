@@ -64,6 +64,7 @@ test "funds that are just at the minimum aren't short" {
 // What follows is a slow model, written from README.md. It counts plain cents, hands out cover one
 // cent at a time, and visits every day. Its inputs are small, so that they often tie and run out.
 type Few = Int where 0 <= it <= 3
+type Week = Int where 0 <= it <= 7
 type Cents = Int where 0 <= it <= 60
 type Hour = Int where 0 <= it <= 100
 
@@ -84,6 +85,7 @@ data SampleLayer {
   unplaced: Few,
   premium: Cents,
   wait: Few,
+  deadline: Week?,
   prices: List<Few>,
   deductible: Cents?,
   perils: List<SamplePeril>,  // None at all stands for every peril.
@@ -107,6 +109,16 @@ fn model_losses(claims: [SampleClaim], hours: Int) -> List<ModelLoss> {
 }
 
 const model_days = 365
+
+// The reinsurer pays on the first day that the claim has been paid and its wait or its time is up.
+fn model_recovery_day(layer: Layer, loss: ModelLoss, item: SampleClaim) -> Int {
+  paid_on = item.hour / 24 + item.delay
+  for day in paid_on..paid_on + layer.recovery_days {
+    if layer.settle_within_days is some(days) and day - loss.hour / 24 >= days { return day }
+  }
+
+  paid_on + layer.recovery_days
+}
 
 // `paid` has one figure for each loss.
 data ModelLayer { deducted: Int, paid: List<Int>, charged: Int, used_up_on: Day? }
@@ -148,7 +160,7 @@ fn model_layer(layer: Layer, in_order: [ModelLoss], edit by_day: List<Int>) -> M
 
         totals.paid[at] += paid
         totals.charged += charge
-        by_day[item.hour / 24 + item.delay + layer.recovery_days] += paid - charge
+        by_day[model_recovery_day(layer, loss, item)] += paid - charge
         if available == 0 { totals.used_up_on = loss.hour / 24 }
       }
     }
@@ -190,6 +202,7 @@ fn sample_plan(samples: [SampleLayer], hours_clause: Int) -> Plan {
       premium: Money.units(sample.premium),
       share_percent: layers.Percent.units(10_000 - 3333 * sample.unplaced),
       recovery_days: sample.wait,
+      settle_within_days: sample.deadline,
       yearly_deductible: Money.units(sample.deductible else 0),
       reinstatement_percents: sample.prices.map(price => layers.Percent(50 * price)),
     })

@@ -29,6 +29,7 @@ test "a study has the defaults that README.md gives" {
   high = brief.plans[1].layers[1]
   expect high.recovery_days == 0 and high.reinstatement_percents.is_empty()
   expect high.perils is none and not high.per_claim and high.yearly_deductible == 0
+  expect high.settle_within_days is none
 }
 
 test "a mistake in a study is refused, with its place" {
@@ -75,6 +76,18 @@ test "a layer's perils have to be some of the study's, each named once" {
     == `"plans[1].layers[1].perils[2]": appears twice`
   expect refusal(share, `"perils": ["Leak", "Gale 1"]`)
     == `"plans[1].layers[1].perils": no peril is named Gale 1`
+}
+
+test "a deadline is a whole number of days, which may be less or more than recovery_days" {
+  wait = `"recovery_days": 10`
+  days = each("0", "9", "11", "1000000000")
+  expect refusal(wait, wait + `, "settle_within_days": ` + days) == "accepted"
+}
+
+test "any other deadline is refused by name" {
+  days = each("-1", "1000000001", "1e30", "1.5", "null", "true", `"5"`, "[5]")
+  expect refusal(`"recovery_days": 10`, `"settle_within_days": ` + days)
+    .starts_with(`"plans[1].layers[0].settle_within_days": `)
 }
 
 test "a layer for one peril ignores another that has the name of one of its storms" {

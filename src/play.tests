@@ -229,6 +229,14 @@ fn sample_sources(claims: [SampleClaim]) -> List<Source> {
   })
 }
 
+// The funds at the end of each day, in cents. Income gives every day of the year a balance.
+fn daily_funds(year: Year, plan: Plan) -> List<Int> {
+  var by_day = List<Int>()
+  _ = year.play_watched(plan, (_, _) => {}, balance => by_day.push(balance.funds.units))
+  expect by_day.size == model_days
+  by_day
+}
+
 test "a year matches the slow model" (
   claims: List<SampleClaim>,
   stack: List<SampleLayer>,
@@ -237,7 +245,8 @@ test "a year matches the slow model" (
 ) {
   plan = sample_plan(stack, hours + 1)
   insurer = Insurer { opening_funds: 1, yearly_income: Money.units(income) }
-  outcome = Year.new(insurer, sample_sources(claims)).play(plan)
+  year = Year.new(insurer, sample_sources(claims))
+  outcome = year.play(plan)
 
   var by_day =
     List.filled_by(model_days, day => Int(income) * (day + 1) / 365 - Int(income) * day / 365)
@@ -254,8 +263,10 @@ test "a year matches the slow model" (
   expect outcome.kept.units == claims.sum(item => item.cents) - paid.sum()
 
   var cents = 100, lowest = Balance { day: 0, funds: 1 }
+  played = daily_funds(year, plan)
   for day, change in by_day {
     cents += change
+    expect played[day] == cents
     if cents < lowest.funds.units { lowest = Balance { day, funds: Money.units(cents) } }
   }
 
@@ -271,4 +282,34 @@ test "a per-claim layer pays the same whatever the hours clause and the per-loss
   plan = sample_plan(stack, hours + 1)
   alone = Plan { name: "alone", layers: plan.layers.filter(layer => layer.per_claim) }
   expect year.play(plan).covers.filter(cover => cover.layer.per_claim) == year.play(alone).covers
+}
+
+fn without_deadlines(plan: Plan) -> Plan {
+  Plan { ..plan, layers: plan.layers.map(layer => Layer { ..layer, settle_within_days: none }) }
+}
+
+test "deadlines change only when money moves" (
+  claims: List<SampleClaim>,
+  stack: List<SampleLayer>,
+  hours: Hour,
+) {
+  year = Year.new(Insurer { opening_funds: 0, yearly_income: 0 }, sample_sources(claims))
+  plan = sample_plan(stack, hours + 1)
+  (sooner, usual) = (year.play(plan), year.play(without_deadlines(plan)))
+  expect sooner.covers.map(cover => (cover.deducted, cover.used, cover.paid))
+    == usual.covers.map(cover => (cover.deducted, cover.used, cover.paid))
+  expect sooner.reinstatements == usual.reinstatements and sooner.used_up_on == usual.used_up_on
+  expect sooner.course.closing == usual.course.closing
+}
+
+// With no premiums, every recovery is money coming in, and only recoveries can raise the funds.
+test "deadlines never delay a recovery, or put the reinsurers ahead of the insurer" (
+  claims: List<SampleClaim>,
+  stack: List<SampleLayer>,
+  hours: Hour,
+) {
+  year = Year.new(Insurer { opening_funds: 0, yearly_income: 0 }, sample_sources(claims))
+  plan = sample_plan(stack.map(layer => SampleLayer { ..layer, premium: 0 }), hours + 1)
+  usual = daily_funds(year, without_deadlines(plan))
+  for day, cents in daily_funds(year, plan) { expect usual[day] <= cents <= 0 }
 }

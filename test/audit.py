@@ -1,8 +1,8 @@
 #!/usr/bin/env python3
 """Works out a study's results again from its listed claims, and compares them to the cent.
 
-It audits the examples, and awkward.json, which has odd cents, a minimum, long waits and every kind
-of layer.
+It audits the examples, and awkward.json, which has odd cents, a minimum, long waits, deadlines and
+every kind of layer.
 """
 import csv
 import json
@@ -61,6 +61,14 @@ def group_losses(claims, hours):
     ]
 
 
+def recovery_day(layer, loss, paid_day):
+    wait = layer.get("recovery_days", 0)
+    if "settle_within_days" in layer:
+        days_left = loss.day + layer["settle_within_days"] - paid_day
+        wait = min(wait, days_left) if days_left > 0 else 0
+    return paid_day + wait
+
+
 def play_layer(layer, losses, claims, by_day):
     """Adds the layer's payments to by_day, and returns its Cover."""
     limit, percents = cents(layer["limit"]), layer.get("reinstatement_percents", [])
@@ -82,7 +90,7 @@ def play_layer(layer, losses, claims, by_day):
             share = used * placed // 10000
             due = share - (charge(earlier + used) - charge(earlier)) if used else 0
             if due != settled:
-                by_day[day + layer.get("recovery_days", 0)] += due - settled
+                by_day[recovery_day(layer, loss, day)] += due - settled
             settled = due
         earlier += used
         deducted = min(deducted + sliced, deductible)

@@ -56,6 +56,20 @@
           "share_percent": 33.33, "reinstatement_percents": [100] },
         { "name": "Both", "perils": ["Leak", "Squall"], "attachment": 7, "limit": 12, "premium": 1 }
       ]
+    },
+    {
+      "name": "Deadlines",
+      "hours_clause": 30,
+      "layers": [
+        { "name": "Each", "per_claim": true, "attachment": 0, "limit": 2.5, "premium": 3,
+          "reinstatement_percents": [0, 300, 0, 0, 0, 0, 0, 0, 0, 0, 0, 0, 0, 0, 0, 0, 0, 0, 0, 0],
+          "recovery_days": 90, "settle_within_days": 120 },
+        { "name": "At once", "attachment": 1, "limit": 6, "premium": 2, "yearly_deductible": 1.11,
+          "share_percent": 77.77, "reinstatement_percents": [400, 0, 0, 0],
+          "recovery_days": 2, "settle_within_days": 0 },
+        { "name": "Slow", "attachment": 7, "limit": 40, "premium": 1,
+          "recovery_days": 400, "settle_within_days": 200 }
+      ]
     }
   ]
 }

@@ -18,6 +18,12 @@ study 9980000 > full.json
 "$PROGRAM" years full.json > out
 grep -q ',500000000000000.00,500000000000000.00,500000000000000.00,.*,1$' out
 
+# The longest deadline changes nothing but the low point and its day.
+cut -d, -f1-7,10- out > waits
+sed 's/"recovery_days"/"settle_within_days": 1000000000, &/' full.json > deadline.json
+"$PROGRAM" years deadline.json > out
+cut -d, -f1-7,10- out | diff waits -
+
 # A per-claim layer pays half of every claim, after its deductible.
 sed 's/"layers": \[/&{"name": "Each", "per_claim": true, "perils": ["Flood of claims"], "attachment": 0,\
   "limit": 1e15, "share_percent": 50, "premium": 0, "yearly_deductible": 1e14},/' full.json > each.json

@@ -4,7 +4,7 @@ import ./funds { Flow, net, net_by_day, net_through }
 import ./layers { Hit, Layer }
 import ./losses { Loss, cents_in, paid_by }
 import ./money { Amount, Money, fraction_of }
-import ./owed { cover_for, due_for, is_for, repaid_by }
+import ./owed { answered_through, cover_for, due_for, is_for, repaid_by }
 import ./years { Claim, Source }
 
 // The flows that are the same under every plan. Income arrives evenly through the year.
@@ -67,8 +67,11 @@ pub fn recoveries(layer: Layer, used_before: Amount, loss: Loss, hit: Hit) -> Li
         - layer.cost_to_restore(used_before, used_so_far(layer, hit, paid_out))
     invariant settled.units == due_for(layer, sliced_before, paid_out.units)
     invariant every day: Day {
-      net_through(flows, day)
-        == due_for(layer, sliced_before, -net_through(daily[..i], day - layer.recovery_days))
+      net_through(flows, day) == due_for(
+        layer,
+        sliced_before,
+        -net_through(daily[..i], answered_through(layer, loss, day)),
+      )
     }
 
     prove every day: Int {

@@ -51,6 +51,14 @@ pub fn Layer.share_of(self, used: Amount) -> Amount {
 // The day that the reinsurer repays what the insurer paid of a loss on `paid_on`. A deadline brings
 // that forward, but never to before the insurer has paid.
 pub fn Layer.recovery_day(self, loss: Loss, paid_on: Day) -> Day {
+  // A deadline never makes a recovery later, or has the reinsurer pay first.
+  claim paid_on <= result <= paid_on + @recovery_days
+
+  // It's met for every payment that the insurer has made by then.
+  claim if @settle_within_days is some(within) and paid_on <= loss.minute / 1440 + within {
+    result <= loss.minute / 1440 + within
+  }
+
   usual = paid_on + @recovery_days
   days = @settle_within_days else return usual
   deadline = day_of(loss.minute) + days

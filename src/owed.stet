@@ -100,13 +100,22 @@ pub spec fn used_up_day(layer: Layer, losses: [Loss]) -> Int? {
   }
 }
 
-// What a reinsurer has sent for one loss by the end of a day, less the price of reinstatement. It
-// answers to what the insurer had paid `recovery_days` before.
+// By the end of a day, a reinsurer has answered the insurer's payments on a loss up to this day.
+// It's `recovery_days` behind until the loss's deadline, and from then on it's up to date.
+pub spec fn answered_through(layer: Layer, loss: Loss, day: Int) -> Int {
+  if layer.settle_within_days is some(days) and day >= loss.minute / 1440 + days {
+    day
+  } else {
+    day - layer.recovery_days
+  }
+}
+
+// What a reinsurer has sent for one loss by the end of a day, less the price of reinstatement.
 pub spec fn repaid_by(layer: Layer, sliced_before: Int, loss: Loss, day: Int) -> Int {
   due_for(
     layer,
     sliced_before,
-    seen_by(layer, loss, paid_by(loss.claims, day - layer.recovery_days)),
+    seen_by(layer, loss, paid_by(loss.claims, answered_through(layer, loss, day))),
   )
 }
 
@@ -117,16 +126,19 @@ pub spec fn due_for(layer: Layer, sliced_before: Int, cents: Int) -> Int {
   share_of(layer, used) - (price_of(layer, used_before + used) - price_of(layer, used_before))
 }
 
-// A reinsurer never pays before the insurer has, or before its `recovery_days` have passed.
+// A reinsurer never pays before the insurer has, or before its wait or its deadline is up.
 pub proof fn insurer_pays_first(layer: Layer, sliced_before: Int, loss: Loss, day: Int) {
-  claim repaid_by(layer, sliced_before, loss, day)
-    <= slice_of(layer, seen_by(layer, loss, paid_by(loss.claims, day - layer.recovery_days)))
+  claim answered_through(layer, loss, day) <= day
+  claim repaid_by(layer, sliced_before, loss, day) <= slice_of(
+    layer,
+    seen_by(layer, loss, paid_by(loss.claims, answered_through(layer, loss, day))),
+  )
 
   used_before = used_after(layer, sliced_before)
   used = cover_for(
     layer,
     sliced_before,
-    seen_by(layer, loss, paid_by(loss.claims, day - layer.recovery_days)),
+    seen_by(layer, loss, paid_by(loss.claims, answered_through(layer, loss, day))),
   )
   price_only_rises(layer, used_before, used_before + used)
 }

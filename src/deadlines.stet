@@ -1,0 +1,117 @@
+// Proves that deadlines change only when money moves, by comparing two plans that are otherwise the
+// same. None of this is built.
+import ./layers { Layer, differ_only_in_deadline, price_ignores_deadline, price_of }
+import ./losses { Loss }
+import ./owed { charged_for, paid_for, paid_on, sliced_by, used_by, used_up_day }
+import ./per_claim
+import ./plans { Plan }
+import ./play { Year }
+import ./years { Source }
+
+spec fn differ_only_in_deadlines(a: Plan, b: Plan) -> Bool {
+  a.hours_clause == b.hours_clause
+    and a.layers.size == b.layers.size
+    and every i in 0..a.layers.size { differ_only_in_deadline(a.layers[i], b.layers[i]) }
+}
+
+pub proof fn only_dates_change(year: Year, a: Plan, b: Plan) {
+  require differ_only_in_deadlines(a, b)
+
+  // If the year is played to its end under both plans, as all of these calls then are,
+  claim if year.play(a) returns one
+      and year.play(b) returns other
+      and losses.each_claim(year.sources) returns _
+      and per_claim.settle(a, year.sources) returns first
+      and per_claim.settle(b, year.sources) returns _
+      and losses.in_date_order(first.remainders else year.sources, a.hours_clause) returns _ {
+    // each layer pays and charges the same, and the funds close the same.
+    one.reinstatements == other.reinstatements
+      and one.course.closing == other.course.closing
+      and every i in 0..a.layers.size {
+        one.covers[i].paid == other.covers[i].paid
+          and price_of(a.layers[i], one.covers[i].used.units)
+            == price_of(b.layers[i], other.covers[i].used.units)
+      }
+  }
+
+  if year.play(a) returns one
+      and year.play(b) returns other
+      and losses.each_claim(year.sources) returns singles
+      and per_claim.settle(a, year.sources) returns first
+      and per_claim.settle(b, year.sources) returns _
+      and losses.in_date_order(
+        first.remainders else year.sources,
+        a.hours_clause,
+      ) returns in_order {
+    same_losses_are_met(year.sources, a, b)
+    all_owe_alike(a, b, singles)
+    all_owe_alike(a, b, in_order)
+    all_owe_alike(a, b, first.ledger.met + in_order)
+    prove one.reinstatements == other.reinstatements
+    prove one.premium == other.premium
+    prove every i in 0..a.layers.size { one.covers[i].paid == other.covers[i].paid }
+    prove one.recovered == other.recovered
+  }
+}
+
+// A layer's recoveries are dated by just its own terms and the losses that the plan meets. Those
+// are the same under both plans, so one layer's deadline never moves another's.
+pub proof fn same_losses_are_met(sources: [Source], a: Plan, b: Plan) {
+  require differ_only_in_deadlines(a, b)
+  claim if losses.each_claim(sources) returns _
+      and per_claim.settle(a, sources) returns one
+      and per_claim.settle(b, sources) returns other {
+    one.ledger.met == other.ledger.met and one.remainders == other.remainders
+  }
+
+  prove a.has_per_claim_layers() == b.has_per_claim_layers()
+
+  if per_claim.settle(a, sources) returns one
+      and per_claim.settle(b, sources) returns other
+      and one.remainders is some(left)
+      and other.remainders is some(right)
+      and losses.each_claim(sources) returns singles {
+    prove every k, single in singles {
+      a.layers.sum(layer => paid_on(layer, singles[..k], single))
+        == b.layers.sum(layer => paid_on(layer, singles[..k], single))
+    } by {
+      prove every i in 0..a.layers.size {
+        paid_on(a.layers[i], singles[..k], single) == paid_on(b.layers[i], singles[..k], single)
+      }
+    }
+
+    prove every single in singles {
+      left[single.source].claims[single.start] == right[single.source].claims[single.start]
+    }
+
+    prove every at in 0..sources.size {
+      every i in 0..sources[at].claims.size { left[at].claims[i] == right[at].claims[i] }
+    }
+
+    prove every at in 0..sources.size { left[at].claims == right[at].claims }
+    prove left == right
+  }
+}
+
+proof fn all_owe_alike(a: Plan, b: Plan, met: [Loss]) {
+  require differ_only_in_deadlines(a, b)
+  claim every i in 0..a.layers.size { owe_alike(a.layers[i], b.layers[i], met) } by {
+    deadline_is_ignored(a.layers[i], b.layers[i], met)
+  }
+
+  claim charged_for(a.layers, met) == charged_for(b.layers, met)
+}
+
+spec fn owe_alike(a: Layer, b: Layer, met: [Loss]) -> Bool {
+  used_by(a, met) == used_by(b, met)
+    and paid_for(a, met) == paid_for(b, met)
+    and price_of(a, used_by(a, met)) == price_of(b, used_by(b, met))
+}
+
+proof fn deadline_is_ignored(a: Layer, b: Layer, met: [Loss]) {
+  require differ_only_in_deadline(a, b)
+  claim owe_alike(a, b, met)
+
+  price_ignores_deadline(a, b, used_by(a, met))
+  if met.size > 0 { deadline_is_ignored(a, b, met[..met.size - 1]) }
+}

@@ -1,12 +1,16 @@
 // Proves that deadlines change only when money moves, by comparing two plans that are otherwise the
 // same. None of this is built.
-import ./layers { Layer, differ_only_in_deadline, price_ignores_deadline, price_of }
+import ./layers { Layer, price_of }
 import ./losses { Loss }
-import ./owed { charged_for, paid_for, paid_on, sliced_by, used_by, used_up_day }
+import ./owed { charged_for, paid_for, paid_on, used_by }
 import ./per_claim
 import ./plans { Plan }
 import ./play { Year }
 import ./years { Source }
+
+spec fn differ_only_in_deadline(a: Layer, b: Layer) -> Bool {
+  identical(a, Layer { ..b, settle_within_days: a.settle_within_days })
+}
 
 spec fn differ_only_in_deadlines(a: Plan, b: Plan) -> Bool {
   a.hours_clause == b.hours_clause
@@ -95,10 +99,7 @@ pub proof fn same_losses_are_met(sources: [Source], a: Plan, b: Plan) {
 
 proof fn all_owe_alike(a: Plan, b: Plan, met: [Loss]) {
   require differ_only_in_deadlines(a, b)
-  claim every i in 0..a.layers.size { owe_alike(a.layers[i], b.layers[i], met) } by {
-    deadline_is_ignored(a.layers[i], b.layers[i], met)
-  }
-
+  claim every i in 0..a.layers.size { owe_alike(a.layers[i], b.layers[i], met) }
   claim charged_for(a.layers, met) == charged_for(b.layers, met)
 }
 
@@ -106,12 +107,4 @@ spec fn owe_alike(a: Layer, b: Layer, met: [Loss]) -> Bool {
   used_by(a, met) == used_by(b, met)
     and paid_for(a, met) == paid_for(b, met)
     and price_of(a, used_by(a, met)) == price_of(b, used_by(b, met))
-}
-
-proof fn deadline_is_ignored(a: Layer, b: Layer, met: [Loss]) {
-  require differ_only_in_deadline(a, b)
-  claim owe_alike(a, b, met)
-
-  price_ignores_deadline(a, b, used_by(a, met))
-  if met.size > 0 { deadline_is_ignored(a, b, met[..met.size - 1]) }
 }

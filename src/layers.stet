@@ -176,24 +176,6 @@ proof fn first_only_rise(layer: Layer, count: Int, less: Int, more: Int) {
   if count > 0 { first_only_rise(layer, count - 1, less, more) }
 }
 
-pub spec fn differ_only_in_deadline(a: Layer, b: Layer) -> Bool {
-  identical(a, Layer { ..b, settle_within_days: a.settle_within_days })
-}
-
-pub proof fn price_ignores_deadline(a: Layer, b: Layer, used: Int) {
-  require differ_only_in_deadline(a, b)
-  claim price_of(a, used) == price_of(b, used)
-
-  first_ignore_deadline(a, b, a.reinstatement_percents.size, used)
-}
-
-proof fn first_ignore_deadline(a: Layer, b: Layer, count: Int, used: Int) {
-  require differ_only_in_deadline(a, b)
-  claim price_of_first(a, count, used) == price_of_first(b, count, used)
-
-  if count > 0 { first_ignore_deadline(a, b, count - 1, used) }
-}
-
 // Those that the cover used hasn't reached add nothing.
 proof fn rest_are_unused(layer: Layer, reached: Int, count: Int, used: Int) {
   require 0 <= reached <= count <= layer.reinstatement_percents.size

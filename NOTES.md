@@ -5,7 +5,8 @@
   `settle_within_days` brings every later recovery forward to the deadline. For such a claim the
   reinsurer would then pay before we have, which rule 1 forbids, and the ticket doesn't name that rule.
   So that recovery comes on the day that we pay the claim. If the offer really is an advance, rule 1 has
-  to change, and the deadline is worth more than the reports show.
+  to change, and the deadline is worth somewhat more than the reports show. With 60 days on all of its
+  layers, the second example's Programme runs short in 104 years, and with an advance it would in 99.
 
 ## Rules that must always hold
 1. Nothing is recovered twice. Every loss divides exactly, in whole cents, between us and our

@@ -64,7 +64,7 @@ currency, with up to two decimal places. A field is required unless a default is
 | A peril | `name`; `per_year`, the average number of events; `size` and `delay_days`, the distributions of a claim's amount and of the wait until it's paid; `season` [all year], as `{"from": "1 Nov", "to": "15 Mar"}`; `swing` [0]; `storm` [none] |
 | A storm | `claims` and `hours`, the distributions of how many claims it brings and how long it lasts. Without `storm`, each of a peril's events is one unrelated claim |
 | A plan | `name`; `layers`, from the lowest up and not overlapping, with the exceptions [below](#kinds-of-layer); `hours_clause` [72] |
-| A layer | `name`; `attachment` and `limit`; `premium`; `share_percent` [100]; `reinstatement_percents` [none]; `recovery_days` [0]; `perils` [all]; `per_claim` [false]; `yearly_deductible` [0] |
+| A layer | `name`; `attachment` and `limit`; `premium`; `share_percent` [100]; `reinstatement_percents` [none]; `recovery_days` [0]; `settle_within_days` [no [deadline](#a-deadline-for-settling)]; `perils` [all]; `per_claim` [false]; `yearly_deductible` [0] |
 
 The number of events in a year is Poisson. `swing` bunches them into bad years: each year's rate is
 `per_year` times a lognormal factor whose mean is 1 and whose standard deviation is `swing`.
@@ -94,9 +94,10 @@ which brings the years that end short down from 0.21% to 0.03%.
   list, a repeated name or an unknown name is refused.
 - **`per_claim`**, if it's true, has the layer meet each claim by itself, even within a storm. Its terms
   work as they do for a loss. Claims take its cover in the order of their own dates and times, with ties
-  as `claims` lists them, and it pays `recovery_days` after each claim is paid. The other layers are per
-  loss, and see only the *remainder* of each claim: the claim less what the per-claim layers pay on it,
-  before any price of reinstatement. That's so whether or not those reinsurers have paid yet.
+  as `claims` lists them, and it pays `recovery_days` after each claim is paid, or sooner under a
+  deadline. The other layers are per loss, and see only the *remainder* of each claim: the claim less
+  what the per-claim layers pay on it, before any price of reinstatement. That's so whether or not those
+  reinsurers have paid yet.
 - **`yearly_deductible`** has the insurer keep the first this much of the layer's slices in the year, in
   the order that they take cover. A slice is cut to the limit first, and counts in full whatever the
   share. What's deducted uses no cover and costs no reinstatement. In the slice that finishes the
@@ -113,6 +114,28 @@ the loss whose claim took its last cover, and "-" means that no cover was used. 
 own row if it has a slice in a layer that covers its peril, even if that's deducted or finds no cover. If
 the plan has a deductible, the table of layers shows how much each layer "Deducted".
 
+## A deadline for settling
+
+A layer's `settle_within_days` is a whole number from 0 to 1,000,000,000, which may be less or more than
+its `recovery_days`. Its deadline for a loss is that many days after the loss's date, so 0 means that
+very day. Each of a storm's losses has its own, and a per-claim layer counts from each claim's own date.
+
+A recovery that would come after the deadline is brought forward to it, along with the price of
+reinstatement that comes off it. But **a reinsurer never pays before the insurer has**, so a claim that's
+paid after the deadline is repaid on the day that it's paid. With `recovery_days` of 30 and
+`settle_within_days` of 40, a loss of 1 March has a deadline of 10 April:
+
+| The insurer pays a claim on | Repaid without the deadline | Repaid with it |
+|-|-|-|
+| 5 March | 4 April | 4 April |
+| 25 March | 24 April | 10 April |
+| 20 April | 20 May | 20 April |
+
+A deadline changes only when its layer's money moves. So it can change the lows, the short years and the
+chart, but not the costs or "Ends short". To see what one is worth, compare a plan with a copy that has
+it. In the second example, a deadline of 30 days on all of Programme's layers takes its short years from
+1.15% to 0.05%, and one of 60 days takes them only to 1.04%.
+
 ## How a year is played
 
 1. The year starts with the opening funds and fresh layers. Premiums are paid on 1 January, and income
@@ -128,8 +151,9 @@ the plan has a deductible, the table of layers shows how much each layer "Deduct
 4. Used cover is restored at once, while reinstatements last. `[100, 50]` restores two whole limits,
    the first for 100% of the premium and the second for 50%. A part of one costs that part.
 5. The insurer pays each claim after its delay. As its payments on a loss climb through a layer, the
-   reinsurer pays it back `recovery_days` later, less the price of the reinstatement. Only the
-   remainder of each claim climbs through the per-loss layers.
+   reinsurer pays it back `recovery_days` later, less the price of the reinstatement. If that's after
+   the layer's deadline for the loss, it pays on the deadline, or on the day that the insurer pays if
+   that's later still. Only the remainder of each claim climbs through the per-loss layers.
 6. The year runs short if the funds are below the minimum at the start or at the end of any day,
    up to its last payment. So a year can run short while it waits for a reinsurer.
 
@@ -155,6 +179,8 @@ Proved, for any year's claims and any plan, if the year is played to its end:
   never cost more than all their percentages of the premium. Cover that isn't used isn't charged for.
 - Income, claims and recoveries move on the days that steps 1 and 5 give. A reinsurer never pays
   before the insurer has, and on no day have the reinsurers together sent more than the insurer has paid.
+- A deadline never makes a recovery later, and never moves another layer's. Under two plans that differ
+  only in deadlines, each layer pays and charges the same, and the funds close the same.
 - The funds never go below the year's low point, and its date is the first time that they reach it.
   The closing funds are the opening funds and the income, less the claims kept, the premiums and the
   reinstatements.

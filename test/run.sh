@@ -70,6 +70,16 @@ expect_exit 0 "$PROGRAM" compare "$(dirname "$0")/../examples/programme.json"
 expect_text out 'Tower           1.19%  1.00% to 1.42%      1.11%       0.21%'
 expect_text out 'Programme       1.15%  0.96% to 1.38%      1.11%       0.03%'
 
+# It also quotes what a deadline on every layer is worth there.
+expect_with_deadline() {
+  sed "s/\"recovery_days\"/\"settle_within_days\": $1, &/" "$(dirname "$0")/../examples/programme.json" > deadline.json
+  expect_exit 0 "$PROGRAM" compare deadline.json
+  expect_text out "$2"
+}
+
+expect_with_deadline 30 'Programme       0.05%  0.02% to 0.12%      0.04%       0.03%'
+expect_with_deadline 60 'Programme       1.04%  0.86% to 1.26%      1.02%       0.03%'
+
 expect_exit 2 "$PROGRAM" compare missing
 expect_text err 'no such file or folder'
 

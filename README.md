@@ -159,61 +159,73 @@ it. In the second example, a deadline of 30 days on all of Programme's layers ta
 
 ## What's proved, and what's tested
 
-Proved, for any year's claims and any plan, if the year is played to its end:
+These rules are proved for any plan and any year's claims, unless the run stops with an error.
+
+**Claims and losses**
 
 - Each claim divides exactly between the per-claim layers and its remainder, which keeps the claim's
-  dates. Each loss of those remainders divides exactly between the insurer and the per-loss layers.
-  Nobody's part is negative, and their parts for the year add up to the year's claims.
+  dates. Each loss then divides exactly between the insurer and the per-loss layers. Nobody's part is
+  negative, and the parts add up to the year's claims.
 - Each claim counts in exactly one loss, which is of its own storm. No loss runs past the hours clause
   or is closed before it, and an unrelated claim is a loss by itself.
-- A layer pays nothing for other perils, or until its deductible is met. Then it pays its share of all
-  of each loss's slice that it has cover for, and earlier losses use the deductible and the cover first.
-  It never pays more than its limit on a loss, or more in a year than its limit and its reinstatements,
-  and no more is restored than those allow. It's reported as used up on the date of the loss that took
-  the last of its cover.
-- A per-claim layer does the same with each claim in place of a loss. What it pays depends only on its
-  own terms and the year's claims, and so on neither the hours clause nor any other layer.
-- Losses of the same minute are taken in the order that the year lists their perils and storms, and a
-  per-claim layer takes claims of the same minute in the order that the year lists them.
+- Losses take cover in date order. Ties within a minute go by peril and then by storm.
+
+**Layers**
+
+- A layer pays nothing for other perils, or until the year's slices have met its deductible. A slice
+  counts from the date of its loss, even if the insurer hasn't paid it yet.
+- After that it pays its share of each loss's slice, for as long as it has cover. It's used up on the
+  date of the loss that takes the last of that cover.
+- It never pays more than its limit on a loss, or more in a year than its limit and its reinstatements.
+  No more is restored than those allow.
+- A per-claim layer does all of that with each claim in place of a loss, and takes ties in the order
+  that the year's claims are listed. Neither the hours clause nor any other layer changes what it pays.
 - Reinstatements cost what step 4 says, with each whole price and then its part rounded down. They
   never cost more than all their percentages of the premium. Cover that isn't used isn't charged for.
-- Income, claims and recoveries move on the days that steps 1 and 5 give. A reinsurer never pays
-  before the insurer has, and on no day have the reinsurers together sent more than the insurer has paid.
-- A deadline never makes a recovery later, and never moves another layer's. Under two plans that differ
-  only in deadlines, each layer pays and charges the same, and the funds close the same.
-- The funds never go below the year's low point, and its date is the first time that they reach it.
-  The closing funds are the opening funds and the income, less the claims kept, the premiums and the
+- The check on overlaps refuses exactly the plans that break the [rule above](#kinds-of-layer).
+
+**When money moves**
+
+- Income, claims and recoveries move on the days that steps 1 and 5 give.
+- A reinsurer never pays before the insurer has, even to meet a deadline. On no day have the reinsurers
+  together sent more than the insurer has paid. What they send is net of the price of reinstatement.
+- A deadline never makes a recovery later, and never moves another layer's. With it or without it, each
+  layer pays and charges the same, and the funds close the same. It can still lower the funds for a
+  time, if a reinstatement costs more than the recovery that it comes off.
+
+**Funds and short years**
+
+- The low point is the lowest of the opening funds and the funds at the end of each day, and its date
+  is the first time that they reach it. "By 31 Dec" goes by the same low over just the first 365 days.
+- The closing funds are the opening funds and the income, less the claims kept, the premiums and the
   reinstatements.
-- The low that "By 31 Dec" goes by is the lowest of the opening funds and the funds at the end of each
-  of the year's 365 days. If that low or the closing funds are below the minimum, so is the year's low
-  point. So a year that's short by 31 December, or that ends short, also runs short.
-- When `compare` adds a year to a plan's tally, it counts as "Runs short", "By 31 Dec" or "Ends short"
-  just if its low point, that low or its closing funds are below the minimum.
+- `compare` counts a year as "Runs short", "By 31 Dec" or "Ends short" exactly when its low point, its
+  low by 31 December or its closing funds are below the minimum. A year that counts in either of the
+  last two also runs short.
 - In `compare` and `years`, every plan plays the very same year, which depends only on the perils, the
   seed and the year's number.
 
-It's also proved that the check on overlaps refuses a plan just if two layers of the same kind share a
-peril, and the later one attaches below the top of the earlier.
-
 [src/owed.stet](src/owed.stet) defines what a layer owes for these proofs. They start from a year's
-claims and stop at its outcome and that tally, so drawing the claims and the rest of the reporting are
-only tested:
+claims, and stop at its figures and whether it counts as short. All that comes before and after is only
+tested:
 
 - **The draws:** each distribution's shape and cap, the rounding, each claim's peril and the day that it
   falls due, the spread of events over a season and of claims over a storm, and that perils, years and
   seeds don't move together. The statistical tests use fixed seeds and allow about four standard errors,
   so a small bias could pass. The examples have to give the figures that are shown above.
-- **Reading the study, the statistics and all that's printed,** including that a layer's perils are the
-  study's, that each year is tallied once, whether two plans are too close to call, the verdicts on
-  running short in `years` and `replay`, `replay`'s row for each loss, which adds the per-claim layers'
-  parts back in, and the daily funds behind its chart. test/audit.py takes the claims that the built
-  program lists for 300 years of three studies, and works out again the figures in `years`, in
-  `compare`'s three tables and its ranking, and in `replay` for some of those years, including all that
-  run short.
+- **Reading the study,** including that a layer's perils are the study's.
+- **The statistics and all that's printed.** That includes that `compare` counts each year once, whether
+  two plans are too close to call, and the verdicts on running short in `years` and `replay`. It also
+  includes `replay`'s row for each loss, the daily funds behind its chart, and that `replay` and `claims`
+  show the same year that `compare` played.
 
-Playing a year is also compared with a slow model that hands out cover a cent at a time.
-test/growth.py and test/growth_layers.py check that a study which is very large in any one way still takes
-seconds.
+test/audit.py takes the claims that the built program lists for 300 years of three studies. From those
+it works out again the figures in `years` and `compare`, and in `replay` for some years, including all
+that run short. Playing a year is also compared with a slow model that hands out cover a cent at a time.
+
+test/growth.py and test/growth_layers.py check that each command takes under a minute on a study that's
+very large in one way and tiny in the others. A plan with dozens of layers can take minutes when there
+are many claims and years too.
 
 Checked as it runs: the study's ranges, that layers don't overlap, that no sum overflows, and that the
 lowest row of `replay`'s chart is the low point above it, in the same month.

@@ -1,12 +1,7 @@
 # Notes
 
 ## Open questions
-- **Should a reinsurer advance money for a claim that we pay after its deadline?** The ticket for
-  `settle_within_days` brings every later recovery forward to the deadline. For such a claim the
-  reinsurer would then pay before we have, which rule 1 forbids, and the ticket doesn't name that rule.
-  So that recovery comes on the day that we pay the claim. If the offer really is an advance, rule 1 has
-  to change, and the deadline is worth somewhat more than the reports show. With 60 days on all of its
-  layers, the second example's Programme runs short in 104 years, and with an advance it would in 99.
+None.
 
 ## Rules that must always hold
 1. Nothing is recovered twice. Every loss divides exactly, in whole cents, between us and our
@@ -51,8 +46,10 @@
   layer may pay for a later loss before the insurer has paid the earlier ones that it deducted.
 - A deadline counts from the day of a loss's first claim, whatever the time of day, and even if
   per-claim layers pay all of that claim. It may fall after 31 December.
+- A deadline is no advance. A claim that we pay after it is repaid on the day that we pay.
 - Where a reinstatement costs more than the recovery that it comes off, a deadline brings that net
   payment forward too. So a deadline can lower the funds on some days.
+- Two reinsurers can't share a layer. A second layer for its unplaced share is refused as an overlap.
 - A layer's `premium` is what's paid for the share that's placed. A loss uses up its whole slice of the
   limit, whatever the share.
 - A loss is dated by its first claim, and takes its cover then, even if a later loss is paid sooner.

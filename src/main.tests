@@ -1125,3 +1125,64 @@ test "a bad deadline exits with 2, and names the field" with scenarios {
     expect refused.stderr.contains("settle_within_days")
   })
 }
+
+test "a Pareto's cap below its min is refused" with scenarios {
+  text = `
+    {"seed": 1, "years": 1, "insurer": {"opening_funds": 1000, "yearly_income": 730},
+     "perils": [
+       {"name": "Large fire", "per_year": 3,
+        "size": {"kind": "pareto", "min": 500000, "shape": 1.6, "cap": 15},
+        "delay_days": {"kind": "fixed", "value": 10}}],
+     "plans": [{"name": "Bare", "layers": []}]}
+    `
+  with_study(text, () => {
+    expect run_command("compare study.json") == CommandResult {
+      exit_code: 2,
+      stderr: "stormyears: study.json: \"perils[0].size\": cap is below min\n",
+    }
+  })
+}
+
+test "such a cap is refused even in a peril that never happens" with scenarios {
+  text = `
+    {"seed": 1, "years": 1, "insurer": {"opening_funds": 1000, "yearly_income": 730},
+     "perils": [
+       {"name": "Gale", "per_year": 0, "size": {"kind": "fixed", "value": 10},
+        "delay_days": {"kind": "fixed", "value": 10},
+        "storm": {"claims": {"kind": "pareto", "min": 100, "shape": 1.4, "cap": 99.99},
+                  "hours": {"kind": "fixed", "value": 12}}}],
+     "plans": [{"name": "Bare", "layers": []}]}
+    `
+  with_study(text, () => {
+    expect run_command("claims study.json 1") == CommandResult {
+      exit_code: 2,
+      stderr: "stormyears: study.json: \"perils[0].storm.claims\": cap is below min\n",
+    }
+  })
+}
+
+test "a cap may equal a Pareto's min, or be below another curve's mean" with scenarios {
+  text = `
+    {"seed": 1, "years": 4, "insurer": {"opening_funds": 1000, "yearly_income": 730},
+     "perils": [
+       {"name": "Fire", "per_year": 2,
+        "size": {"kind": "pareto", "min": 300, "shape": 1.6, "cap": 300},
+        "delay_days": {"kind": "fixed", "value": 10}},
+       {"name": "Theft", "per_year": 3,
+        "size": {"kind": "lognormal", "mean": 200, "sd": 50, "cap": 40},
+        "delay_days": {"kind": "exponential", "mean": 30, "cap": 5}}],
+     "plans": [
+       {"name": "Cover", "layers": [
+         {"name": "First", "attachment": 100, "limit": 150, "premium": 60,
+          "reinstatement_percents": [100], "recovery_days": 30}]}]}
+    `
+  expected = """
+    year,plan,claims,kept,recovered,premium,reinstatements,lowest_funds,lowest_day,closing_funds,runs_short,layers_used_up
+    1,Cover,680.00,380.00,300.00,60.00,60.00,942.00,1,1230.00,0,1
+    2,Cover,680.00,380.00,300.00,60.00,60.00,874.00,262,1230.00,0,1
+    3,Cover,680.00,380.00,300.00,60.00,60.00,926.00,333,1230.00,0,1
+    4,Cover,600.00,300.00,300.00,60.00,60.00,726.00,43,1310.00,0,1
+
+    """
+  expect_output(text, "years study.json", expected)
+}

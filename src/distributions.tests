@@ -88,3 +88,21 @@ test "a lognormal leans to the right" {
   expect is_near(part_above(values, 100.0), 0.4066, 0.006)
   expect is_near(part_above(values, 200.0), 0.0442, 0.0026)
 }
+
+// This goes by what the study says, so it covers any kind of distribution that has these fields.
+data Bounds { min: F64?, max: F64?, cap: F64? }
+Bounds is Json
+
+test "a distribution that's accepted draws within all of its own bounds" (
+  distribution: Distribution,
+  seed: Int,
+) {
+  bounds = json.decode<Bounds>(json.encode(distribution))
+  var rng = random.new(seed)
+  for _ in 0..20 {
+    value = distribution.draw(edit rng)
+    if bounds.min is some(lowest) { expect value >= lowest }
+    if bounds.max is some(highest) { expect value <= highest }
+    if bounds.cap is some(highest) { expect value <= highest }
+  }
+}

@@ -62,6 +62,7 @@ None.
   that they start, and one that brings no claims is left out.
 - Draws are capped, and then rounded to the nearest cent, day or claim. They have about 15 digits, so
   a fixed size or a cap above 1e13 may be off by some cents.
+- A lognormal whose `sd` is over about 1e154 times its mean stops the run as too large, even with a cap.
 - A uniform count or delay is drawn and then rounded, so its two ends come up half as often.
 - A reinstatement's whole price is rounded down to a cent, and so is the part of that price that's due.
 - Funds earn no interest, reinsurers always pay, and an insurer that runs short goes on paying.

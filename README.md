@@ -70,7 +70,7 @@ The number of events in a year is Poisson. `swing` bunches them into bad years: 
 `per_year` times a lognormal factor whose mean is 1 and whose standard deviation is `swing`.
 
 A distribution is one of these. The last three may have a `cap`, such as a policy limit, and a larger
-draw then counts as the cap.
+draw then counts as the cap. A Pareto's `cap` can't be below its `min`, even in a peril that never happens.
 
     {"kind": "fixed", "value": 30}
     {"kind": "uniform", "min": 12, "max": 96}

@@ -17,7 +17,9 @@ pub data Fixed { value: Quantity }
 pub data Uniform { min: Quantity, max: Quantity } where min <= max, "min is above max"
 pub data Exponential { mean: Positive, cap: Quantity? }
 pub data Lognormal { mean: Positive, sd: Quantity, cap: Quantity? }
+
 pub data Pareto { min: Positive, shape: Positive, cap: Quantity? }
+  where min <= (cap else min), "cap is below min"
 
 pub Distribution is Json { tag = :member("kind") }
 

@@ -65,18 +65,19 @@ test "impossible parameters are refused" {
     `{"kind": "fixed", "value": "NaN"}`,
     `{"kind": "lognormal", "mean": 0, "sd": 1}`,
     `{"kind": "pareto", "min": 1, "shape": 0}`,
+    `{"kind": "pareto", "min": 25, "shape": 2, "cap": 0}`,
     `{"kind": "normal", "mean": 1, "sd": 1}`,
   )
   expect json.decode_strict<Distribution>(text) fails json.Error { .. }
 }
 
 test "a draw above its cap counts as the cap, and the others are left alone" {
-  curve = each(
-    `"kind": "exponential", "mean": 40`,
-    `"kind": "lognormal", "mean": 40, "sd": 30`,
-    `"kind": "pareto", "min": 25, "shape": 2`,
+  (curve, lowest_cap) = each(
+    (`"kind": "exponential", "mean": 40`, 0),
+    (`"kind": "lognormal", "mean": 40, "sd": 30`, 0),
+    (`"kind": "pareto", "min": 25, "shape": 2`, 25),
   )
-  cap = each(0, 50)
+  cap = each(lowest_cap, 50)
   uncapped = sample("\{{curve}}")
   expect part_above(uncapped, 50.0) > 0.2
   expect sample("\{{curve}, \"cap\": {cap}}") == uncapped.map(x => min(x, F64(cap)))
@@ -101,6 +102,13 @@ test "a distribution that's accepted draws within all of its own bounds" (
   var rng = random.new(seed)
   for _ in 0..20 {
     value = distribution.draw(edit rng)
+
+    // Only a variance that's too large for a float gives no number, and that stops the run.
+    if value.is_nan() {
+      expect distribution is :lognormal(curve) and curve.sd / curve.mean > 1e154
+      continue
+    }
+
     if bounds.min is some(lowest) { expect value >= lowest }
     if bounds.max is some(highest) { expect value <= highest }
     if bounds.cap is some(highest) { expect value <= highest }

@@ -1,4 +1,4 @@
-import ./distributions { Fixed, Pareto, Uniform }
+import ./distributions { Fixed, Lognormal, Pareto, Uniform }
 
 fn always_draws(value: Quantity) -> Distribution { :fixed(Fixed { value }) }
 
@@ -84,6 +84,11 @@ test "a year that's too large to count is refused, and not cut down" {
   expect generate([crowded], 1, 1) fails TooLarge { excess: :claims, .. }
   endless = Peril { ..crowded, storm: StormShape { claims: always_draws(1.0), hours: huge } }
   expect generate([endless], 1, 1) fails TooLarge { excess: :time, .. }
+}
+
+test "a lognormal whose variance is too large for a float stops the run, even with a cap" {
+  size = Distribution.lognormal(Lognormal { mean: 8.6e-307, sd: 1.0, cap: 0.0 })
+  expect generate([Peril { ..fire(), size }], 1, 1) fails TooLarge { excess: :money, .. }
 }
 
 test "the limits on claims and money are for the whole year, and can be reached" {

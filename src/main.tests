@@ -1186,3 +1186,12 @@ test "a cap may equal a Pareto's min, or be below another curve's mean" with sce
     """
   expect_output(text, "years study.json", expected)
 }
+
+test "a name that ends in a right-to-left mark is told that it has one" with scenarios {
+  with_study(small_study.replace("Leak", `\u05e1\u05e2\u05e8\u05d4\u200f`), () => {
+    expect run_command("compare study.json") == CommandResult {
+      exit_code: 2,
+      stderr: "stormyears: study.json: \"perils[1].name\": has an invisible or control character\n",
+    }
+  })
+}

@@ -83,6 +83,9 @@ None.
   with "=" as a formula.
 - A study is refused if it has an unknown field, no plan, or a repeated name among its perils, its
   plans or one plan's layers.
+- A name is refused if it's blank, or has a control character, a line separator or a mark of direction.
+  It's blank if it has only white space and zero-width characters, so a lone right-to-left mark isn't,
+  and is told that it has an invisible character.
 - Nothing is cut down to fit. An amount, a year's claims, a layer's cover with its reinstatements and a
   plan's highest cost may each be up to 1e15, a delay or a storm up to 1e9 days, and an hours clause up
   to a year. A year may have 10,000,000 claims, which can take 3 GB for each core, or 8 GB in `replay`.

@@ -59,7 +59,12 @@ test "a mistake in a study is refused, with its place" {
   expect refusal(`"Bare"`, `"Covered"`) == `two plans have the same name`
   expect refusal(`"Leak"`, `"Gale"`) == `two perils have the same name`
   expect refusal(`"High"`, `"Low"`) == `"plans[1]": two layers have the same name`
-  expect refusal(`"Bare"`, `"a\nb"`) == `"plans[0].name": must be a line of text that isn't blank`
+  expect refusal(`"Bare"`, `" \n"`) == `"plans[0].name": must be a line of text that isn't blank`
+  expect refusal(`"Bare"`, `"a\nb"`) == `"plans[0].name": has an invisible or control character`
+  expect refusal(`"High"`, `"\u200f"`)
+    == `"plans[1].layers[1].name": has an invisible or control character`
+  expect refusal(`"share_percent": 80`, `"perils": ["Leak\u200f"]`)
+    == `"plans[1].layers[1].perils[0]": has an invisible or control character`
   expect refusal(`"years": 300`, `"years": 0`) == `"years": must be at least 1`
   expect refusal(`"years": 300,`, `"years": 300`)
     == `must be JSON, but has a syntax error at line 4, column 3`

@@ -1195,3 +1195,80 @@ test "a name that ends in a right-to-left mark is told that it has one" with sce
     }
   })
 }
+
+// The year has storms named Gale 1 and Gale 2, and none named Gale 3.
+const lookalike_study = `
+  {"seed": 12, "years": 1, "insurer": {"opening_funds": 1000, "yearly_income": 730},
+   "perils": [
+     {"name": "Gale", "per_year": 1.5, "size": {"kind": "fixed", "value": 100},
+      "delay_days": {"kind": "fixed", "value": 10},
+      "storm": {"claims": {"kind": "fixed", "value": 3}, "hours": {"kind": "fixed", "value": 6}}},
+     {"name": "Gale 1", "per_year": 1, "size": {"kind": "fixed", "value": 250},
+      "delay_days": {"kind": "fixed", "value": 10}},
+     {"name": "Gale 3", "per_year": 1, "size": {"kind": "fixed", "value": 180},
+      "delay_days": {"kind": "fixed", "value": 10}}],
+   "plans": [
+     {"name": "Cover", "layers": [
+       {"name": "First", "attachment": 150, "limit": 200, "premium": 40,
+        "reinstatement_percents": [100], "recovery_days": 30}]}]}
+  `
+
+test "replay marks an unrelated claim that has the name of one of the year's storms"
+    with scenarios {
+  expected = """
+    == Year 1 from seed 12, under Cover ==
+
+    Date    Loss                Claims    Amount  Insurer keeps           First
+    1 Jul   Gale 1                   3    300.00         150.00          150.00
+    4 Jul   Gale 2                   3    300.00         150.00          150.00
+    12 Dec  Gale 3                   1    180.00         150.00           30.00
+    27 Dec  Gale 1 (unrelated)       1    250.00         180.00  used up: 70.00
+            Total                    8  1,030.00         630.00          400.00
+
+    Layer   Limit    Used  Restored  Price  Used up on
+    First  200.00  400.00    200.00  40.00      27 Dec
+
+    Opening funds    1,000.00
+    Income             730.00
+    Claims          -1,030.00
+    Premium            -40.00
+    Reinstatements     -40.00
+    Recovered          400.00
+    Closing funds    1,020.00
+
+    Funds are lowest on 14 Jul, at 750.00. They never run short.
+
+    Lowest funds in each month
+    Jan      962.00  |###############################
+    Feb    1,024.00  |#################################
+    Mar    1,080.00  |###################################
+    Apr    1,142.00  |#####################################
+    May    1,202.00  |#######################################
+    Jun    1,264.00  |########################################
+    Jul      750.00  |########################
+    Aug      786.00  |#########################
+    Sep    1,108.00  |####################################
+    Oct    1,168.00  |#####################################
+    Nov    1,230.00  |#######################################
+    Dec    1,152.00  |#####################################
+    Later    920.00  |##############################
+
+    """
+  expect_output(lookalike_study, "replay study.json 1", expected)
+}
+
+test "claims gives such a claim's kind, and leaves its name alone" with scenarios {
+  expected = """
+    source,kind,day,time,amount,paid_day
+    Gale 1,storm,182,15:14,100.00,192
+    Gale 1,storm,182,15:53,100.00,192
+    Gale 1,storm,182,18:06,100.00,192
+    Gale 2,storm,185,04:17,100.00,195
+    Gale 2,storm,185,04:30,100.00,195
+    Gale 2,storm,185,05:23,100.00,195
+    Gale 1,unrelated,361,07:33,250.00,371
+    Gale 3,unrelated,346,06:13,180.00,356
+
+    """
+  expect_output(lookalike_study, "claims study.json 1", expected)
+}

@@ -1,3 +1,4 @@
+import ./distributions
 import ./layers { Layer }
 import ./money { Amount }
 import ./years { Claim, Source }
@@ -195,4 +196,35 @@ test "the chart and the low point agree with the funds on every day" (
   // These are what `compare` judges the kinds of short by.
   course = year.play(paying_after(wait)).course
   expect course.lowest_in_year == lows.values()[..12].min() and course.closing == funds
+}
+
+type SampleName = Int where 0 <= it <= 4
+const peril_names: List<Text> = ["Gale", "Gale 1", "Gale 2", "Gale 1 1", "Gale 1 (unrelated)"]
+
+fn sample_peril(name: Text, has_storms: Bool) -> years.Peril {
+  one = distributions.Distribution.fixed(distributions.Fixed { value: 1.0 })
+  storm = if has_storms { some(years.StormShape { claims: one, hours: one }) } else { none }
+  years.Peril { name, per_year: 1.5, storm, size: one, delay_days: one }
+}
+
+// The layer gives every claim a row.
+test "only a storm's rows go by its name, and no other row's name changes" (
+  has_storms: Map<SampleName, Bool>,
+  per_claim: Bool,
+  seed: Int,
+) {
+  perils = has_storms.map((name, is_stormy) => sample_peril(peril_names[name], is_stormy))
+  year = Year.new(Insurer { opening_funds: 0, yearly_income: 0 }, years.generate(perils, seed, 1))
+  layer = Layer { name: "All", per_claim, attachment: 0, limit: 1000, premium: 0 }
+  rows = report(year, Plan { name: "Plan", layers: [layer] }).lines()
+  column = rows[0].find_bytes("Loss") else panic("it's one of the headings")
+  for i, loss in losses.in_date_order(year.sources, 72) {
+    shown = rows[i + 1][column..].cut_text("  ").0
+    is_a_storms = year.sources.any(source => source.kind == :storm and source.name == shown)
+    expect is_a_storms == (loss.kind == :storm)
+    if shown != loss.name {
+      expect shown == "{loss.name} (unrelated)"
+      expect year.sources.any(source => source.kind == :storm and source.name == loss.name)
+    }
+  }
 }

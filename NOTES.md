@@ -20,6 +20,7 @@ None.
 10. A deadline changes only when money moves. What each layer pays and charges in the year, and the
     closing funds, are the same as without it.
 11. A deadline never makes a recovery later, and never moves another layer's.
+12. In `replay`, an unrelated claim never goes by a storm's name.
 
 ## Other rules
 - Reinstatements go by amount. One restores one whole limit, which several small losses may use a part
@@ -74,6 +75,7 @@ None.
   is the worst year, and with 200 it's the second worst.
 - `replay` puts unrelated claims that reach no layer of their peril into one row. It can show any year,
   even one past the study's `years`.
+- `replay` adds " (unrelated)" only if the two names are exactly the same, spaces and capitals included.
 - A per-claim layer's "Used up on" is the date of a claim, so it may be later than the date of the row
   that's marked "used up:", and rows below that one may have used the layer too.
 - `replay`'s chart shows the lowest funds at the end of any day in each month, and January's include

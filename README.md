@@ -114,6 +114,9 @@ the loss whose claim took its last cover, and "-" means that no cover was used. 
 own row if it has a slice in a layer that covers its peril, even if that's deducted or finds no cover. If
 the plan has a deductible, the table of layers shows how much each layer "Deducted".
 
+If an unrelated claim's peril has the name of one of that year's storms, such as "Winter gale 1", `replay`
+adds " (unrelated)" to the name in its row. `claims` doesn't, as it gives each claim's kind.
+
 ## A deadline for settling
 
 A layer's `settle_within_days` is a whole number from 0 to 1,000,000,000, which may be less or more than

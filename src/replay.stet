@@ -8,6 +8,7 @@ import ./money { Money, exact }
 import ./plans { Plan, Split, Tower }
 import ./play { Insurer, Outcome, Year }
 import ./tables { table_of }
+import ./years { Source }
 
 // A row of the table of losses, which may stand for several of them.
 data Entry { date: Text, name: Text, claims: Int, split: Split }
@@ -16,13 +17,15 @@ pub fn report(year: Year, plan: Plan) -> Text {
   var entries = List<Entry>(), small_count = 0, small_total: Money = 0
   var balances = List<Balance>()
   by_claim = claim_hits(year, plan)
+  shared = shared_names(year.sources)
   outcome = year.play_watched(
     plan,
     (loss, split) => {
       if is_notable(loss, plan, by_claim) {
         date = day_text(day_of(loss.minute))
         whole = with_claim_hits(split, loss, by_claim)
-        entries.push(Entry { date, name: loss.name, claims: loss.claims.size, split: whole })
+        name = row_name(loss, shared)
+        entries.push(Entry { date, name, claims: loss.claims.size, split: whole })
       } else {
         small_count += 1
         small_total += split.kept
@@ -44,6 +47,29 @@ pub fn report(year: Year, plan: Plan) -> Text {
   lows = period_lows(year.insurer.opening_funds, balances)
   sections.push("Lowest funds in each month\n" + chart(year.insurer, outcome.course.lowest, lows))
   sections.join("\n")
+}
+
+// The names that both one of the year's storms and a peril without storms go by.
+fn shared_names(sources: [Source]) -> Set<Text> {
+  var unrelated = Set<Text>(), shared = Set<Text>()
+  for source in sources {
+    if source.kind == :unrelated { unrelated.add(source.name) }
+  }
+
+  for source in sources {
+    if source.kind == :storm and unrelated.has(source.name) { shared.add(source.name) }
+  }
+
+  shared
+}
+
+// A storm's name ends in its number, so one that's marked can't be another storm's.
+fn row_name(loss: Loss, shared: Set<Text>) -> Text {
+  if loss.kind == :unrelated and shared.has(loss.name) {
+    "{loss.name} (unrelated)"
+  } else {
+    loss.name
+  }
 }
 
 // What each claim that reaches a per-claim layer takes from the layers, by its source and its

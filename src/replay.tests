@@ -1,7 +1,7 @@
 import ./distributions
 import ./layers { Layer }
 import ./money { Amount }
-import ./years { Claim, Source }
+import ./years { Claim }
 
 fn claim_on(day: Size, amount: Amount) -> Claim {
   Claim { minute: day * 1440, amount, paid_on: day + 10 }

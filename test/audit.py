@@ -1,8 +1,8 @@
 #!/usr/bin/env python3
 """Works out a study's results again from its listed claims, and compares them to the cent.
 
-It audits the examples, and awkward.json, which has odd cents, a minimum, long waits, deadlines and
-every kind of layer.
+It audits the examples, and awkward.json, which has odd cents, a minimum, long waits, deadlines,
+every kind of layer, and a peril with the name of another's storm.
 """
 import csv
 import json
@@ -49,9 +49,9 @@ def group_losses(claims, hours):
     """Returns the losses in date order. With no hours, each claim is a loss by itself."""
     losses, latest = [], {}
     for i, claim in enumerate(claims):
-        loss = latest.get(claim.source)
+        loss = latest.get((claim.source, claim.is_storm))
         if not claim.is_storm or loss is None or claim.minute >= loss[0].minute + hours * 60:
-            loss = latest[claim.source] = (claim, [])
+            loss = latest[claim.source, claim.is_storm] = (claim, [])
             losses.append(loss)
         loss[1].append(i)
     return [
@@ -175,12 +175,14 @@ def expect_equal(printed, expected):
 
 def loss_rows(year):
     listed, small = [], []
+    storms = {loss.name for loss in year.losses if loss.is_storm}
     for i, loss in enumerate(year.losses):
         if not loss.is_storm and not any(cover.sliced[i] for cover in year.covers):
             small.append(loss.amount)
             continue
         kept = loss.amount - sum(cover.paid[i] for cover in year.covers)
-        row = [day_text(loss.day), loss.name, f"{len(loss.claims):,}", exact(loss.amount), exact(kept)]
+        name = loss.name + (" (unrelated)" if not loss.is_storm and loss.name in storms else "")
+        row = [day_text(loss.day), name, f"{len(loss.claims):,}", exact(loss.amount), exact(kept)]
         for cover in year.covers:
             mark = "used up: " if cover.last == i else ""
             row.append(mark + exact(cover.paid[i]) if cover.used[i] else "-")

@@ -15,7 +15,7 @@
       "delay_days": { "kind": "exponential", "mean": 150 }
     },
     {
-      "name": "Leak",
+      "name": "Squall 2",
       "per_year": 6,
       "size": { "kind": "pareto", "min": 0.5, "shape": 0.9, "cap": 40 },
       "delay_days": { "kind": "uniform", "min": 0, "max": 3 }
@@ -45,7 +45,7 @@
       "name": "Mixed",
       "hours_clause": 30,
       "layers": [
-        { "name": "Leaks", "perils": ["Leak"], "attachment": 1.5, "limit": 3, "premium": 0.99,
+        { "name": "Leaks", "perils": ["Squall 2"], "attachment": 1.5, "limit": 3, "premium": 0.99,
           "yearly_deductible": 0.77, "reinstatement_percents": [120] },
         { "name": "Each squall", "perils": ["Squall"], "per_claim": true, "attachment": 0, "limit": 2.5,
           "premium": 7, "yearly_deductible": 3.01, "reinstatement_percents": [0, 33.33, 500, 0, 0],
@@ -54,7 +54,7 @@
           "yearly_deductible": 9, "share_percent": 77.77, "recovery_days": 2 },
         { "name": "Each", "per_claim": true, "attachment": 2.5, "limit": 8, "premium": 4.44,
           "share_percent": 33.33, "reinstatement_percents": [100] },
-        { "name": "Both", "perils": ["Leak", "Squall"], "attachment": 7, "limit": 12, "premium": 1 }
+        { "name": "Both", "perils": ["Squall 2", "Squall"], "attachment": 7, "limit": 12, "premium": 1 }
       ]
     },
     {

@@ -32,9 +32,9 @@ pub proof fn only_dates_change(year: Year, a: Plan, b: Plan) {
     one.reinstatements == other.reinstatements
       and one.course.closing == other.course.closing
       and every i in 0..a.layers.size {
-        one.covers[i].paid == other.covers[i].paid
-          and price_of(a.layers[i], one.covers[i].used.units)
-            == price_of(b.layers[i], other.covers[i].used.units)
+        one.usage[i].paid == other.usage[i].paid
+          and price_of(a.layers[i], one.usage[i].used.units)
+            == price_of(b.layers[i], other.usage[i].used.units)
       }
   }
 
@@ -53,7 +53,7 @@ pub proof fn only_dates_change(year: Year, a: Plan, b: Plan) {
     all_owe_alike(a, b, first.ledger.met + in_order)
     prove one.reinstatements == other.reinstatements
     prove one.premium == other.premium
-    prove every i in 0..a.layers.size { one.covers[i].paid == other.covers[i].paid }
+    prove every i in 0..a.layers.size { one.usage[i].paid == other.usage[i].paid }
     prove one.recovered == other.recovered
   }
 }

@@ -68,6 +68,14 @@ pub fn Layer.recovery_day(self, loss: Loss, paid_on: Day) -> Day {
 // How much of the limit may be restored in a year.
 pub fn Layer.restorable(self) -> Amount { @limit * @reinstatement_percents.size }
 
+// Cover is restored as soon as it's used, for as long as the reinstatements last.
+pub fn Layer.restored(self, used: Amount) -> Amount {
+  claim result.units <= @limit.units * @reinstatement_percents.size
+  claim result <= used
+
+  min(used, @restorable())
+}
+
 // Returns the premium and the price of every reinstatement, or none if that's too large to count.
 fn premium_with_reinstatements(premium: Amount, percents: [Price]) -> Amount? {
   var total = premium
@@ -195,9 +203,13 @@ pub data Hit {
 
 pub const no_hit = Hit { deducted: 0, used: 0, paid: 0, is_last: false }
 
-// A layer partway through a year.
+// What a whole year took from a layer.
+pub data Usage { deducted: Amount, used: Amount, paid: Amount }
+
+// A layer partway through a year. It borrows the terms, which may be long and are the same each
+// year.
 pub type Cover {
-  pub readonly layer: Layer,
+  pub readonly layer: read Layer,
   pub readonly deducted: Amount,
   pub readonly used: Amount,
   pub readonly paid: Amount,
@@ -219,13 +231,7 @@ pub fn Cover.new(layer: Layer) -> Cover {
   Cover { layer, deducted: 0, used: 0, paid: 0 }
 }
 
-// Cover is restored as soon as it's used, for as long as the reinstatements last.
-pub fn Cover.restored(self) -> Amount {
-  claim result.units <= @layer.limit.units * @layer.reinstatement_percents.size
-  claim result <= @used
-
-  min(@used, @layer.restorable())
-}
+pub fn Cover.usage(self) -> Usage { Usage { deducted: @deducted, used: @used, paid: @paid } }
 
 // The most that the next loss can use.
 pub fn Cover.available(self) -> Amount {
@@ -234,7 +240,7 @@ pub fn Cover.available(self) -> Amount {
     @layer.limit.units * (1 + @layer.reinstatement_percents.size) - @used.units,
   )
 
-  @layer.limit + @restored() - @used
+  @layer.limit + @layer.restored(@used) - @used
 }
 
 pub fn Cover.is_used_up(self) -> Bool { @available() == 0 }

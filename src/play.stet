@@ -3,7 +3,7 @@ import json { Json }
 import ./calendar { Day }
 import ./cash { earned_by }
 import ./funds { Balance, Course, Flow, net, net_through }
-import ./layers { Cover }
+import ./layers { Usage }
 import ./losses { Loss, cents_in, paid_by }
 import ./money { Amount, Money }
 import ./owed {
@@ -52,12 +52,13 @@ spec fn funds_on(year: Year, plan: Plan, losses: [Loss], day: Int) -> Int {
     + recovered_by(plan.layers, losses, day)
 }
 
+// A run holds many of these at once, so it has only figures, and none of the plan's terms.
 pub data Outcome {
   kept: Money,
   recovered: Money,
   premium: Money,
   reinstatements: Money,
-  covers: List<Cover>,
+  usage: List<Usage>,      // There's one for each layer, in the plan's order.
   used_up_on: List<Day?>,  // For each layer, the date of the loss that took the last of its cover.
   course: Course,
 }
@@ -80,10 +81,17 @@ pub fn Year.play_watched(
   claim result.kept.units + result.recovered.units == @sources.sum(s => cents_in(s.claims))
   claim result.kept >= 0
 
-  // All that's recovered comes out of this plan's layers, whose own claims limit what they pay.
-  claim result.recovered == result.covers.sum(cover => cover.paid)
-  claim result.covers.size == plan.layers.size
-  claim every i, cover in result.covers { identical(cover.layer, plan.layers[i]) }
+  // All that's recovered comes out of this plan's layers. None pays until its deductible is met, or
+  // more than its limit and that again for each reinstatement.
+  claim result.recovered == result.usage.sum(taken => taken.paid)
+  claim result.usage.size == plan.layers.size
+  claim every i, layer in plan.layers {
+    taken = result.usage[i]
+    taken.deducted <= layer.yearly_deductible
+      and (taken.deducted == layer.yearly_deductible or taken.used == 0)
+      and taken.paid <= taken.used
+      and taken.used.units <= layer.limit.units * (1 + layer.reinstatement_percents.size)
+  }
 
   // Each layer pays all that it owes, to the earliest losses first, until its cover is gone. For a
   // per-claim layer, that depends on nothing but its own terms and the year's claims.
@@ -93,9 +101,9 @@ pub fn Year.play_watched(
   claim result.used_up_on.size == plan.layers.size
   claim every i, layer in plan.layers {
     met = if layer.per_claim { claims_met } else { losses_met }
-    result.covers[i].deducted.units == deducted_by(layer, met)
-      and result.covers[i].used.units == used_by(layer, met)
-      and result.covers[i].paid.units == paid_for(layer, met)
+    result.usage[i].deducted.units == deducted_by(layer, met)
+      and result.usage[i].used.units == used_by(layer, met)
+      and result.usage[i].paid.units == paid_for(layer, met)
       and result.used_up_on[i] == used_up_day(layer, met)
   }
 
@@ -199,7 +207,7 @@ pub fn Year.play_watched(
     recovered: ledger.recovered,
     premium,
     reinstatements: ledger.reinstatements,
-    covers: ledger.tower.covers,
+    usage: ledger.tower.covers.map(cover => cover.usage()),
     used_up_on: ledger.used_up_on,
     course: funds.step(@insurer.opening_funds, flows, on_balance),
   }

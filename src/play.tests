@@ -255,8 +255,8 @@ test "a year matches the slow model" (
   expected = model_plan(plan, claims, edit by_day)
   paid = expected.map(layer => layer.paid.sum())
 
-  expect outcome.covers.map(cover => cover.paid.units) == paid
-  expect outcome.covers.map(cover => cover.deducted.units) == expected.map(layer => layer.deducted)
+  expect outcome.usage.map(taken => taken.paid.units) == paid
+  expect outcome.usage.map(taken => taken.deducted.units) == expected.map(layer => layer.deducted)
   expect outcome.used_up_on == expected.map(layer => layer.used_up_on)
   expect outcome.recovered.units == paid.sum()
   expect outcome.reinstatements.units == expected.sum(layer => layer.charged)
@@ -281,7 +281,12 @@ test "a per-claim layer pays the same whatever the hours clause and the per-loss
   year = Year.new(Insurer { opening_funds: 0, yearly_income: 0 }, sample_sources(claims))
   plan = sample_plan(stack, hours + 1)
   alone = Plan { name: "alone", layers: plan.layers.filter(layer => layer.per_claim) }
-  expect year.play(plan).covers.filter(cover => cover.layer.per_claim) == year.play(alone).covers
+  var usage = List<Usage>()
+  for i, taken in year.play(plan).usage {
+    if plan.layers[i].per_claim { usage.push(taken) }
+  }
+
+  expect usage == year.play(alone).usage
 }
 
 fn without_deadlines(plan: Plan) -> Plan {
@@ -296,8 +301,7 @@ test "deadlines change only when money moves" (
   year = Year.new(Insurer { opening_funds: 0, yearly_income: 0 }, sample_sources(claims))
   plan = sample_plan(stack, hours + 1)
   (sooner, usual) = (year.play(plan), year.play(without_deadlines(plan)))
-  expect sooner.covers.map(cover => (cover.deducted, cover.used, cover.paid))
-    == usual.covers.map(cover => (cover.deducted, cover.used, cover.paid))
+  expect sooner.usage == usual.usage
   expect sooner.reinstatements == usual.reinstatements and sooner.used_up_on == usual.used_up_on
   expect sooner.course.closing == usual.course.closing
 }

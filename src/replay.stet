@@ -40,8 +40,8 @@ pub fn report(year: Year, plan: Plan) -> Text {
     entries.push(Entry { date: "", name: "Other claims", claims: small_count, split })
   }
 
-  var sections: List<Text> = [loss_table(entries, outcome)]
-  if plan.layers.size > 0 { sections.push(layer_table(outcome)) }
+  var sections: List<Text> = [loss_table(entries, plan, outcome)]
+  if plan.layers.size > 0 { sections.push(layer_table(plan, outcome)) }
   sections.push(account(year.insurer, outcome))
   sections.push(low_point(year.insurer, outcome.course.lowest, balances))
   lows = period_lows(year.insurer.opening_funds, balances)
@@ -115,9 +115,9 @@ fn reaches_a_layer(loss: Loss, plan: Plan) -> Bool {
   plan.layers.any(layer => layer.applies_to(loss) and layer.slice(loss.amount) > 0)
 }
 
-fn loss_table(entries: [Entry], outcome: Outcome) -> Text {
+fn loss_table(entries: [Entry], plan: Plan, outcome: Outcome) -> Text {
   var rows: List<List<Text>> = [["Date", "Loss", "Claims", "Amount", "Insurer keeps"]]
-  rows[0] += outcome.covers.map(cover => Text(cover.layer.name))
+  rows[0] += plan.layers.map(layer => Text(layer.name))
   for entry in entries {
     amount = entry.split.kept + entry.split.hits.sum(hit => hit.paid)
     var cells: List<Text> = [
@@ -134,7 +134,7 @@ fn loss_table(entries: [Entry], outcome: Outcome) -> Text {
 
   count = entries.sum(entry => entry.claims).with_commas()
   var totals: List<Text> = ["", "Total", count, exact(outcome.claims()), exact(outcome.kept)]
-  totals += outcome.covers.map(cover => exact(cover.paid))
+  totals += outcome.usage.map(taken => exact(taken.paid))
   rows.push(totals)
   table_of(rows, text_columns: 2)
 }
@@ -144,23 +144,24 @@ fn hit_text(hit: Hit) -> Text {
   if hit.is_last { "used up: {exact(hit.paid)}" } else { exact(hit.paid) }
 }
 
-fn layer_table(outcome: Outcome) -> Text {
+fn layer_table(plan: Plan, outcome: Outcome) -> Text {
   var rows: List<List<Text>> = [
     ["Layer", "Limit", "Deducted", "Used", "Restored", "Price", "Used up on"],
   ]
-  for i, cover in outcome.covers {
+  for i, layer in plan.layers {
+    taken = outcome.usage[i]
     rows.push([
-      cover.layer.name,
-      exact(cover.layer.limit),
-      exact(cover.deducted),
-      exact(cover.used),
-      exact(cover.restored()),
-      exact(cover.layer.reinstatement_cost(cover.used)),
+      layer.name,
+      exact(layer.limit),
+      exact(taken.deducted),
+      exact(taken.used),
+      exact(layer.restored(taken.used)),
+      exact(layer.reinstatement_cost(taken.used)),
       outcome.used_up_on[i].map(day => day_text(day)) else "-",
     ])
   }
 
-  if outcome.covers.all(cover => cover.layer.yearly_deductible == 0) {
+  if plan.layers.all(layer => layer.yearly_deductible == 0) {
     column = rows[0].find("Deducted") else panic("it's one of the headings")
     for edit row in rows { _ = row.remove(column) }
   }

@@ -74,10 +74,10 @@ fn Summary.add(edit self, insurer: Insurer, year: YearNumber, outcome: Outcome) 
   if insurer.is_short(lowest) { @short_years.add(year) }
   if insurer.is_short(outcome.course.lowest_in_year) { @years_short_by_31_dec += 1 }
   if insurer.is_short(outcome.course.closing) { @years_ending_short += 1 }
-  for i, cover in outcome.covers {
+  for i, taken in outcome.usage {
     edit layer = @layers[i]
-    layer.paid += cover.paid.units
-    if cover.used > 0 { layer.years_hit += 1 }
+    layer.paid += taken.paid.units
+    if taken.used > 0 { layer.years_hit += 1 }
     if outcome.used_up_on[i] is some(day) {
       layer.used_up_on.push(day)
       if layer.first_year_used_up is none { layer.first_year_used_up = year }

@@ -25,10 +25,10 @@ test "a summary agrees with playing each year by itself" {
 
   low_layer = summary.layers[0]
   days = played.filter_map(outcome => outcome.used_up_on[0])
-  expect low_layer.years_hit == played.count(outcome => outcome.covers[0].paid > 0)
+  expect low_layer.years_hit == played.count(outcome => outcome.usage[0].paid > 0)
   expect low_layer.used_up_on == days.sorted() and days.size > 0
   expect low_layer.first_year_used_up
-    == played.find_where(outcome => outcome.covers[0].paid == 600).map(i => i + 1)
+    == played.find_where(outcome => outcome.usage[0].paid == 600).map(i => i + 1)
 }
 
 // Plays one year with these payments, from funds of 100 and with a minimum of 50. The layer pays

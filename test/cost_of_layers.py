@@ -1,0 +1,33 @@
+#!/usr/bin/env python3
+"""Checks that layers add little time for the claims that they don't cover."""
+from large_studies import cost, expect_little_more_time, second_example
+
+
+def sites(is_covered):
+    """Adds 500 sites that seldom burn, each with its own per-claim layer."""
+    study = second_example(years=1000)
+    fire, layers = study["perils"][2], study["plans"][2]["layers"]
+    for name in (f"Site {i}" for i in range(500)):
+        study["perils"].append({**fire, "name": name, "per_year": 0.01})
+        if is_covered:
+            layers.append({**layers[0], "name": name, "perils": [name]})
+    return study
+
+
+def regions(is_covered):
+    """Adds ten hurricane regions with four per-loss layers each, among many small claims."""
+    study = second_example(years=200)
+    study["perils"][3]["per_year"] = 10_000
+    names = [f"Region {i}" for i in range(10)]
+    study["perils"] += [{**study["perils"][0], "name": name} for name in names]
+    for each_plan in study["plans"]:
+        layers = each_plan["layers"]
+        layers[:] = [{"perils": ["Hurricane", "Winter gale"], **old} for old in layers]
+        if is_covered:
+            layers += [{**layers[-1], "name": f"{name} {i}", "perils": [name], "attachment": i * 10**7,
+                        "limit": 10**7} for name in names for i in range(1, 5)]
+    return study
+
+
+expect_little_more_time("layers for 500 sites", cost(sites(False)), cost(sites(True)))
+expect_little_more_time("layers for ten regions", cost(regions(False)), cost(regions(True)))

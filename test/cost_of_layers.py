@@ -1,6 +1,8 @@
 #!/usr/bin/env python3
 """Checks that layers add little time for the claims that they don't cover."""
-from large_studies import cost, expect_little_more_time, second_example
+from itertools import product
+
+from large_studies import cost, expect_little_more_time, layer, peril, plan, second_example, storm
 
 
 def sites(is_covered):
@@ -31,3 +33,25 @@ def regions(is_covered):
 
 expect_little_more_time("layers for 500 sites", cost(sites(False)), cost(sites(True)))
 expect_little_more_time("layers for ten regions", cost(regions(False)), cost(regions(True)))
+
+# Each of these gives a year much to look at, beside the few fires that the layers are for.
+CROWDS = {
+    "unrelated claims": (5, [peril("Crowd", per_year=100_000)]),
+    "claims in storms": (20, [peril("Crowd", per_year=5, storm=storm(20_000, 0))]),
+    "perils that don't happen": (500, [peril(str(i), per_year=0) for i in range(5000)]),
+}
+MISSES = {"are for another peril": {"perils": ["Fire"]}, "attach too high": {}}
+
+
+def crowded(years, crowd, layers):
+    return {"years": years, "insurer": {"opening_funds": 0, "yearly_income": 0},
+            "perils": [peril(per_year=3, size={"kind": "fixed", "value": 2e6}), *crowd],
+            "plans": [plan(str(i), layers) for i in range(30)]}
+
+
+for (what, (years, crowd)), command in product(CROWDS.items(), [["compare"], ["replay", "1"]]):
+    bare = cost(crowded(years, crowd, []), *command)
+    for (why, terms), per_claim in product(MISSES.items(), [False, True]):
+        layers = [layer(str(i), attachment=10**6 + i, per_claim=per_claim, **terms) for i in range(100)]
+        expect_little_more_time(f"{command[0]}, {what}, layers that {why}, per claim: {per_claim}",
+                                bare, cost(crowded(years, crowd, layers), *command))

@@ -1,10 +1,10 @@
 // Proves that deadlines change only when money moves, by comparing two plans that are otherwise the
 // same. None of this is built.
+import ./index { IndexedPlan }
 import ./layers { Layer, price_of }
 import ./losses { Loss }
 import ./owed { charged_for, paid_for, paid_on, used_by }
 import ./per_claim
-import ./plans { Plan }
 import ./play { Year }
 import ./years { Source }
 
@@ -12,13 +12,15 @@ spec fn differ_only_in_deadline(a: Layer, b: Layer) -> Bool {
   identical(a, Layer { ..b, settle_within_days: a.settle_within_days })
 }
 
-spec fn differ_only_in_deadlines(a: Plan, b: Plan) -> Bool {
-  a.hours_clause == b.hours_clause
-    and a.layers.size == b.layers.size
-    and every i in 0..a.layers.size { differ_only_in_deadline(a.layers[i], b.layers[i]) }
+spec fn differ_only_in_deadlines(a: IndexedPlan, b: IndexedPlan) -> Bool {
+  a.plan.hours_clause == b.plan.hours_clause
+    and a.plan.layers.size == b.plan.layers.size
+    and every i in 0..a.plan.layers.size {
+      differ_only_in_deadline(a.plan.layers[i], b.plan.layers[i])
+    }
 }
 
-pub proof fn only_dates_change(year: Year, a: Plan, b: Plan) {
+pub proof fn only_dates_change(year: Year, a: IndexedPlan, b: IndexedPlan) {
   require differ_only_in_deadlines(a, b)
 
   // If the year is played to its end under both plans, as all of these calls then are,
@@ -27,14 +29,14 @@ pub proof fn only_dates_change(year: Year, a: Plan, b: Plan) {
       and losses.each_claim(year.sources) returns _
       and per_claim.settle(a, year.sources) returns first
       and per_claim.settle(b, year.sources) returns _
-      and losses.in_date_order(first.remainders else year.sources, a.hours_clause) returns _ {
+      and losses.in_date_order(first.remainders else year.sources, a.plan.hours_clause) returns _ {
     // each layer pays and charges the same, and the funds close the same.
     one.reinstatements == other.reinstatements
       and one.course.closing == other.course.closing
-      and every i in 0..a.layers.size {
+      and every i in 0..a.plan.layers.size {
         one.usage[i].paid == other.usage[i].paid
-          and price_of(a.layers[i], one.usage[i].used.units)
-            == price_of(b.layers[i], other.usage[i].used.units)
+          and price_of(a.plan.layers[i], one.usage[i].used.units)
+            == price_of(b.plan.layers[i], other.usage[i].used.units)
       }
   }
 
@@ -45,7 +47,7 @@ pub proof fn only_dates_change(year: Year, a: Plan, b: Plan) {
       and per_claim.settle(b, year.sources) returns _
       and losses.in_date_order(
         first.remainders else year.sources,
-        a.hours_clause,
+        a.plan.hours_clause,
       ) returns in_order {
     same_losses_are_met(year.sources, a, b)
     all_owe_alike(a, b, singles)
@@ -53,14 +55,14 @@ pub proof fn only_dates_change(year: Year, a: Plan, b: Plan) {
     all_owe_alike(a, b, first.ledger.met + in_order)
     prove one.reinstatements == other.reinstatements
     prove one.premium == other.premium
-    prove every i in 0..a.layers.size { one.usage[i].paid == other.usage[i].paid }
+    prove every i in 0..a.plan.layers.size { one.usage[i].paid == other.usage[i].paid }
     prove one.recovered == other.recovered
   }
 }
 
 // A layer's recoveries are dated by just its own terms and the losses that the plan meets. Those
 // are the same under both plans, so one layer's deadline never moves another's.
-pub proof fn same_losses_are_met(sources: [Source], a: Plan, b: Plan) {
+pub proof fn same_losses_are_met(sources: [Source], a: IndexedPlan, b: IndexedPlan) {
   require differ_only_in_deadlines(a, b)
   claim if losses.each_claim(sources) returns _
       and per_claim.settle(a, sources) returns one
@@ -68,7 +70,7 @@ pub proof fn same_losses_are_met(sources: [Source], a: Plan, b: Plan) {
     one.ledger.met == other.ledger.met and one.remainders == other.remainders
   }
 
-  prove a.has_per_claim_layers() == b.has_per_claim_layers()
+  prove a.plan.has_per_claim_layers() == b.plan.has_per_claim_layers()
 
   if per_claim.settle(a, sources) returns one
       and per_claim.settle(b, sources) returns other
@@ -76,11 +78,12 @@ pub proof fn same_losses_are_met(sources: [Source], a: Plan, b: Plan) {
       and other.remainders is some(right)
       and losses.each_claim(sources) returns singles {
     prove every k, single in singles {
-      a.layers.sum(layer => paid_on(layer, singles[..k], single))
-        == b.layers.sum(layer => paid_on(layer, singles[..k], single))
+      a.plan.layers.sum(layer => paid_on(layer, singles[..k], single))
+        == b.plan.layers.sum(layer => paid_on(layer, singles[..k], single))
     } by {
-      prove every i in 0..a.layers.size {
-        paid_on(a.layers[i], singles[..k], single) == paid_on(b.layers[i], singles[..k], single)
+      prove every i in 0..a.plan.layers.size {
+        paid_on(a.plan.layers[i], singles[..k], single)
+          == paid_on(b.plan.layers[i], singles[..k], single)
       }
     }
 
@@ -97,10 +100,10 @@ pub proof fn same_losses_are_met(sources: [Source], a: Plan, b: Plan) {
   }
 }
 
-proof fn all_owe_alike(a: Plan, b: Plan, met: [Loss]) {
+proof fn all_owe_alike(a: IndexedPlan, b: IndexedPlan, met: [Loss]) {
   require differ_only_in_deadlines(a, b)
-  claim every i in 0..a.layers.size { owe_alike(a.layers[i], b.layers[i], met) }
-  claim charged_for(a.layers, met) == charged_for(b.layers, met)
+  claim every i in 0..a.plan.layers.size { owe_alike(a.plan.layers[i], b.plan.layers[i], met) }
+  claim charged_for(a.plan.layers, met) == charged_for(b.plan.layers, met)
 }
 
 spec fn owe_alike(a: Layer, b: Layer, met: [Loss]) -> Bool {

@@ -34,12 +34,6 @@ pub data Layer {
 
 pub Layer is Json { null_is_none = false }
 
-pub fn Layer.applies_to(self, loss: Loss) -> Bool {
-  if @per_claim != loss.per_claim { return false }
-  names = @perils else return true
-  names.has(loss.peril)
-}
-
 // The part of a loss that lies within the layer.
 pub fn Layer.slice(self, loss: Amount) -> Amount { min(max(loss - @attachment, 0), @limit) }
 

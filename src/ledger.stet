@@ -2,6 +2,7 @@
 import ./calendar { Day, day_of }
 import ./cash
 import ./funds { Flow, net, net_through }
+import ./index { IndexedPlan }
 import ./layers { Layer, price_of }
 import ./losses { Loss }
 import ./money { Amount, Money }
@@ -9,7 +10,7 @@ import ./owed {
   charged_for, deducted_by, paid_for, paid_on, recovered_by, repaid_by, sliced_by, used_by,
   used_up_day,
 }
-import ./plans { Plan, Split, Tower }
+import ./plans { Split, Tower }
 
 pub type Ledger {
   pub readonly tower: Tower,
@@ -36,13 +37,15 @@ pub type Ledger {
   claim net(@flows) == @recovered.units - @reinstatements.units
   claim every day: Day { net_through(@flows, day) == recovered_by(@layers, @met, day) }
 
-pub fn Ledger.new(plan: Plan) -> Ledger {
-  claim identical(result.layers, plan.layers) and result.met.is_empty() and result.recovered == 0
+pub fn Ledger.new(indexed: IndexedPlan) -> Ledger {
+  claim identical(result.layers, indexed.plan.layers)
+    and result.met.is_empty()
+    and result.recovered == 0
 
   Ledger {
-    tower: Tower.new(plan),
-    used_up_on: List.filled(plan.layers.size, none),
-    layers: proof_only(plan.layers),
+    tower: Tower.new(indexed),
+    used_up_on: List.filled(indexed.plan.layers.size, none),
+    layers: proof_only(indexed.plan.layers),
   }
 }
 
@@ -61,29 +64,12 @@ pub fn Ledger.settle(edit self, loss: Loss) -> Split {
       and @tower.covers[j].deducted.units == deducted_by(layer, so_far)
       and @tower.covers[j].used.units == used_by(layer, so_far)
       and @tower.covers[j].paid.units == paid_for(layer, so_far)
-      and @tower.covers[j].used.units - split.hits[j].used.units == used_by(layer, earlier)
   }
 
-  prove every j, layer in @layers { split.hits[j].paid.units == paid_on(layer, earlier, loss) }
-  prove split.hits.sum(hit => hit.paid).units == @layers.sum(layer => paid_on(layer, earlier, loss))
-
-  for i, hit in split.hits {
+  for (i, hit) in split.hits {
     // The layers before `i` have met this loss, and the others haven't yet.
-    invariant @recovered == old @recovered + split.hits[..i].sum(h => h.paid)
     invariant net(@flows) == @recovered.units - @reinstatements.units
     invariant @used_up_on.size == @layers.size
-    invariant every j, layer in @layers {
-      @used_up_on[j] == used_up_day(layer, if j < i { so_far } else { earlier })
-    }
-
-    invariant @reinstatements.units
-      == @layers[..i].sum(layer => price_of(layer, used_by(layer, so_far)))
-        + @layers[i..].sum(layer => price_of(layer, used_by(layer, earlier)))
-    invariant every day: Day {
-      net_through(@flows, day)
-        == recovered_by(@layers, earlier, day)
-          + @layers[..i].sum(layer => repaid_by(layer, sliced_by(layer, earlier), loss, day))
-    }
 
     prove every day: Day {
       if hit.used == 0 {

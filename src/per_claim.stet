@@ -1,9 +1,9 @@
 // Meets a year's claims with a plan's per-claim layers, and finds what's left for the others.
 import ./calendar { Day }
+import ./index { IndexedPlan }
 import ./ledger { Ledger }
 import ./losses { cents_in, paid_by }
 import ./owed { paid_on, recovered_by }
-import ./plans { Plan }
 import ./years { Source }
 
 pub data Settled {
@@ -14,7 +14,8 @@ pub data Settled {
   remainders: List<Source>?,
 }
 
-pub fn settle(plan: Plan, sources: [Source]) -> Settled {
+pub fn settle(indexed: IndexedPlan, sources: [Source]) -> Settled {
+  spec plan = indexed.plan
   claim identical(result.ledger.layers, plan.layers)
   claim (result.remainders is not none) == plan.has_per_claim_layers()
   claim if result.remainders is none {
@@ -46,8 +47,8 @@ pub fn settle(plan: Plan, sources: [Source]) -> Settled {
     }
   }
 
-  var ledger = Ledger.new(plan)
-  if not plan.has_per_claim_layers() { return Settled { ledger, remainders: none } }
+  var ledger = Ledger.new(indexed)
+  if not indexed.plan.has_per_claim_layers() { return Settled { ledger, remainders: none } }
 
   var remainders = copy sources
   in_order = losses.each_claim(sources)

@@ -1,5 +1,6 @@
 // A cover plan, and how it divides each loss between the insurer and its reinsurers.
 import json { Json }
+import ./index { IndexedPlan }
 import ./layers { Cover, Hit, Layer }
 import ./losses { Hours, Loss }
 import ./money { Amount, Money, max_amount }
@@ -96,54 +97,44 @@ pub fn Plan.premium(self) -> Amount { @layers.sum(layer => layer.premium) }
 
 pub fn Plan.has_per_claim_layers(self) -> Bool { @layers.any(layer => layer.per_claim) }
 
-// Who pays for one loss. There's a hit for each layer of the plan, even if it's for nothing.
-pub data Split { kept: Money, hits: List<Hit> }
+// Who pays for one loss. Each layer that has a slice of it is listed by its position in the plan,
+// even if it pays nothing.
+pub data Split { kept: Money, hits: List<(Size, Hit)> }
 
 // A plan's layers partway through a year, in the plan's order.
-pub type Tower { pub readonly covers: List<Cover> }
+pub type Tower { indexed: read IndexedPlan, pub readonly covers: List<Cover> }
   claim every j in 0..@covers.size {
     every i in 0..j { fits_below(@covers[i].layer, @covers[j].layer) }
   }
 
-pub fn Tower.new(plan: Plan) -> Tower {
-  claim result.covers.size == plan.layers.size
+pub fn Tower.new(indexed: IndexedPlan) -> Tower {
+  claim result.covers.size == indexed.plan.layers.size
   claim every i, cover in result.covers {
-    identical(cover.layer, plan.layers[i]) and cover.deducted == 0 and cover.used == 0
+    identical(cover.layer, indexed.plan.layers[i]) and cover.deducted == 0 and cover.used == 0
   }
 
   claim result.covers.sum(cover => cover.paid) == 0
 
-  Tower { covers: plan.layers.map(layer => Cover.new(layer)) }
+  Tower { indexed, covers: indexed.plan.layers.map(layer => Cover.new(layer)) }
 }
 
 pub fn Tower.divide(edit self, loss: Loss) -> Split {
-  claim result.kept + result.hits.sum(hit => hit.paid) == loss.amount
+  claim result.kept + result.hits.sum(((_, hit)) => hit.paid) == loss.amount
 
   // The insurer never makes money from a loss, as it would if two layers paid for the same part.
   claim result.kept >= 0
 
   // Each layer pays what it owes, and is used up by just that much.
-  claim result.hits.size == @covers.size == (old @covers).size
-  claim every i, hit in result.hits { took(old @covers[i], loss, hit, @covers[i]) }
+  claim @covers.size == (old @covers).size
+  claim every entry in result.hits { took(old @covers[entry.0], loss, entry.1, @covers[entry.0]) }
   claim @covers.sum(cover => cover.paid)
     == (old @covers).sum(cover => cover.paid) + loss.amount - result.kept
 
-  spec before = @covers
   var split = Split { kept: loss.amount, hits: [] }
-  split.hits.reserve(@covers.size)
-  for i in 0..@covers.size {
-    invariant split.hits.size == i and @covers.size == before.size
-    invariant split.kept + split.hits.sum(hit => hit.paid) == loss.amount
-
-    // The layers so far have paid no more than the attachment of any that has yet to meet the loss.
-    invariant every j in i..before.size {
-      if is_for(before[j].layer, loss) { loss.amount - split.kept <= before[j].layer.attachment }
-    }
-
-    seen: Amount = if @covers[i].layer.applies_to(loss) { loss.amount } else { 0 }
-    hit = @covers[i].absorb(seen)
+  for at in @indexed.reached_by(loss) {
+    hit = @covers[at].absorb(loss.amount)
     split.kept -= hit.paid
-    split.hits.push(hit)
+    split.hits.push((at, hit))
   }
 
   split

@@ -13,25 +13,25 @@ fn Tower.parts(edit self, amount: Amount, peril: Str = "Gale") -> List<Money> {
   claims: List<Claim> = [Claim { minute: 0, amount, paid_on: 0 }]
   sources = [Source { name: "Storm", peril, kind: :storm, claims }]
   split = @divide(losses.in_date_order(sources, 72)[0])
-  var amounts: List<Money> = [split.kept]
-  for hit in split.hits { amounts.push(hit.paid) }
-  amounts
+  var paid = List.filled(@covers.size, Money(0))
+  for (at, hit) in split.hits { paid[at] = hit.paid }
+  [split.kept] + paid
 }
 
 test "the insurer keeps what's below, between and above the layers" {
-  var tower = Tower.new(two_layers)
+  var tower = Tower.new(IndexedPlan(two_layers))
   expect tower.parts(150) == [85, 20, 45]
   expect two_layers.premium() == 8
 }
 
 test "a higher layer doesn't drop down when the one below is used up" {
-  var tower = Tower.new(two_layers)
+  var tower = Tower.new(IndexedPlan(two_layers))
   expect tower.parts(30) == [10, 20, 0]
   expect tower.parts(44.01) == [41.01, 0, 3]
 }
 
 test "with no layers, the insurer keeps everything" {
-  var tower = Tower.new(Plan { name: "none", layers: [] })
+  var tower = Tower.new(IndexedPlan(Plan { name: "none", layers: [] }))
   expect tower.parts(max_amount) == [max_amount]
 }
 
@@ -49,7 +49,8 @@ fn layer_for(perils: [Name], attachment: Amount, limit: Amount = 10) -> Layer {
 
 test "a layer ignores other perils, even for its deductible" {
   fire = Layer { ..layer_for(["Fire"], 0), yearly_deductible: 3 }
-  var tower = Tower.new(Plan { name: "side by side", layers: [layer_for(["Gale"], 5), fire] })
+  var tower =
+    Tower.new(IndexedPlan(Plan { name: "side by side", layers: [layer_for(["Gale"], 5), fire] }))
   expect tower.parts(50, "Theft") == [50, 0, 0]
   expect tower.parts(50, "Gale") == [40, 10, 0]
   expect tower.parts(50, "Fire") == [43, 0, 7]

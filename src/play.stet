@@ -3,6 +3,7 @@ import json { Json }
 import ./calendar { Day }
 import ./cash { earned_by }
 import ./funds { Balance, Course, Flow, net, net_through }
+import ./index { IndexedPlan }
 import ./layers { Usage }
 import ./losses { Loss, cents_in, paid_by }
 import ./money { Amount, Money }
@@ -65,18 +66,20 @@ pub data Outcome {
 
 pub fn Outcome.claims(self) -> Money { @kept + @recovered }
 
-pub fn Year.play(self, plan: Plan) -> Outcome {
-  @play_watched(plan, (_, _) => {}, _ => {})
+pub fn Year.play(self, indexed: IndexedPlan) -> Outcome {
+  @play_watched(indexed, (_, _) => {}, _ => {})
 }
 
 // Passes on each loss as the per-loss layers see and divide it, and then each day's funds, both in
 // date order. An Outcome doesn't keep these, since a run holds many Outcomes at once.
 pub fn Year.play_watched(
   self,
-  plan: Plan,
+  indexed: IndexedPlan,
   on_loss: fn(Loss, Split),
   on_balance: fn(Balance),
 ) -> Outcome {
+  spec plan = indexed.plan
+
   // The insurer and its reinsurers pay the year's claims between them.
   claim result.kept.units + result.recovered.units == @sources.sum(s => cents_in(s.claims))
   claim result.kept >= 0
@@ -96,7 +99,7 @@ pub fn Year.play_watched(
   // Each layer pays all that it owes, to the earliest losses first, until its cover is gone. For a
   // per-claim layer, that depends on nothing but its own terms and the year's claims.
   spec claims_met = losses.each_claim(@sources)
-  spec first = per_claim.settle(plan, @sources)
+  spec first = per_claim.settle(indexed, @sources)
   spec losses_met = losses.in_date_order(first.remainders else @sources, plan.hours_clause)
   claim result.used_up_on.size == plan.layers.size
   claim every i, layer in plan.layers {
@@ -160,10 +163,10 @@ pub fn Year.play_watched(
     @insurer.is_short(result.course.lowest.funds)
   }
 
-  settled = per_claim.settle(plan, @sources)
+  settled = per_claim.settle(indexed, @sources)
   var ledger = take settled.ledger, kept: Money = 0
   remainders: [Source] = if settled.remainders is some(left) { left } else { @sources }
-  in_order = losses.in_date_order(remainders, plan.hours_clause)
+  in_order = losses.in_date_order(remainders, indexed.plan.hours_clause)
   spec singles = ledger.met
   spec on_claims = ledger.recovered.units
   for done, loss in in_order {
@@ -196,7 +199,7 @@ pub fn Year.play_watched(
     if not layer.per_claim { owed.earlier_are_ignored(layer, singles, in_order) }
   }
 
-  premium = plan.premium()
+  premium = indexed.plan.premium()
   flows = @flows + [Flow { day: 0, amount: -premium }] + ledger.flows
   prove every day: Day {
     @insurer.opening_funds.units + net_through(flows, day) == funds_on(self, plan, all_met, day)

@@ -24,7 +24,7 @@ test "a run of storms uses up a layer, and the funds dip until the reinsurer pay
     storm_on(20, 130),
     storm_on(100, 150),
   ])
-  outcome = year.play(Plan { name: "one layer", layers: [layer] })
+  outcome = year.play(IndexedPlan(Plan { name: "one layer", layers: [layer] }))
   expect (outcome.kept, outcome.recovered, outcome.reinstatements) == (280, 200, 20)
   expect outcome.used_up_on == [some(100)]
   expect outcome.course.lowest == Balance { day: 130, funds: 200 - 20 + 131 - 480 + 80 }
@@ -48,7 +48,7 @@ test "only the remainder climbs, even while the per-claim reinsurer hasn't paid"
   var changes = List<(Day, Money)>()
   year = Year.new(Insurer { opening_funds: 105, yearly_income: 0 }, [storm_on(0, 100)])
   _ = year.play_watched(
-    Plan { name: "both", layers: [cat, risk] },
+    IndexedPlan(Plan { name: "both", layers: [cat, risk] }),
     (_, _) => {},
     balance => changes.push((balance.day, balance.funds)),
   )
@@ -232,7 +232,11 @@ fn sample_sources(claims: [SampleClaim]) -> List<Source> {
 // The funds at the end of each day, in cents. Income gives every day of the year a balance.
 fn daily_funds(year: Year, plan: Plan) -> List<Int> {
   var by_day = List<Int>()
-  _ = year.play_watched(plan, (_, _) => {}, balance => by_day.push(balance.funds.units))
+  _ = year.play_watched(
+    IndexedPlan(plan),
+    (_, _) => {},
+    balance => by_day.push(balance.funds.units),
+  )
   expect by_day.size == model_days
   by_day
 }
@@ -246,7 +250,7 @@ test "a year matches the slow model" (
   plan = sample_plan(stack, hours + 1)
   insurer = Insurer { opening_funds: 1, yearly_income: Money.units(income) }
   year = Year.new(insurer, sample_sources(claims))
-  outcome = year.play(plan)
+  outcome = year.play(IndexedPlan(plan))
 
   var by_day =
     List.filled_by(model_days, day => Int(income) * (day + 1) / 365 - Int(income) * day / 365)
@@ -282,11 +286,11 @@ test "a per-claim layer pays the same whatever the hours clause and the per-loss
   plan = sample_plan(stack, hours + 1)
   alone = Plan { name: "alone", layers: plan.layers.filter(layer => layer.per_claim) }
   var usage = List<Usage>()
-  for i, taken in year.play(plan).usage {
+  for i, taken in year.play(IndexedPlan(plan)).usage {
     if plan.layers[i].per_claim { usage.push(taken) }
   }
 
-  expect usage == year.play(alone).usage
+  expect usage == year.play(IndexedPlan(alone)).usage
 }
 
 fn without_deadlines(plan: Plan) -> Plan {
@@ -300,7 +304,7 @@ test "deadlines change only when money moves" (
 ) {
   year = Year.new(Insurer { opening_funds: 0, yearly_income: 0 }, sample_sources(claims))
   plan = sample_plan(stack, hours + 1)
-  (sooner, usual) = (year.play(plan), year.play(without_deadlines(plan)))
+  (sooner, usual) = (year.play(IndexedPlan(plan)), year.play(IndexedPlan(without_deadlines(plan))))
   expect sooner.usage == usual.usage
   expect sooner.reinstatements == usual.reinstatements and sooner.used_up_on == usual.used_up_on
   expect sooner.course.closing == usual.course.closing

@@ -2,6 +2,7 @@
 import unicode
 import ./calendar { Month, day_of, day_text, days_in_year }
 import ./funds { Balance }
+import ./index { IndexedPlan }
 import ./layers { Hit, no_hit }
 import ./losses { Loss }
 import ./money { Money, exact }
@@ -11,21 +12,22 @@ import ./tables { table_of }
 import ./years { Source }
 
 // A row of the table of losses, which may stand for several of them.
-data Entry { date: Text, name: Text, claims: Int, split: Split }
+data Entry { date: Text, name: Text, claims: Int, kept: Money, hits: List<Hit> }
 
 pub fn report(year: Year, plan: Plan) -> Text {
   var entries = List<Entry>(), small_count = 0, small_total: Money = 0
   var balances = List<Balance>()
-  by_claim = claim_hits(year, plan)
+  indexed = IndexedPlan(plan)
+  by_claim = claim_hits(year, indexed)
   shared = shared_names(year.sources)
   outcome = year.play_watched(
-    plan,
+    indexed,
     (loss, split) => {
-      if is_notable(loss, plan, by_claim) {
+      if is_notable(loss, split, by_claim) {
         date = day_text(day_of(loss.minute))
-        whole = with_claim_hits(split, loss, by_claim)
+        hits = whole_hits(plan, loss, split, by_claim)
         name = row_name(loss, shared)
-        entries.push(Entry { date, name, claims: loss.claims.size, split: whole })
+        entries.push(Entry { date, name, claims: loss.claims.size, kept: split.kept, hits })
       } else {
         small_count += 1
         small_total += split.kept
@@ -35,9 +37,14 @@ pub fn report(year: Year, plan: Plan) -> Text {
   )
 
   if small_count > 0 {
-    split = Split { kept: small_total, hits: List.filled(plan.layers.size, no_hit) }
-
-    entries.push(Entry { date: "", name: "Other claims", claims: small_count, split })
+    hits = List.filled(plan.layers.size, no_hit)
+    entries.push(Entry {
+      date: "",
+      name: "Other claims",
+      claims: small_count,
+      kept: small_total,
+      hits,
+    })
   }
 
   var sections: List<Text> = [loss_table(entries, plan, outcome)]
@@ -74,27 +81,29 @@ fn row_name(loss: Loss, shared: Set<Text>) -> Text {
 
 // What each claim that reaches a per-claim layer takes from the layers, by its source and its
 // position there.
-type ClaimHits = Map<(Int, Int), List<Hit>>
+type ClaimHits = Map<(Int, Int), List<(Size, Hit)>>
 
 // Playing a year doesn't keep these, as only this report needs them.
-fn claim_hits(year: Year, plan: Plan) -> ClaimHits {
-  var tower = Tower.new(plan), by_claim = ClaimHits()
-  if not plan.has_per_claim_layers() { return by_claim }
+fn claim_hits(year: Year, indexed: IndexedPlan) -> ClaimHits {
+  var tower = Tower.new(indexed), by_claim = ClaimHits()
+  if not indexed.plan.has_per_claim_layers() { return by_claim }
   for single in losses.each_claim(year.sources) {
-    if reaches_a_layer(single, plan) {
-      by_claim[(single.source, single.start)] = tower.divide(single).hits
-    }
+    hits = tower.divide(single).hits
+    if hits.size > 0 { by_claim[(single.source, single.start)] = hits }
   }
 
   by_claim
 }
 
-// Adds what the per-claim layers did for the loss's claims, so that the split is of the whole loss.
-fn with_claim_hits(take split: Split, loss: Loss, by_claim: ClaimHits) -> Split {
+// Returns what the whole loss took from each of the plan's layers, including those that are per
+// claim.
+fn whole_hits(plan: Plan, loss: Loss, split: Split, by_claim: ClaimHits) -> List<Hit> {
+  var totals = List.filled(plan.layers.size, no_hit)
+  for (at, hit) in split.hits { totals[at] = hit }
   for position in loss.start..loss.start + loss.claims.size {
     hits = by_claim.get((loss.source, position)) else continue
-    for i, hit in hits {
-      edit total = split.hits[i]
+    for (at, hit) in hits {
+      edit total = totals[at]
       total.deducted += hit.deducted
       total.used += hit.used
       total.paid += hit.paid
@@ -102,33 +111,29 @@ fn with_claim_hits(take split: Split, loss: Loss, by_claim: ClaimHits) -> Split 
     }
   }
 
-  split
+  totals
 }
 
-// A storm has a row of its own, and so does a claim that reaches a layer of either kind.
-fn is_notable(loss: Loss, plan: Plan, by_claim: ClaimHits) -> Bool {
-  loss.kind == :storm or reaches_a_layer(loss, plan) or by_claim.has((loss.source, loss.start))
-}
-
-// This counts a layer that deducts its slice, or that's used up.
-fn reaches_a_layer(loss: Loss, plan: Plan) -> Bool {
-  plan.layers.any(layer => layer.applies_to(loss) and layer.slice(loss.amount) > 0)
+// A storm has a row of its own, and so does a claim that reaches a layer of either kind, even one
+// that deducts its slice or is used up.
+fn is_notable(loss: Loss, split: Split, by_claim: ClaimHits) -> Bool {
+  loss.kind == :storm or split.hits.size > 0 or by_claim.has((loss.source, loss.start))
 }
 
 fn loss_table(entries: [Entry], plan: Plan, outcome: Outcome) -> Text {
   var rows: List<List<Text>> = [["Date", "Loss", "Claims", "Amount", "Insurer keeps"]]
   rows[0] += plan.layers.map(layer => Text(layer.name))
   for entry in entries {
-    amount = entry.split.kept + entry.split.hits.sum(hit => hit.paid)
+    amount = entry.kept + entry.hits.sum(hit => hit.paid)
     var cells: List<Text> = [
       entry.date,
       entry.name,
       entry.claims.with_commas(),
       exact(amount),
-      exact(entry.split.kept),
+      exact(entry.kept),
     ]
 
-    cells += entry.split.hits.map(hit_text)
+    cells += entry.hits.map(hit_text)
     rows.push(cells)
   }
 

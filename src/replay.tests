@@ -194,7 +194,7 @@ test "the chart and the low point agree with the funds on every day" (
     == lows.map((_, low) => low < Money(minimum))
 
   // These are what `compare` judges the kinds of short by.
-  course = year.play(paying_after(wait)).course
+  course = year.play(IndexedPlan(paying_after(wait))).course
   expect course.lowest_in_year == lows.values()[..12].min() and course.closing == funds
 }
 

@@ -101,7 +101,7 @@ test "a layer for one peril ignores another that has the name of one of its stor
   year = lookalike.year(1)
   (leaks, storm) = (year.sources.last() else never, year.sources[0])
   expect leaks.name == storm.name and leaks.claims.size > 0
-  expect year.play(Plan { name: "Plan", layers: [layer] }).recovered
+  expect year.play(IndexedPlan(Plan { name: "Plan", layers: [layer] })).recovered
     == leaks.claims.sum(item => item.amount)
 }
 

@@ -1,3 +1,4 @@
+import ./index { IndexedPlan }
 import ./layers { Layer }
 import ./money { Amount }
 import ./play { Year }
@@ -8,7 +9,9 @@ test "a summary agrees with playing each year by itself" {
   sample = study.read(small_study)
   summary = summarize(sample)[1]
   var played = List<Outcome>()
-  for number in 1..=300 { played.push(sample.year(number).play(sample.plans[1])) }
+  for number in 1..=300 {
+    played.push(sample.year(number).play(IndexedPlan(sample.plans[1])))
+  }
 
   expect summary.kept == played.sum(outcome => outcome.kept.units)
   expect summary.kept + summary.recovered + summary.net_cost()
@@ -41,7 +44,7 @@ fn kinds_of_short(payments: [(Day, Amount)]) -> (Int, Int, Int) {
   claims = payments.map(((paid_on, amount)) => Claim { minute: 0, amount, paid_on })
   year = Year.new(insurer, [Source { name: "Fire", peril: "Fire", kind: :unrelated, claims }])
   var summary = Summary { plan, layers: [LayerSummary {}] }
-  summary.add(insurer, 1, year.play(plan))
+  summary.add(insurer, 1, year.play(IndexedPlan(plan)))
   (summary.years_short(), summary.years_short_by_31_dec, summary.years_ending_short)
 }
 
@@ -68,7 +71,7 @@ test "a year in which a layer only deducts isn't a hit" {
   claims: List<Claim> = [Claim { minute: 0, amount, paid_on: 0 }]
   year = Year.new(insurer, [Source { name: "Fire", peril: "Fire", kind: :unrelated, claims }])
   var summary = Summary { plan, layers: [LayerSummary {}] }
-  summary.add(insurer, 1, year.play(plan))
+  summary.add(insurer, 1, year.play(IndexedPlan(plan)))
   expect summary.layers[0].years_hit == if amount == 50 { 0 } else { 1 }
 }
 

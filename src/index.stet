@@ -1,9 +1,10 @@
 // Finds the layers that a loss reaches, without looking at the others.
 import ./layers { Layer }
 import ./losses { Loss }
-import ./money { Amount }
+import ./money { Amount, Money, max_amount }
 import ./names { Name }
 import ./plans { Plan }
+import ./years { Source }
 
 // A plan that's ready to play. Making one reads every peril that its layers name, so a run makes it
 // once, and not for each year.
@@ -51,4 +52,19 @@ fn attached_below(amount: Amount, stack: [Size], layers: [Layer]) -> [Size] {
   from stack
 
   stack[..stack.partition_point(at => layers[at].attachment < amount)]
+}
+
+// Returns, for each source, the most that one of its losses can be without reaching a layer of this
+// kind. That saves looking up the peril again for each of its claims.
+pub fn IndexedPlan.floors(self, sources: [Source], per_claim: Bool) -> List<Money> {
+  stacks = if per_claim { @per_claim } else { @per_loss }
+  for_all = lowest_attachment(stacks.for_all, @plan.layers)
+  sources.map(source => {
+    named = stacks.by_peril.get(source.peril) else return for_all
+    min(for_all, lowest_attachment(named, @plan.layers))
+  })
+}
+
+fn lowest_attachment(stack: [Size], layers: [Layer]) -> Amount {
+  if stack.first() is some(at) { layers[at].attachment } else { max_amount }
 }

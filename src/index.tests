@@ -1,4 +1,4 @@
-import ./years { Claim, Source }
+import ./years { Claim }
 
 fn layer(attachment: Amount, perils: [Name], per_claim: Bool = false) -> Layer {
   names = layers.PerilNames.of(Set.of(perils))
@@ -40,4 +40,11 @@ test "a loss reaches a layer only from a cent above its attachment" {
   expect reached("Gale", 10).is_empty() and reached("Gale", 10.01) == [0]
   expect reached("Gale", 20) == [0] and reached("Gale", 20.01) == [0, 3]
   expect reached("Fire", 0).is_empty()
+}
+
+test "a source's floor is the lowest attachment for its peril, among layers of one kind" {
+  perils: List<Text> = ["Gale", "Fire", "Theft"]
+  sources = perils.map(peril => Source { name: "Storm", peril, kind: :storm, claims: [] })
+  expect IndexedPlan(mixed_plan()).floors(sources, per_claim: false) == [10, 0, 20]
+  expect IndexedPlan(mixed_plan()).floors(sources, per_claim: true) == [max_amount, 5, max_amount]
 }

@@ -89,3 +89,8 @@ pub fn Ledger.settle(edit self, loss: Loss) -> Split {
   @met = proof_only(so_far)
   split
 }
+
+// Counts losses that reach no layer as met. They change nothing else, so this runs no code.
+pub fn Ledger.pass_over(edit self, missed: ProofOnly<List<Loss>>) {
+  @met = proof_only(@met + missed)
+}

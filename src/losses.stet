@@ -1,6 +1,6 @@
 // Groups a year's claims into the losses that layers respond to.
 import ./calendar { Day, Minute, minutes_in_hour }
-import ./money { Amount }
+import ./money { Amount, Money }
 import ./years { Claim, Kind, Source }
 
 // The hours clause: how long a stretch of one storm may count as a single loss.
@@ -108,13 +108,21 @@ pub fn in_date_order(sources: [Source], hours: Hours) -> List<Loss> {
   losses
 }
 
-// Returns each claim by itself, in date order. Those of the same minute are in the order that the
-// sources list them.
+// Every claim of the year by itself, which is what a per-claim layer owes on.
 pub fn each_claim(sources: [Source]) -> List<Loss> {
+  claims_above(sources, List.filled(sources.size, Money(-1)))
+}
+
+// Returns each claim that's above its source's floor by itself, in date order. Those of the same
+// minute are in the order that the sources list them.
+pub fn claims_above(sources: [Source], floors: [Money]) -> List<Loss> {
+  require floors.size == sources.size
   claim every single in result { is_one_claim(single, sources) }
   claim every at, source in sources {
     every start in 0..source.claims.size {
-      any single in result { single.source == at and single.start == start }
+      if source.claims[start].amount > floors[at] {
+        any single in result { single.source == at and single.start == start }
+      }
     }
   }
 
@@ -126,12 +134,12 @@ pub fn each_claim(sources: [Source]) -> List<Loss> {
   }
 
   var singles = List<Loss>()
-  singles.reserve(sources.sum(source => source.claims.size))
   for at, source in sources {
     invariant every single in singles { single.source < at }
     invariant are_as_listed(singles)
 
     for start, item in source.claims {
+      if item.amount <= floors[at] { continue }
       singles.push(Loss {
         name: source.name,
         peril: source.peril,

@@ -39,3 +39,9 @@ test "single claims go by their own minutes, with ties as they're listed" {
   expect each_claim(sources).map(single => "{single.name} {single.start}")
     == ["a 0", "fire 0", "fire 1", "a 1", "a 2", "fire 2"]
 }
+
+test "a claim is left out unless it's above its own source's floor" {
+  sources = [source("a", :storm, [10, 30]), source("fire", :unrelated, [20])]
+  expect claims_above(sources, [1, 0.99]).map(single => single.minute) == [20]
+  expect claims_above(sources, [0.99, 1]).map(single => single.minute) == [10, 30]
+}

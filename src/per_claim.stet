@@ -51,7 +51,7 @@ pub fn settle(indexed: IndexedPlan, sources: [Source]) -> Settled {
   if not indexed.plan.has_per_claim_layers() { return Settled { ledger, remainders: none } }
 
   var remainders = copy sources
-  in_order = losses.each_claim(sources)
+  in_order = losses.claims_above(sources, indexed.floors(sources, per_claim: true))
   for done, single in in_order {
     invariant identical(ledger.layers, plan.layers) and ledger.met == in_order[..done]
     invariant differ_only_in_amounts(remainders, sources)

@@ -167,6 +167,7 @@ pub fn Year.play_watched(
   var ledger = take settled.ledger, kept: Money = 0
   remainders: [Source] = if settled.remainders is some(left) { left } else { @sources }
   in_order = losses.in_date_order(remainders, indexed.plan.hours_clause)
+  floors = indexed.floors(remainders, per_claim: false)
   spec singles = ledger.met
   spec on_claims = ledger.recovered.units
   for done, loss in in_order {
@@ -175,7 +176,13 @@ pub fn Year.play_watched(
       and kept.units + ledger.recovered.units - on_claims
         == in_order[..done].sum(l => l.amount.units)
 
-    split = ledger.settle(loss)
+    split = if loss.amount > floors[loss.source] {
+      ledger.settle(loss)
+    } else {
+      ledger.pass_over(proof_only([loss]))
+      Split { kept: loss.amount, hits: [] }
+    }
+
     kept += split.kept
     on_loss(loss, split)
   }

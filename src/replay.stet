@@ -87,9 +87,8 @@ type ClaimHits = Map<(Int, Int), List<(Size, Hit)>>
 fn claim_hits(year: Year, indexed: IndexedPlan) -> ClaimHits {
   var tower = Tower.new(indexed), by_claim = ClaimHits()
   if not indexed.plan.has_per_claim_layers() { return by_claim }
-  for single in losses.each_claim(year.sources) {
-    hits = tower.divide(single).hits
-    if hits.size > 0 { by_claim[(single.source, single.start)] = hits }
+  for single in losses.claims_above(year.sources, indexed.floors(year.sources, per_claim: true)) {
+    by_claim[(single.source, single.start)] = tower.divide(single).hits
   }
 
   by_claim

@@ -51,7 +51,8 @@ pub data TooLarge { year: YearNumber, peril: Text, excess: Excess }
 type Room { claims: Size = max_claims_in_year, money: Amount = max_amount }
 
 // A year depends only on these arguments, so it can be replayed without the years before it. Each
-// peril has a generator of its own, so changing one leaves the others' claims as they were.
+// peril has a generator of its own, so changing one leaves the others' claims as they were. One
+// that brings no claims has no Source, so it costs the plans nothing.
 pub fn generate(perils: [Peril], seed: Int, year: YearNumber) -> List<Source> {
   var seeds = random.stream(seed, year), room = Room {}, sources = List<Source>()
   for peril in perils {
@@ -66,6 +67,7 @@ pub fn generate(perils: [Peril], seed: Int, year: YearNumber) -> List<Source> {
 
 fn Peril.draw_sources(self, edit room: Room, edit rng: Rng) -> List<Source> {
   starts = @draw_starts(edit rng)
+  if starts.is_empty() { return [] }
   shape = @storm else return [
     Source {
       name: @name,

@@ -68,6 +68,10 @@ test "a storm that brings no claims isn't listed" {
   expect generate([Peril { ..gale(), storm: shape }], 1, 1).is_empty()
 }
 
+test "nor is a peril that doesn't happen" {
+  expect generate([Peril { ..fire(), per_year: 0.0 }], 1, 1).is_empty()
+}
+
 test "a year that's too large to count is refused, and not cut down" {
   wild = Distribution.pareto(Pareto { min: 1.0, shape: 0.0001, cap: none })
   huge = always_draws(1e15)
@@ -153,11 +157,13 @@ fn expect_unrelated(pairs: [(Int, Int)]) {
 }
 
 test "perils, years and seeds don't move together" {
-  peril = Peril { ..fire(), per_year: 3.0, swing: 0.5 }
+  perils = List.filled_by(4, i => Peril { ..fire(), name: "fire {i}", per_year: 3.0, swing: 0.5 })
   var counts = List<List<Int>>()
   for year in 1..=2000 {
-    sources = generate([peril, peril, peril], 1, year) + generate([peril], 2, year)
-    counts.push(sources.map(source => Int(source.claims.size)))
+    sources = generate(perils[..3], 1, year) + generate(perils[3..], 2, year)
+    counts.push(perils.map(peril => {
+      sources.sum(source => if source.peril == peril.name { source.claims.size } else { 0 })
+    }))
   }
 
   for a in 0..4 {

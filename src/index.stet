@@ -2,7 +2,6 @@
 import ./layers { Layer }
 import ./losses { Loss }
 import ./money { Amount, Money, max_amount }
-import ./names { Name }
 import ./plans { Plan }
 import ./years { Source }
 
@@ -12,7 +11,7 @@ pub type IndexedPlan { pub readonly plan: read Plan, per_claim: Stacks, per_loss
 
 // The positions of a plan's layers of one kind. Those in a stack share a peril, so they're in order
 // from the lowest up.
-type Stacks { for_all: List<Size> = [], by_peril: Map<Name, List<Size>> = Map() }
+type Stacks { for_all: List<Size> = [], by_peril: Map<Text, List<Size>> = Map() }
 
 pub fn IndexedPlan.new(plan: Plan) -> IndexedPlan {
   IndexedPlan {
@@ -36,22 +35,31 @@ fn stacks_of(layers: [Layer], per_claim: Bool) -> Stacks {
   stacks
 }
 
-// Returns the positions of the layers that have a slice of the loss, in the plan's order.
-pub fn IndexedPlan.reached_by(self, loss: Loss) -> List<Size> {
-  stacks = if loss.per_claim { @per_claim } else { @per_loss }
-  var reached = copy attached_below(loss.amount, stacks.for_all, @plan.layers)
-  if stacks.by_peril.get(loss.peril) is some(named) {
-    reached.extend(attached_below(loss.amount, named, @plan.layers))
-    reached.sort()
-  }
+// The positions of the layers that have a slice of a loss: those for every peril, and those that
+// name the loss's. They're borrowed from the index, as a year may have millions of losses.
+pub data Reached { for_all: [Size], named: [Size] }
 
-  reached
+pub fn Reached.size(self) -> Size { @for_all.size + @named.size }
+
+pub fn Reached.get(self, i: Size) -> Size {
+  if i < @for_all.size { @for_all[i] } else { @named[i - @for_all.size] }
+}
+
+pub fn IndexedPlan.reached_by(self, loss: Loss) -> Reached {
+  from self
+
+  stacks = if loss.per_claim { @per_claim } else { @per_loss }
+  named: [Size] = if stacks.by_peril.get(loss.peril) is some(stack) { stack } else { [] }
+  Reached {
+    for_all: attached_below(loss.amount, stacks.for_all, @plan.layers),
+    named: attached_below(loss.amount, named, @plan.layers),
+  }
 }
 
 fn attached_below(amount: Amount, stack: [Size], layers: [Layer]) -> [Size] {
   from stack
 
-  stack[..stack.partition_point(at => layers[at].attachment < amount)]
+  stack[..stack.find_where(at => layers[at].attachment >= amount) else stack.size]
 }
 
 // Returns, for each source, the most that one of its losses can be without reaching a layer of this

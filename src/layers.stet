@@ -255,7 +255,7 @@ pub fn Cover.absorb(edit self, loss: Amount) -> Hit {
   if slice == 0 { return no_hit }
   deducted: Amount = min(slice, @layer.yearly_deductible - @deducted)
   used: Amount = min(slice - deducted, @available())
-  paid = @layer.share_of(used)
+  paid: Amount = if used == 0 { 0 } else { @layer.share_of(used) }
   @deducted += deducted
   @used += used
   @paid += paid

@@ -131,7 +131,10 @@ pub fn Tower.divide(edit self, loss: Loss) -> Split {
     == (old @covers).sum(cover => cover.paid) + loss.amount - result.kept
 
   var split = Split { kept: loss.amount, hits: [] }
-  for at in @indexed.reached_by(loss) {
+  reached = @indexed.reached_by(loss)
+  split.hits.reserve(reached.size())
+  for i in 0..reached.size() {
+    at = reached.get(i)
     hit = @covers[at].absorb(loss.amount)
     split.kept -= hit.paid
     split.hits.push((at, hit))

@@ -26,7 +26,6 @@ pub proof fn only_dates_change(year: Year, a: IndexedPlan, b: IndexedPlan) {
   // If the year is played to its end under both plans, as all of these calls then are,
   claim if year.play(a) returns one
       and year.play(b) returns other
-      and losses.each_claim(year.sources) returns _
       and per_claim.settle(a, year.sources) returns first
       and per_claim.settle(b, year.sources) returns _
       and losses.in_date_order(first.remainders else year.sources, a.plan.hours_clause) returns _ {
@@ -42,7 +41,6 @@ pub proof fn only_dates_change(year: Year, a: IndexedPlan, b: IndexedPlan) {
 
   if year.play(a) returns one
       and year.play(b) returns other
-      and losses.each_claim(year.sources) returns singles
       and per_claim.settle(a, year.sources) returns first
       and per_claim.settle(b, year.sources) returns _
       and losses.in_date_order(
@@ -50,7 +48,7 @@ pub proof fn only_dates_change(year: Year, a: IndexedPlan, b: IndexedPlan) {
         a.plan.hours_clause,
       ) returns in_order {
     same_losses_are_met(year.sources, a, b)
-    all_owe_alike(a, b, singles)
+    all_owe_alike(a, b, losses.each_claim(year.sources))
     all_owe_alike(a, b, in_order)
     all_owe_alike(a, b, first.ledger.met + in_order)
     prove one.reinstatements == other.reinstatements
@@ -64,9 +62,7 @@ pub proof fn only_dates_change(year: Year, a: IndexedPlan, b: IndexedPlan) {
 // are the same under both plans, so one layer's deadline never moves another's.
 pub proof fn same_losses_are_met(sources: [Source], a: IndexedPlan, b: IndexedPlan) {
   require differ_only_in_deadlines(a, b)
-  claim if losses.each_claim(sources) returns _
-      and per_claim.settle(a, sources) returns one
-      and per_claim.settle(b, sources) returns other {
+  claim if per_claim.settle(a, sources) returns one and per_claim.settle(b, sources) returns other {
     one.ledger.met == other.ledger.met and one.remainders == other.remainders
   }
 
@@ -75,8 +71,8 @@ pub proof fn same_losses_are_met(sources: [Source], a: IndexedPlan, b: IndexedPl
   if per_claim.settle(a, sources) returns one
       and per_claim.settle(b, sources) returns other
       and one.remainders is some(left)
-      and other.remainders is some(right)
-      and losses.each_claim(sources) returns singles {
+      and other.remainders is some(right) {
+    singles = losses.each_claim(sources)
     prove every k, single in singles {
       a.plan.layers.sum(layer => paid_on(layer, singles[..k], single))
         == b.plan.layers.sum(layer => paid_on(layer, singles[..k], single))

@@ -7,10 +7,10 @@ import ./layers { Layer, price_of }
 import ./losses { Loss }
 import ./money { Amount, Money }
 import ./owed {
-  charged_for, deducted_by, paid_for, paid_on, recovered_by, repaid_by, sliced_by, used_by,
-  used_up_day,
+  charged_for, deducted_by, fares_alike, misses_all, paid_for, paid_on, reaches, recovered_by,
+  repaid_by, sliced_by, used_by, used_up_day,
 }
-import ./plans { Split, Tower }
+import ./plans { Split, Tower, lists_reached, sum_over_hits }
 
 pub type Ledger {
   pub readonly tower: Tower,
@@ -59,6 +59,28 @@ pub fn Ledger.settle(edit self, loss: Loss) -> Split {
   spec earlier = @met
   spec so_far = earlier + [loss]
   split = @tower.divide(loss)
+  spec hits = split.hits
+  prove every layer in @layers {
+    if not reaches(layer, loss) {
+      fares_alike(layer, so_far, earlier)
+        and paid_on(layer, earlier, loss) == 0
+        and every day: Int { repaid_by(layer, sliced_by(layer, earlier), loss, day) == 0 }
+    }
+  } by {
+    owed.miss_takes_nothing(layer, earlier, loss)
+  }
+
+  prove lists_reached(hits, @layers, loss)
+  prove every entry in hits {
+    layer = @layers[entry.0]
+    cover = @tower.covers[entry.0]
+    cover.deducted.units == deducted_by(layer, so_far)
+      and cover.used.units == used_by(layer, so_far)
+      and cover.paid.units == paid_for(layer, so_far)
+      and cover.used.units - entry.1.used.units == used_by(layer, earlier)
+      and entry.1.paid.units == paid_on(layer, earlier, loss)
+  }
+
   prove every j, layer in @layers {
     identical(@tower.covers[j].layer, layer)
       and @tower.covers[j].deducted.units == deducted_by(layer, so_far)
@@ -66,11 +88,39 @@ pub fn Ledger.settle(edit self, loss: Loss) -> Split {
       and @tower.covers[j].paid.units == paid_for(layer, so_far)
   }
 
-  for (i, hit) in split.hits {
-    // The layers before `i` have met this loss, and the others haven't yet.
+  prove hits.sum(((_, hit)) => hit.paid).units
+      == @layers.sum(layer => paid_on(layer, earlier, loss)) by {
+    sum_over_hits(hits, @layers.map(layer => paid_on(layer, earlier, loss)))
+  }
+
+  spec prices = @layers.map(
+    layer => price_of(layer, used_by(layer, so_far)) - price_of(layer, used_by(layer, earlier))
+  )
+
+  for done, entry in split.hits {
+    // The layers of the hits before this one have met the loss, and the others that it reaches
+    // haven't.
+    invariant @recovered == old @recovered + hits[..done].sum(((_, hit)) => hit.paid)
     invariant net(@flows) == @recovered.units - @reinstatements.units
     invariant @used_up_on.size == @layers.size
+    invariant every k, listed in hits {
+      @used_up_on[listed.0]
+        == used_up_day(@layers[listed.0], if k < done { so_far } else { earlier })
+    }
 
+    invariant every j, layer in @layers {
+      reaches(layer, loss) or @used_up_on[j] == used_up_day(layer, earlier)
+    }
+
+    invariant @reinstatements.units
+      == charged_for(@layers, earlier) + hits[..done].sum(listed => prices.get(listed.0) else 0)
+    invariant every day: Day {
+      net_through(@flows, day)
+        == recovered_by(@layers, earlier, day)
+          + hits[..done].sum(listed => repayments(@layers, earlier, loss, day).get(listed.0) else 0)
+    }
+
+    (i, hit) = entry
     prove every day: Day {
       if hit.used == 0 {
         repaid_by(@layers[i], sliced_by(@layers[i], earlier), loss, day) == 0
@@ -86,11 +136,29 @@ pub fn Ledger.settle(edit self, loss: Loss) -> Split {
     if hit.is_last { @used_up_on[i] = day_of(loss.minute) }
   }
 
+  prove @reinstatements.units == charged_for(@layers, so_far) by { sum_over_hits(hits, prices) }
+  prove every day: Day {
+    net_through(@flows, day) == recovered_by(@layers, so_far, day)
+  } by {
+    sum_over_hits(hits, repayments(@layers, earlier, loss, day))
+  }
+
   @met = proof_only(so_far)
   split
 }
 
+// What each layer has sent for the loss by the end of a day.
+spec fn repayments(layers: [Layer], earlier: [Loss], loss: Loss, day: Int) -> [Int] {
+  layers.map(layer => repaid_by(layer, sliced_by(layer, earlier), loss, day))
+}
+
 // Counts losses that reach no layer as met. They change nothing else, so this runs no code.
 pub fn Ledger.pass_over(edit self, missed: ProofOnly<List<Loss>>) {
+  proved require every loss in missed { misses_all(@layers, loss) }
+  claim identical(@layers, old @layers)
+    and @met == old @met + missed
+    and @recovered == old @recovered
+
+  proof owed.misses_are_ignored(@layers, @met, missed)
   @met = proof_only(@met + missed)
 }

@@ -36,7 +36,7 @@ test "a year with no claims has no losses" {
 
 test "single claims go by their own minutes, with ties as they're listed" {
   sources = [source("a", :storm, [10, 30, 30]), source("fire", :unrelated, [10, 20, 30])]
-  expect each_claim(sources).map(single => "{single.name} {single.start}")
+  expect claims_above(sources, [0, 0]).map(single => "{single.name} {single.start}")
     == ["a 0", "fire 0", "fire 1", "a 1", "a 2", "fire 2"]
 }
 

@@ -15,6 +15,15 @@ pub spec fn seen_by(layer: Layer, loss: Loss, cents: Int) -> Int {
   if is_for(layer, loss) { cents } else { 0 }
 }
 
+// Says that the layer has a slice of the loss.
+pub spec fn reaches(layer: Layer, loss: Loss) -> Bool {
+  is_for(layer, loss) and loss.amount.units > layer.attachment.units
+}
+
+pub spec fn misses_all(layers: [Layer], loss: Loss) -> Bool {
+  every layer in layers { not reaches(layer, loss) }
+}
+
 spec fn share_a_peril(a: Layer, b: Layer) -> Bool {
   names = a.perils else return true
   others = b.perils else return true
@@ -223,6 +232,34 @@ pub proof fn earlier_are_ignored(layer: Layer, others: [Loss], own: [Loss]) {
   }
 }
 
+// A loss that doesn't reach a layer takes nothing from it, on any day.
+pub proof fn miss_takes_nothing(layer: Layer, earlier: [Loss], loss: Loss) {
+  require not reaches(layer, loss)
+  claim fares_alike(layer, earlier + [loss], earlier) and paid_on(layer, earlier, loss) == 0
+  claim every day: Int { repaid_by(layer, sliced_by(layer, earlier), loss, day) == 0 }
+}
+
+// So losses that reach none of the layers change nothing.
+pub proof fn misses_are_ignored(layers: [Layer], earlier: [Loss], missed: [Loss]) {
+  require every loss in missed { misses_all(layers, loss) }
+  claim every layer in layers { fares_alike(layer, earlier + missed, earlier) }
+  claim every day: Int {
+    recovered_by(layers, earlier + missed, day) == recovered_by(layers, earlier, day)
+  }
+
+  if missed.last() is some(last) {
+    misses_are_ignored(layers, earlier, missed[..missed.size - 1])
+    before = earlier + missed[..missed.size - 1]
+    prove earlier + missed == before + [last]
+    prove every layer in layers {
+      fares_alike(layer, before + [last], before)
+        and every day: Int { repaid_by(layer, sliced_by(layer, before), last, day) == 0 }
+    } by {
+      miss_takes_nothing(layer, before, last)
+    }
+  }
+}
+
 // A layer pays nothing for other perils, or until its deductible is met.
 pub proof fn pays_only_when_due(layer: Layer, earlier: [Loss], loss: Loss) {
   claim if layer.perils is some(names) and not names.has(loss.peril) {
@@ -236,7 +273,7 @@ pub proof fn pays_only_when_due(layer: Layer, earlier: [Loss], loss: Loss) {
 
 // The layers that meet a loss don't overlap. So the slices of the first `count` fit in the loss,
 // and below any later layer that meets it.
-proof fn slices_fit(plan: Plan, count: Int, loss: Loss, cents: Int) {
+pub proof fn slices_fit(plan: Plan, count: Int, loss: Loss, cents: Int) {
   require 0 <= count <= plan.layers.size, cents >= 0
 
   spec total = plan.layers[..count].sum(layer => slice_of(layer, seen_by(layer, loss, cents)))

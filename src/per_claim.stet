@@ -1,9 +1,11 @@
 // Meets a year's claims with a plan's per-claim layers, and finds what's left for the others.
 import ./calendar { Day }
-import ./index { IndexedPlan }
+import ./index { IndexedPlan, is_floor }
+import ./layers { Layer }
 import ./ledger { Ledger }
-import ./losses { cents_in, paid_by }
-import ./owed { paid_on, recovered_by }
+import ./losses { Loss, are_single_claims, cents_in, lists_above, lists_every_claim, paid_by }
+import ./money { Money }
+import ./owed { misses_all, paid_on, recovered_by }
 import ./years { Source }
 
 pub data Settled {
@@ -51,45 +53,136 @@ pub fn settle(indexed: IndexedPlan, sources: [Source]) -> Settled {
   if not indexed.plan.has_per_claim_layers() { return Settled { ledger, remainders: none } }
 
   var remainders = copy sources
-  in_order = losses.claims_above(sources, indexed.floors(sources, per_claim: true))
+  floors = indexed.floors(sources, per_claim: true)
+  in_order = losses.claims_above(sources, floors)
+
+  // Those are some of the singles, in the same order, and the ones between them reach no layer.
+  spec places = in_order.map(single => singles.find(single) else 0)
+  proof only_misses_are_left_out(plan.layers, sources, floors, singles, in_order, places)
   for done, single in in_order {
-    invariant identical(ledger.layers, plan.layers) and ledger.met == in_order[..done]
+    invariant identical(ledger.layers, plan.layers) and ledger.met == singles[..after(places, done)]
     invariant differ_only_in_amounts(remainders, sources)
-    invariant every i in done..in_order.size {
-      remainders[in_order[i].source].claims[in_order[i].start].amount == in_order[i].amount
+    invariant every i in after(places, done)..singles.size {
+      remainders[singles[i].source].claims[singles[i].start].amount == singles[i].amount
     }
 
-    invariant every i in 0..done {
-      remainders[in_order[i].source].claims[in_order[i].start].amount.units
-        == in_order[i].amount.units
-          - plan.layers.sum(layer => paid_on(layer, in_order[..i], in_order[i]))
+    invariant every i in 0..after(places, done) {
+      remainders[singles[i].source].claims[singles[i].start].amount.units
+        == singles[i].amount.units
+          - plan.layers.sum(layer => paid_on(layer, singles[..i], singles[i]))
     }
 
     invariant remainders.sum(s => cents_in(s.claims)) + ledger.recovered.units
       == sources.sum(s => cents_in(s.claims))
     invariant every day: Day {
-      remainders.sum(s => paid_by(s.claims, day)) + recovered_by(plan.layers, in_order[..done], day)
+      remainders.sum(s => paid_by(s.claims, day))
+          + recovered_by(plan.layers, singles[..after(places, done)], day)
         <= sources.sum(s => paid_by(s.claims, day))
     }
 
-    split = ledger.settle(single)
-    prove in_order[..done + 1] == in_order[..done] + [single]
-    prove every day: Day {
-      recovered_by(plan.layers, in_order[..done + 1], day)
-          - recovered_by(plan.layers, in_order[..done], day)
-        <= if single.claims[0].paid_on <= day { single.amount.units - split.kept.units } else { 0 }
-    } by {
-      owed.claim_is_paid_first(plan.layers, in_order[..done], single, day)
+    spec at = places[done]
+    spec next = after(places, done)
+    proof gap_takes_nothing(plan.layers, singles, next, at)
+    ledger.pass_over(proof_only(singles[next..at]))
+    prove ledger.met == singles[..at] and singles[at] == single
+    prove every i in 0..at {
+      remainders[singles[i].source].claims[singles[i].start].amount.units
+        == singles[i].amount.units
+          - plan.layers.sum(layer => paid_on(layer, singles[..i], singles[i]))
     }
 
-    prove every i in 0..in_order.size {
-      i == done or in_order[i].source != single.source or in_order[i].start != single.start
+    split = ledger.settle(single)
+    prove singles[..at + 1] == singles[..at] + [single]
+    prove every day: Day {
+      recovered_by(plan.layers, singles[..at + 1], day)
+          - recovered_by(plan.layers, singles[..at], day)
+        <= if single.claims[0].paid_on <= day { single.amount.units - split.kept.units } else { 0 }
+    } by {
+      owed.claim_is_paid_first(plan.layers, singles[..at], single, day)
+    }
+
+    prove every i in 0..singles.size {
+      i == at or singles[i].source != single.source or singles[i].start != single.start
     }
 
     remainders[single.source].claims[single.start].amount = split.kept
   }
 
+  spec rest = after(places, in_order.size)
+  proof gap_takes_nothing(plan.layers, singles, rest, singles.size)
+  ledger.pass_over(proof_only(singles[rest..]))
   Settled { ledger, remainders }
+}
+
+// The position that follows the first `count` of these.
+spec fn after(places: [Int], count: Int) -> Int { (places.get(count - 1) else -1) + 1 }
+
+proof fn only_misses_are_left_out(
+  layers: [Layer],
+  sources: [Source],
+  floors: [Money],
+  singles: [Loss],
+  picked: [Loss],
+  places: [Int],
+) {
+  require floors.size == sources.size
+  require every at, source in sources { is_floor(floors[at], layers, source.peril, true) }
+  require are_single_claims(singles, sources) and lists_every_claim(singles, sources)
+  require are_single_claims(picked, sources) and lists_above(picked, sources, floors)
+  require places == picked.map(single => singles.find(single) else 0)
+  claim every k, at in places {
+    after(places, k) <= at < singles.size and singles[at] == picked[k]
+  }
+
+  claim every k, at in places {
+    0 <= after(places, k) and every i in after(places, k)..at { misses_all(layers, singles[i]) }
+  }
+
+  claim 0 <= after(places, places.size) <= singles.size
+  claim every i in after(places, places.size)..singles.size { misses_all(layers, singles[i]) }
+
+  prove every a in picked {
+    every b in singles {
+      if a.source == b.source and a.start == b.start { a == b }
+    }
+  }
+
+  prove every single in picked {
+    any other in singles {
+      other.source == single.source and other.start == single.start
+    }
+  }
+
+  prove every single in picked { singles.has(single) }
+  prove every k, at in places { 0 <= at < singles.size and singles[at] == picked[k] }
+  prove every k in 0..places.size {
+    every j in 0..k { places[j] < places[k] }
+  }
+
+  prove every single in singles { misses_all(layers, single) or picked.has(single) }
+  prove every i, single in singles { misses_all(layers, single) or places.has(i) }
+}
+
+// The singles from `start` up to `end` reach no layer, so nothing is paid on them.
+proof fn gap_takes_nothing(layers: [Layer], singles: [Loss], start: Int, end: Int) {
+  require 0 <= start <= end <= singles.size,
+    every i in start..end { misses_all(layers, singles[i]) }
+  claim every i in start..end {
+    layers.sum(layer => paid_on(layer, singles[..i], singles[i])) == 0
+  }
+
+  claim every day: Int {
+    recovered_by(layers, singles[..end], day) == recovered_by(layers, singles[..start], day)
+  }
+
+  prove singles[..end] == singles[..start] + singles[start..end]
+
+  owed.misses_are_ignored(layers, singles[..start], singles[start..end])
+  prove every i in start..end {
+    layers.sum(layer => paid_on(layer, singles[..i], singles[i])) == 0
+  } by {
+    prove every layer in layers { paid_on(layer, singles[..i], singles[i]) == 0 }
+  }
 }
 
 spec fn differ_only_in_amounts(a: [Source], b: [Source]) -> Bool {

@@ -50,23 +50,27 @@ pub fn Study.year(self, number: YearNumber) -> Year {
   Year.new(@insurer, years.generate(@perils, @seed, number))
 }
 
+// A study whose plans are ready to play.
+type IndexedStudy { study: read Study, plans: List<IndexedPlan> }
+  claim @plans.size == @study.plans.size
+  claim every i, plan in @study.plans { identical(@plans[i].plan, plan) }
+
 // A year is generated once, and every plan plays that same value.
-fn Study.outcomes(self, plans: [IndexedPlan], number: YearNumber) -> List<Outcome> {
-  proved require plans.size == @plans.size
-    and every i, plan in @plans { identical(plans[i].plan, plan) }
+fn IndexedStudy.outcomes(self, number: YearNumber) -> List<Outcome> {
   claim if succeeds {
     every outcome in result { outcome.claims() == result[0].claims() }
   }
 
   // Each plan's outcome is that of this year, which is drawn from the perils and the seed alone.
   claim if succeeds {
-    result.size == plans.size and every i, plan in plans {
-      result[i] == Year.new(@insurer, years.generate(@perils, @seed, number)).play(plan)
+    result.size == @plans.size and every i, plan in @plans {
+      result[i]
+        == Year.new(@study.insurer, years.generate(@study.perils, @study.seed, number)).play(plan)
     }
   }
 
-  year = @year(number)
-  plans.map(plan => year.play(plan))
+  year = @study.year(number)
+  @plans.map(plan => year.play(plan))
 }
 
 // This is enough years to keep the cores busy, and few enough to hold their outcomes in memory.
@@ -74,11 +78,11 @@ const batch_size = 256
 
 // Plays the years on all cores, and passes them to `handle` in order, with each plan's outcome.
 pub fn Study.each_year<E>(self, handle: fn(YearNumber, [Outcome]) fails E) {
-  plans = @plans.map(plan => IndexedPlan(plan))
+  indexed = IndexedStudy { study: self, plans: @plans.map(plan => IndexedPlan(plan)) }
   var done = 0
   while done < @years {
     numbers = List.filled_by(min(batch_size, @years - done), i => done + i + 1)
-    for i, outcomes in cores.map(numbers, number => @outcomes(plans, number)) {
+    for i, outcomes in cores.map(numbers, number => indexed.outcomes(number)) {
       handle(numbers[i], outcomes)
     }
 

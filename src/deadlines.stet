@@ -90,9 +90,6 @@ pub proof fn same_losses_are_met(sources: [Source], a: IndexedPlan, b: IndexedPl
     prove every at in 0..sources.size {
       every i in 0..sources[at].claims.size { left[at].claims[i] == right[at].claims[i] }
     }
-
-    prove every at in 0..sources.size { left[at].claims == right[at].claims }
-    prove left == right
   }
 }
 

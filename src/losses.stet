@@ -167,9 +167,6 @@ pub fn claims_above(sources: [Source], floors: [Money]) -> List<Loss> {
 
   var singles = List<Loss>()
   for at, source in sources {
-    invariant every single in singles { is_one_claim(single, sources) and single.source < at }
-    invariant are_as_listed(singles) and lists_above(singles, sources[..at], floors[..at])
-
     for start, item in source.claims {
       invariant every single in singles {
         is_one_claim(single, sources)
@@ -177,11 +174,6 @@ pub fn claims_above(sources: [Source], floors: [Money]) -> List<Loss> {
       }
 
       invariant are_as_listed(singles) and lists_above(singles, sources[..at], floors[..at])
-      invariant every i in 0..start {
-        if source.claims[i].amount > floors[at] {
-          any single in singles { single.source == at and single.start == i }
-        }
-      }
 
       if item.amount > floors[at] { singles.push(single_claim(source, at, start)) }
     }

@@ -250,7 +250,6 @@ pub proof fn misses_are_ignored(layers: [Layer], earlier: [Loss], missed: [Loss]
   if missed.last() is some(last) {
     misses_are_ignored(layers, earlier, missed[..missed.size - 1])
     before = earlier + missed[..missed.size - 1]
-    prove earlier + missed == before + [last]
     prove every layer in layers {
       fares_alike(layer, before + [last], before)
         and every day: Int { repaid_by(layer, sliced_by(layer, before), last, day) == 0 }

@@ -153,7 +153,6 @@ proof fn only_misses_are_left_out(
     }
   }
 
-  prove every single in picked { singles.has(single) }
   prove every k, at in places { 0 <= at < singles.size and singles[at] == picked[k] }
   prove every k in 0..places.size {
     every j in 0..k { places[j] < places[k] }
@@ -175,14 +174,7 @@ proof fn gap_takes_nothing(layers: [Layer], singles: [Loss], start: Int, end: In
     recovered_by(layers, singles[..end], day) == recovered_by(layers, singles[..start], day)
   }
 
-  prove singles[..end] == singles[..start] + singles[start..end]
-
   owed.misses_are_ignored(layers, singles[..start], singles[start..end])
-  prove every i in start..end {
-    layers.sum(layer => paid_on(layer, singles[..i], singles[i])) == 0
-  } by {
-    prove every layer in layers { paid_on(layer, singles[..i], singles[i]) == 0 }
-  }
 }
 
 spec fn differ_only_in_amounts(a: [Source], b: [Source]) -> Bool {

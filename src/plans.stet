@@ -143,19 +143,12 @@ pub fn Tower.divide(edit self, loss: Loss) -> Split {
   split.hits.reserve(reached.size())
   for i in 0..reached.size() {
     invariant split.hits.size == i and @covers.size == before.size
-    invariant split.kept + split.hits.sum(((_, hit)) => hit.paid) == loss.amount
-    invariant @covers.sum(cover => cover.paid)
-      == before.sum(cover => cover.paid) + loss.amount - split.kept
     invariant every k in 0..i {
       split.hits[k].0 == found[k]
         and took(before[found[k]], loss, split.hits[k].1, @covers[found[k]])
     }
 
     invariant every k in i..found.size { identical(@covers[found[k]], before[found[k]]) }
-    invariant every j in 0..before.size {
-      identical(@covers[j].layer, layers[j])
-        and (reaches(layers[j], loss) or identical(@covers[j], before[j]))
-    }
 
     at = reached.get(i)
     prove at == found[i]

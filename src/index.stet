@@ -12,7 +12,7 @@ pub type IndexedPlan { pub readonly plan: read Plan, per_claim: Stacks, per_loss
   claim lists_just(@per_claim, @plan.layers, true) and lists_just(@per_loss, @plan.layers, false)
 
 // The positions of a plan's layers of one kind. Those in a stack share a peril, so they're in order
-// from the lowest up.
+// from the lowest up. The key isn't a Name, which would be checked again at each lookup.
 type Stacks { for_all: List<Size> = [], by_peril: Map<Text, List<Size>> = Map() }
 
 spec fn is_rising(stack: [Size]) -> Bool {
@@ -36,6 +36,8 @@ spec fn names_peril(layer: Layer, peril: Str, per_claim: Bool) -> Bool {
   layer.per_claim == per_claim and layer.perils is some(names) and names.has(peril)
 }
 
+// Says that the stacks have, in order, every layer of this kind under each of its perils, and no
+// others.
 spec fn lists_just(stacks: Stacks, layers: [Layer], per_claim: Bool) -> Bool {
   is_stack_for_all(stacks.for_all, layers, per_claim)
     and every peril, stack in stacks.by_peril {

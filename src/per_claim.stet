@@ -117,6 +117,8 @@ pub fn settle(indexed: IndexedPlan, sources: [Source]) -> Settled {
 // The position that follows the first `count` of these.
 spec fn after(places: [Int], count: Int) -> Int { (places.get(count - 1) else -1) + 1 }
 
+// `singles` are all of the year's claims, and `picked` those above the floors, which are at
+// `places` among them. The places rise, and every claim between two of them misses all the layers.
 proof fn only_misses_are_left_out(
   layers: [Layer],
   sources: [Source],

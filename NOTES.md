@@ -21,7 +21,8 @@ None.
     closing funds, are the same as without it.
 11. A deadline never makes a recovery later, and never moves another layer's.
 12. In `replay`, an unrelated claim never goes by a storm's name.
-13. A list of perils takes no more memory as more years are played.
+13. Layers add little time for the claims that they don't cover, and a list of perils takes no more
+    memory as more years are played.
 
 ## Other rules
 - Reinstatements go by amount. One restores one whole limit, which several small losses may use a part

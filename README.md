@@ -216,19 +216,22 @@ tested:
   falls due, the spread of events over a season and of claims over a storm, and that perils, years and
   seeds don't move together. The statistical tests use fixed seeds and allow about four standard errors,
   so a small bias could pass. The examples have to give the figures that are shown above.
-- **Reading the study,** including that a layer's perils are the study's.
+- **Reading the study,** including that a layer's perils are the study's, that a Pareto's cap isn't below
+  its min, and what a refused name is told.
 - **The statistics and all that's printed.** That includes that `compare` counts each year once, whether
   two plans are too close to call, and the verdicts on running short in `years` and `replay`. It also
-  includes `replay`'s row for each loss, the daily funds behind its chart, and that `replay` and `claims`
-  show the same year that `compare` played.
+  includes `replay`'s row for each loss and the name on it, the daily funds behind its chart, and that
+  `replay` and `claims` show the same year that `compare` played.
 
 test/audit.py takes the claims that the built program lists for 300 years of three studies. From those
 it works out again the figures in `years` and `compare`, and in `replay` for some years, including all
 that run short. Playing a year is also compared with a slow model that hands out cover a cent at a time.
 
 test/growth.py and test/growth_layers.py check that each command takes under a minute on a study that's
-very large in one way and tiny in the others. A plan with dozens of layers can take minutes when there
-are many claims and years too.
+very large in one way and tiny in the others. test/cost_of_layers.py checks that layers add little time for
+the claims that they don't cover, whether those are of another peril or below the attachment.
+test/cost_of_terms.py checks that a long list of perils or reinstatements adds little time, and takes no
+more memory as more years are played. Time still grows with the number of layers that each loss reaches.
 
 Checked as it runs: the study's ranges, that layers don't overlap, that no sum overflows, and that the
 lowest row of `replay`'s chart is the low point above it, in the same month.

@@ -1382,3 +1382,250 @@ test "years lists layers that name many scenarios, in any order" with scenarios 
     """
   expect_output(text, "years study.json", expected)
 }
+
+const fire_study = `
+  {"seed": 1, "years": 2, "insurer": {"opening_funds": 300, "yearly_income": 365},
+   "perils": [
+     {"name": "Fire", "per_year": 3, "size": {"kind": "uniform", "min": 20, "max": 300},
+      "delay_days": {"kind": "fixed", "value": 10}}],
+   "plans": [
+     {"name": "Bare", "layers": []},
+     {"name": "With cover", "layers": [
+       {"name": "Cat", "attachment": 100, "limit": 150, "premium": 40,
+        "reinstatement_percents": [100], "recovery_days": 30}]}]}
+  `
+
+test "replay shows a year past the study's last, from another seed" with scenarios {
+  expected = """
+    == Year 7 from seed 9, under With cover ==
+
+    Date    Loss          Claims  Amount  Insurer keeps     Cat
+    15 Sep  Fire               1  144.79         100.00   44.79
+    15 Nov  Fire               1  246.89         100.00  146.89
+            Other claims       2   93.14          93.14       -
+            Total              4  484.82         293.14  191.68
+
+    Layer   Limit    Used  Restored  Price  Used up on
+    Cat    150.00  191.68    150.00  40.00           -
+
+    Opening funds    300.00
+    Income           365.00
+    Claims          -484.82
+    Premium          -40.00
+    Reinstatements   -40.00
+    Recovered        191.68
+    Closing funds    291.86
+
+    Funds are lowest on 25 Nov, at 137.03. They never run short.
+
+    Lowest funds in each month
+    Jan  261.00  |############################
+    Feb  292.00  |###############################
+    Mar  285.64  |###############################
+    Apr  312.64  |#################################
+    May  313.86  |##################################
+    Jun  318.86  |##################################
+    Jul  348.86  |#####################################
+    Aug  379.86  |########################################
+    Sep  290.07  |###############################
+    Oct  296.07  |################################
+    Nov  137.03  |###############
+    Dec  143.03  |################
+
+    """
+  expect_output(fire_study, `replay study.json 7 --plan "With cover" --seed 9`, expected)
+}
+
+test "replay refuses a plan that the study doesn't have" with scenarios {
+  with_study(fire_study, () => {
+    expect run_command("replay study.json 1 --plan Tower") == CommandResult {
+      exit_code: 2,
+      stderr: "stormyears: no plan is named Tower. The study has Bare, With cover\n",
+    }
+  })
+}
+
+test "replay shows a year with no claims that's short from the start" with scenarios {
+  text = `
+    {"seed": 1, "years": 1, "perils": [],
+     "insurer": {"opening_funds": 0, "yearly_income": 365, "minimum_funds": 40},
+     "plans": [{"name": "Bare", "layers": []}]}
+    `
+  expected = """
+    == Year 1 from seed 1, under Bare ==
+
+    Date  Loss   Claims  Amount  Insurer keeps
+          Total       0    0.00           0.00
+
+    Opening funds     0.00
+    Income          365.00
+    Claims            0.00
+    Premium           0.00
+    Reinstatements    0.00
+    Recovered         0.00
+    Closing funds   365.00
+
+    Funds are lowest on 1 Jan, at 0.00. They're short from the start.
+
+    Lowest funds in each month
+    Jan    0.00  |!
+    Feb   32.00  |!!!!
+    Mar   60.00  |########
+    Apr   91.00  |###########
+    May  121.00  |###############
+    Jun  152.00  |###################
+    Jul  182.00  |######################
+    Aug  213.00  |##########################
+    Sep  244.00  |##############################
+    Oct  274.00  |#################################
+    Nov  305.00  |#####################################
+    Dec  335.00  |########################################
+
+    """
+  expect_output(text, "replay study.json 1", expected)
+}
+
+test "a storm of 31 December is covered into the next year" with scenarios {
+  text = `
+    {"seed": 16, "years": 1, "insurer": {"opening_funds": 300, "yearly_income": 0},
+     "perils": [
+       {"name": "Gale", "per_year": 1, "season": {"from": "31 Dec", "to": "31 Dec"},
+        "storm": {"claims": {"kind": "fixed", "value": 4}, "hours": {"kind": "fixed", "value": 120}},
+        "size": {"kind": "fixed", "value": 100}, "delay_days": {"kind": "fixed", "value": 5}}],
+     "plans": [
+       {"name": "Cover", "hours_clause": 48, "layers": [
+         {"name": "Cat", "attachment": 50, "limit": 120, "premium": 24,
+          "reinstatement_percents": [50], "recovery_days": 20}]}]}
+    `
+  expected = """
+    == Year 1 from seed 16, under Cover ==
+
+    Date       Loss    Claims  Amount  Insurer keeps              Cat
+    31 Dec     Gale 1       2  200.00          80.00           120.00
+    3 Jan +1y  Gale 1       2  200.00          80.00  used up: 120.00
+               Total        4  400.00         160.00           240.00
+
+    Layer   Limit    Used  Restored  Price  Used up on
+    Cat    120.00  240.00    120.00  12.00   3 Jan +1y
+
+    Opening funds    300.00
+    Income             0.00
+    Claims          -400.00
+    Premium          -24.00
+    Reinstatements   -12.00
+    Recovered        240.00
+    Closing funds    104.00
+
+    Funds are lowest on 8 Jan +1y, at -124.00. They first run short on 8 Jan +1y.
+
+    Lowest funds in each month
+    Jan     276.00               |############################
+    Feb     276.00               |############################
+    Mar     276.00               |############################
+    Apr     276.00               |############################
+    May     276.00               |############################
+    Jun     276.00               |############################
+    Jul     276.00               |############################
+    Aug     276.00               |############################
+    Sep     276.00               |############################
+    Oct     276.00               |############################
+    Nov     276.00               |############################
+    Dec     276.00               |############################
+    Later  -124.00  !!!!!!!!!!!!!|
+
+    """
+  expect_output(text, "replay study.json 1", expected)
+}
+
+// The deadline is 10 April, but the fire isn't paid until 20 April. So the theft of 15 April finds
+// no money from the reinsurer.
+test "a deadline is no advance" with scenarios {
+  text = `
+    {"seed": 12, "years": 1, "insurer": {"opening_funds": 0, "yearly_income": 365},
+     "perils": [
+       {"name": "Fire", "per_year": 1, "season": {"from": "1 Mar", "to": "1 Mar"},
+        "size": {"kind": "fixed", "value": 100}, "delay_days": {"kind": "fixed", "value": 50}},
+       {"name": "Theft", "per_year": 1, "season": {"from": "15 Apr", "to": "15 Apr"},
+        "size": {"kind": "fixed", "value": 150}, "delay_days": {"kind": "fixed", "value": 0}}],
+     "plans": [
+       {"name": "Waits", "layers": [
+         {"name": "Cat", "perils": ["Fire"], "attachment": 0, "limit": 100, "premium": 0,
+          "recovery_days": 30}]},
+       {"name": "Deadline", "layers": [
+         {"name": "Cat", "perils": ["Fire"], "attachment": 0, "limit": 100, "premium": 0,
+          "recovery_days": 30, "settle_within_days": 40}]}]}
+    `
+  expected = """
+    year,plan,claims,kept,recovered,premium,reinstatements,lowest_funds,lowest_day,closing_funds,runs_short,layers_used_up
+    1,Waits,250.00,150.00,100.00,0.00,0.00,-140.00,110,215.00,1,1
+    1,Deadline,250.00,150.00,100.00,0.00,0.00,-45.00,105,215.00,1,1
+
+    """
+  expect_output(text, "years study.json", expected)
+}
+
+test "a deadline can make a year run short, if a reinstatement costs more than the recovery"
+    with scenarios {
+  text = `
+    {"seed": 3, "years": 1, "insurer": {"opening_funds": 270, "yearly_income": 0},
+     "perils": [
+       {"name": "Fire", "per_year": 1, "season": {"from": "1 Mar", "to": "1 Mar"},
+        "size": {"kind": "fixed", "value": 200}, "delay_days": {"kind": "fixed", "value": 0}}],
+     "plans": [
+       {"name": "Dear, slow", "layers": [
+         {"name": "Low", "attachment": 0, "limit": 100, "premium": 60,
+          "reinstatement_percents": [200], "recovery_days": 90},
+         {"name": "High", "attachment": 100, "limit": 100, "premium": 0, "recovery_days": 30}]},
+       {"name": "Dear, \"at once\"", "layers": [
+         {"name": "Low", "attachment": 0, "limit": 100, "premium": 60,
+          "reinstatement_percents": [200], "recovery_days": 90, "settle_within_days": 0},
+         {"name": "High", "attachment": 100, "limit": 100, "premium": 0, "recovery_days": 30}]}]}
+    `
+  expected = """
+    year,plan,claims,kept,recovered,premium,reinstatements,lowest_funds,lowest_day,closing_funds,runs_short,layers_used_up
+    1,"Dear, slow",200.00,0.00,200.00,60.00,120.00,10.00,60,90.00,0,1
+    1,"Dear, ""at once""",200.00,0.00,200.00,60.00,120.00,-10.00,60,90.00,1,1
+
+    """
+  expect_output(text, "years study.json", expected)
+}
+
+test "with 199 years, 1 in 100 is the worst year, and there's no 1 in 200" with scenarios {
+  text = `
+    {"seed": 1, "years": 5, "insurer": {"opening_funds": 300, "yearly_income": 365},
+     "perils": [
+       {"name": "Fire", "per_year": 3, "size": {"kind": "uniform", "min": 20, "max": 300},
+        "delay_days": {"kind": "fixed", "value": 10}}],
+     "plans": [{"name": "Bare", "layers": []}]}
+    `
+  expected = """
+    199 years from seed 1. Claims average 468 a year.
+
+    Cost in an average year
+    Plan  Premium  Reinstatements  Recovered  Net cost  Claims kept
+    Bare        0               0          0         0          468
+
+    Lowest funds (they open at 300, and are short below 0)
+    Plan  Runs short         95% range  By 31 Dec  Ends short  1 in 10  1 in 100  1 in 200  Worst  In year
+    Bare      36.18%  29.82% to 43.06%     35.18%      24.12%     -338      -749         -   -749      147
+
+    """
+  expect_output(text, "compare study.json --years 199", expected)
+}
+
+test "a delay of more than 1e9 days exits with 1" with scenarios {
+  text = `
+    {"seed": 1, "years": 1, "insurer": {"opening_funds": 100, "yearly_income": 0},
+     "perils": [
+       {"name": "Fire", "per_year": 2, "size": {"kind": "fixed", "value": 10},
+        "delay_days": {"kind": "fixed", "value": 1000000001}}],
+     "plans": [{"name": "Bare", "layers": []}]}
+    `
+  with_study(text, () => {
+    expect run_command("compare study.json") == CommandResult {
+      exit_code: 1,
+      stderr: "stormyears: year 1, Fire: a delay or a storm of more than 1e9 days. "
+        + "Lower its figures, or set a cap\n",
+    }
+  })
+}

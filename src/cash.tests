@@ -10,9 +10,9 @@ fn storm(payments_by_day: [(Day, Amount)]) -> List<Source> {
 // Returns what comes back for a storm, after an earlier loss of the given size.
 fn recovered(layer: Layer, earlier: Amount, sources: [Source]) -> List<(Day, Money)> {
   var cover = Cover.new(layer)
-  used_before = cover.absorb(earlier).used
+  used_before = cover.absorb(earlier, day: 0).used
   losses = in_date_order(sources, 72)
-  hit = cover.absorb(losses[0].amount)
+  hit = cover.absorb(losses[0].amount, day: 0)
   recoveries(layer, used_before, losses[0], hit).map(flow => (flow.day, flow.amount))
 }
 

@@ -29,7 +29,7 @@ pub fn year_rows(study: Study, year: YearNumber, outcomes: [Outcome]) -> Text {
       "{lowest.day + 1}",
       "{outcome.course.closing}",
       if study.insurer.is_short(lowest.funds) { "1" } else { "0" },
-      "{outcome.used_up_on.count(day => day is not none)}",
+      "{outcome.usage.count(taken => taken.used_up_on is not none)}",
     ]
 
     out.write_row(cells)

@@ -2,7 +2,7 @@ const fifty_over_ten = Layer { name: "first", attachment: 10, limit: 50, premium
 
 fn payments(layer: Layer, losses: [Amount]) -> List<Amount> {
   var cover = Cover.new(layer), paid = List<Amount>()
-  for loss in losses { paid.push(cover.absorb(loss).paid) }
+  for loss in losses { paid.push(cover.absorb(loss, day: 0).paid) }
   paid
 }
 
@@ -20,6 +20,13 @@ test "a reinstatement restores one limit, a part at a time" {
   layer = Layer { ..fifty_over_ten, reinstatement_percents: [100] }
   expect payments(layer, [500, 500, 500]) == [50, 50, 0]
   expect payments(layer, [30, 30, 30, 500, 500]) == [20, 20, 20, 40, 0]
+}
+
+test "a layer is used up on the day of the loss that takes the last of its cover" {
+  var cover = Cover.new(fifty_over_ten)
+  expect not cover.absorb(59.99, day: 3).is_last and cover.usage.used_up_on is none
+  expect cover.absorb(10.01, day: 5).is_last and cover.usage.used_up_on == 5
+  expect not cover.absorb(60, day: 8).is_last and cover.usage.used_up_on == 5
 }
 
 test "a share is rounded down, and uses up the whole slice" {

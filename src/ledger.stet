@@ -1,5 +1,5 @@
 // The account between the insurer and a plan's reinsurers, partway through a year.
-import ./calendar { Day, day_of }
+import ./calendar { Day }
 import ./cash
 import ./funds { Flow, net, net_through }
 import ./index { IndexedPlan }
@@ -14,7 +14,6 @@ import ./plans { Split, Tower, lists_reached, sum_over_hits }
 
 pub type Ledger {
   pub readonly tower: Tower,
-  pub readonly used_up_on: List<Day?>,
   pub readonly recovered: Money = 0,
   pub readonly reinstatements: Money = 0,
   pub readonly flows: List<Flow> = [],  // What the reinsurers send, and when.
@@ -24,15 +23,15 @@ pub type Ledger {
   pub readonly met: ProofOnly<List<Loss>> = proof_only([]),
 }
   // Each layer has paid all that it owes, to the earliest losses first, until its cover was gone.
-  claim @tower.covers.size == @layers.size and @used_up_on.size == @layers.size
+  claim @tower.covers.size == @layers.size
   claim every i, layer in @layers {
     identical(@tower.covers[i].layer, layer)
-      and @tower.covers[i].deducted.units == deducted_by(layer, @met)
-      and @tower.covers[i].used.units == used_by(layer, @met)
-      and @tower.covers[i].paid.units == paid_for(layer, @met)
-      and @used_up_on[i] == used_up_day(layer, @met)
+      and @tower.covers[i].usage.deducted.units == deducted_by(layer, @met)
+      and @tower.covers[i].usage.used.units == used_by(layer, @met)
+      and @tower.covers[i].usage.paid.units == paid_for(layer, @met)
+      and @tower.covers[i].usage.used_up_on == used_up_day(layer, @met)
   }
-  claim @recovered == @tower.covers.sum(cover => cover.paid)
+  claim @recovered == @tower.covers.sum(cover => cover.usage.paid)
   claim @reinstatements.units == charged_for(@layers, @met)
   claim net(@flows) == @recovered.units - @reinstatements.units
   claim every day: Day { net_through(@flows, day) == recovered_by(@layers, @met, day) }
@@ -42,11 +41,7 @@ pub fn Ledger.new(indexed: IndexedPlan) -> Ledger {
     and result.met.is_empty()
     and result.recovered == 0
 
-  Ledger {
-    tower: Tower.new(indexed),
-    used_up_on: List.filled(indexed.plan.layers.size, none),
-    layers: proof_only(indexed.plan.layers),
-  }
+  Ledger { tower: Tower.new(indexed), layers: proof_only(indexed.plan.layers) }
 }
 
 // Divides the next loss, and records what each layer pays and charges for it.
@@ -74,18 +69,20 @@ pub fn Ledger.settle(edit self, loss: Loss) -> Split {
   prove every entry in hits {
     layer = @layers[entry.0]
     cover = @tower.covers[entry.0]
-    cover.deducted.units == deducted_by(layer, so_far)
-      and cover.used.units == used_by(layer, so_far)
-      and cover.paid.units == paid_for(layer, so_far)
-      and cover.used.units - entry.1.used.units == used_by(layer, earlier)
+    cover.usage.deducted.units == deducted_by(layer, so_far)
+      and cover.usage.used.units == used_by(layer, so_far)
+      and cover.usage.paid.units == paid_for(layer, so_far)
+      and cover.usage.used_up_on == used_up_day(layer, so_far)
+      and cover.usage.used.units - entry.1.used.units == used_by(layer, earlier)
       and entry.1.paid.units == paid_on(layer, earlier, loss)
   }
 
   prove every j, layer in @layers {
     identical(@tower.covers[j].layer, layer)
-      and @tower.covers[j].deducted.units == deducted_by(layer, so_far)
-      and @tower.covers[j].used.units == used_by(layer, so_far)
-      and @tower.covers[j].paid.units == paid_for(layer, so_far)
+      and @tower.covers[j].usage.deducted.units == deducted_by(layer, so_far)
+      and @tower.covers[j].usage.used.units == used_by(layer, so_far)
+      and @tower.covers[j].usage.paid.units == paid_for(layer, so_far)
+      and @tower.covers[j].usage.used_up_on == used_up_day(layer, so_far)
   }
 
   prove hits.sum(((_, hit)) => hit.paid).units
@@ -98,20 +95,8 @@ pub fn Ledger.settle(edit self, loss: Loss) -> Split {
   )
 
   for done, entry in split.hits {
-    // The layers of the hits before this one have met the loss, and the others that it reaches
-    // haven't.
     invariant @recovered == old @recovered + hits[..done].sum(((_, hit)) => hit.paid)
     invariant net(@flows) == @recovered.units - @reinstatements.units
-    invariant @used_up_on.size == @layers.size
-    invariant every k, listed in hits {
-      @used_up_on[listed.0]
-        == used_up_day(@layers[listed.0], if k < done { so_far } else { earlier })
-    }
-
-    invariant every j, layer in @layers {
-      reaches(layer, loss) or @used_up_on[j] == used_up_day(layer, earlier)
-    }
-
     invariant @reinstatements.units
       == charged_for(@layers, earlier) + hits[..done].sum(listed => prices.get(listed.0) else 0)
     invariant every day: Day {
@@ -129,11 +114,10 @@ pub fn Ledger.settle(edit self, loss: Loss) -> Split {
 
     if hit.used == 0 { continue }
     cover = @tower.covers[i]
-    used_before: Amount = cover.used - hit.used
+    used_before: Amount = cover.usage.used - hit.used
     @recovered += hit.paid
     @reinstatements += cover.layer.cost_to_restore(used_before, hit.used)
     @flows += cash.recoveries(cover.layer, used_before, loss, hit)
-    if hit.is_last { @used_up_on[i] = day_of(loss.minute) }
   }
 
   prove @reinstatements.units == charged_for(@layers, so_far) by { sum_over_hits(hits, prices) }

@@ -1,7 +1,8 @@
 // A cover plan, and how it divides each loss between the insurer and its reinsurers.
 import json { Json }
+import ./calendar { day_of }
 import ./index { IndexedPlan }
-import ./layers { Cover, Hit, Layer }
+import ./layers { Cover, Hit, Layer, Usage }
 import ./losses { Hours, Loss }
 import ./money { Amount, Money, max_amount }
 import ./names { Name, are_distinct }
@@ -109,10 +110,10 @@ pub type Tower { pub readonly indexed: read IndexedPlan, pub readonly covers: Li
 pub fn Tower.new(indexed: IndexedPlan) -> Tower {
   claim result.covers.size == indexed.plan.layers.size
   claim every i, cover in result.covers {
-    identical(cover.layer, indexed.plan.layers[i]) and cover.deducted == 0 and cover.used == 0
+    identical(cover.layer, indexed.plan.layers[i]) and cover.usage == Usage {}
   }
 
-  claim result.covers.sum(cover => cover.paid) == 0
+  claim result.covers.sum(cover => cover.usage.paid) == 0
 
   Tower { indexed, covers: indexed.plan.layers.map(layer => Cover.new(layer)) }
 }
@@ -132,8 +133,8 @@ pub fn Tower.divide(edit self, loss: Loss) -> Split {
     reaches(old @covers[i].layer, loss) or identical(cover, old @covers[i])
   }
 
-  claim @covers.sum(cover => cover.paid)
-    == (old @covers).sum(cover => cover.paid) + loss.amount - result.kept
+  claim @covers.sum(cover => cover.usage.paid)
+    == (old @covers).sum(cover => cover.usage.paid) + loss.amount - result.kept
 
   spec before = @covers
   spec layers = @indexed.plan.layers
@@ -152,7 +153,7 @@ pub fn Tower.divide(edit self, loss: Loss) -> Split {
 
     at = reached.get(i)
     prove at == found[i]
-    hit = @covers[at].absorb(loss.amount)
+    hit = @covers[at].absorb(loss.amount, day_of(loss.minute))
     prove took(before[at], loss, hit, @covers[at])
     split.kept -= hit.paid
     split.hits.push((at, hit))
@@ -207,15 +208,17 @@ pub proof fn sum_over_hits(hits: [(Size, Hit)], figures: [Int]) {
 // rest as it had cover for, and paid its share.
 spec fn took(before: Cover, loss: Loss, hit: Hit, after: Cover) -> Bool {
   layer = before.layer
-  cover_left = layer.limit.units * (1 + layer.reinstatement_percents.size) - before.used.units
+  cover_left = layer.limit.units * (1 + layer.reinstatement_percents.size) - before.usage.used.units
   slice =
     min(max(seen_by(layer, loss, loss.amount.units) - layer.attachment.units, 0), layer.limit.units)
-  hit.deducted.units == min(slice, layer.yearly_deductible.units - before.deducted.units)
+  hit.deducted.units == min(slice, layer.yearly_deductible.units - before.usage.deducted.units)
     and hit.used.units == min(slice - hit.deducted.units, cover_left)
     and hit.paid.units == hit.used.units * layer.share_percent.units / 10_000
     and hit.is_last == (0 < hit.used.units == cover_left)
     and identical(after.layer, layer)
-    and after.deducted.units == before.deducted.units + hit.deducted.units
-    and after.used.units == before.used.units + hit.used.units
-    and after.paid.units == before.paid.units + hit.paid.units
+    and after.usage.deducted.units == before.usage.deducted.units + hit.deducted.units
+    and after.usage.used.units == before.usage.used.units + hit.used.units
+    and after.usage.paid.units == before.usage.paid.units + hit.paid.units
+    and after.usage.used_up_on
+      == if hit.is_last { some(loss.minute / 1440) } else { before.usage.used_up_on }
 }

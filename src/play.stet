@@ -59,8 +59,7 @@ pub data Outcome {
   recovered: Money,
   premium: Money,
   reinstatements: Money,
-  usage: List<Usage>,      // There's one for each layer, in the plan's order.
-  used_up_on: List<Day?>,  // For each layer, the date of the loss that took the last of its cover.
+  usage: List<Usage>,  // There's one for each layer, in the plan's order.
   course: Course,
 }
 
@@ -101,13 +100,12 @@ pub fn Year.play_watched(
   spec claims_met = losses.each_claim(@sources)
   spec first = per_claim.settle(indexed, @sources)
   spec losses_met = losses.in_date_order(first.remainders else @sources, plan.hours_clause)
-  claim result.used_up_on.size == plan.layers.size
   claim every i, layer in plan.layers {
     met = if layer.per_claim { claims_met } else { losses_met }
     result.usage[i].deducted.units == deducted_by(layer, met)
       and result.usage[i].used.units == used_by(layer, met)
       and result.usage[i].paid.units == paid_for(layer, met)
-      and result.used_up_on[i] == used_up_day(layer, met)
+      and result.usage[i].used_up_on == used_up_day(layer, met)
   }
 
   spec all_met = first.ledger.met + losses_met
@@ -217,8 +215,7 @@ pub fn Year.play_watched(
     recovered: ledger.recovered,
     premium,
     reinstatements: ledger.reinstatements,
-    usage: ledger.tower.covers.map(cover => cover.usage()),
-    used_up_on: ledger.used_up_on,
+    usage: ledger.tower.covers.map(cover => cover.usage),
     course: funds.step(@insurer.opening_funds, flows, on_balance),
   }
 }

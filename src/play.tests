@@ -26,7 +26,7 @@ test "a run of storms uses up a layer, and the funds dip until the reinsurer pay
   ])
   outcome = year.play(IndexedPlan(Plan { name: "one layer", layers: [layer] }))
   expect (outcome.kept, outcome.recovered, outcome.reinstatements) == (280, 200, 20)
-  expect outcome.used_up_on == [some(100)]
+  expect outcome.usage.map(taken => taken.used_up_on) == [some(100)]
   expect outcome.course.lowest == Balance { day: 130, funds: 200 - 20 + 131 - 480 + 80 }
   expect outcome.course.closing == 245
 }
@@ -261,7 +261,7 @@ test "a year matches the slow model" (
 
   expect outcome.usage.map(taken => taken.paid.units) == paid
   expect outcome.usage.map(taken => taken.deducted.units) == expected.map(layer => layer.deducted)
-  expect outcome.used_up_on == expected.map(layer => layer.used_up_on)
+  expect outcome.usage.map(taken => taken.used_up_on) == expected.map(layer => layer.used_up_on)
   expect outcome.recovered.units == paid.sum()
   expect outcome.reinstatements.units == expected.sum(layer => layer.charged)
   expect outcome.kept.units == claims.sum(item => item.cents) - paid.sum()
@@ -306,7 +306,7 @@ test "deadlines change only when money moves" (
   plan = sample_plan(stack, hours + 1)
   (sooner, usual) = (year.play(IndexedPlan(plan)), year.play(IndexedPlan(without_deadlines(plan))))
   expect sooner.usage == usual.usage
-  expect sooner.reinstatements == usual.reinstatements and sooner.used_up_on == usual.used_up_on
+  expect sooner.reinstatements == usual.reinstatements
   expect sooner.course.closing == usual.course.closing
 }
 

@@ -161,7 +161,7 @@ fn layer_table(plan: Plan, outcome: Outcome) -> Text {
       exact(taken.used),
       exact(layer.restored(taken.used)),
       exact(layer.reinstatement_cost(taken.used)),
-      outcome.used_up_on[i].map(day => day_text(day)) else "-",
+      taken.used_up_on.map(day => day_text(day)) else "-",
     ])
   }
 

@@ -78,7 +78,7 @@ fn Summary.add(edit self, insurer: Insurer, year: YearNumber, outcome: Outcome) 
     edit layer = @layers[i]
     layer.paid += taken.paid.units
     if taken.used > 0 { layer.years_hit += 1 }
-    if outcome.used_up_on[i] is some(day) {
+    if taken.used_up_on is some(day) {
       layer.used_up_on.push(day)
       if layer.first_year_used_up is none { layer.first_year_used_up = year }
     }

@@ -232,6 +232,12 @@ pub proof fn earlier_are_ignored(layer: Layer, others: [Loss], own: [Loss]) {
   }
 }
 
+// Nothing is ever sent for a loss that uses no cover.
+pub proof fn no_cover_repays_nothing(layer: Layer, sliced_before: Int, loss: Loss) {
+  require cover_for(layer, sliced_before, loss.amount.units) == 0
+  claim every day: Int { repaid_by(layer, sliced_before, loss, day) == 0 }
+}
+
 // A loss that doesn't reach a layer takes nothing from it, on any day.
 pub proof fn miss_takes_nothing(layer: Layer, earlier: [Loss], loss: Loss) {
   require not reaches(layer, loss)

@@ -18,7 +18,7 @@ pub data Settled {
 
 pub fn settle(indexed: IndexedPlan, sources: [Source]) -> Settled {
   spec plan = indexed.plan
-  claim identical(result.ledger.layers, plan.layers)
+  claim identical(result.ledger.indexed, indexed)
   claim (result.remainders is not none) == plan.has_per_claim_layers()
   claim if result.remainders is none {
     result.ledger.met.is_empty() and result.ledger.recovered == 0
@@ -60,7 +60,7 @@ pub fn settle(indexed: IndexedPlan, sources: [Source]) -> Settled {
   spec places = in_order.map(single => singles.find(single) else 0)
   proof only_misses_are_left_out(plan.layers, sources, floors, singles, in_order, places)
   for done, single in in_order {
-    invariant identical(ledger.layers, plan.layers) and ledger.met == singles[..after(places, done)]
+    invariant identical(ledger.indexed, indexed) and ledger.met == singles[..after(places, done)]
     invariant differ_only_in_amounts(remainders, sources)
     invariant every i in after(places, done)..singles.size {
       remainders[singles[i].source].claims[singles[i].start].amount == singles[i].amount

@@ -12,7 +12,8 @@ import ./owed {
   used_up_day,
 }
 import ./per_claim
-import ./plans { Plan, Split }
+import ./plans { Plan }
+import ./splits { Split }
 import ./years { Source }
 
 pub data Insurer {
@@ -169,7 +170,7 @@ pub fn Year.play_watched(
   spec singles = ledger.met
   spec on_claims = ledger.recovered.units
   for done, loss in in_order {
-    invariant identical(ledger.layers, plan.layers) and ledger.met == singles + in_order[..done]
+    invariant identical(ledger.indexed, indexed) and ledger.met == singles + in_order[..done]
     invariant kept >= 0
       and kept.units + ledger.recovered.units - on_claims
         == in_order[..done].sum(l => l.amount.units)
@@ -215,7 +216,7 @@ pub fn Year.play_watched(
     recovered: ledger.recovered,
     premium,
     reinstatements: ledger.reinstatements,
-    usage: ledger.tower.covers.map(cover => cover.usage),
+    usage: ledger.covers.map(cover => cover.usage),
     course: funds.step(@insurer.opening_funds, flows, on_balance),
   }
 }

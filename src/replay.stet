@@ -4,10 +4,12 @@ import ./calendar { Month, day_of, day_text, days_in_year }
 import ./funds { Balance }
 import ./index { IndexedPlan }
 import ./layers { Hit, no_hit }
+import ./ledger { Ledger }
 import ./losses { Loss }
 import ./money { Money, exact }
-import ./plans { Plan, Split, Tower }
+import ./plans { Plan }
 import ./play { Insurer, Outcome, Year }
+import ./splits { LayerHit, Split }
 import ./tables { table_of }
 import ./years { Source }
 
@@ -81,14 +83,14 @@ fn row_name(loss: Loss, shared: Set<Text>) -> Text {
 
 // What each claim that reaches a per-claim layer takes from the layers, by its source and its
 // position there.
-type ClaimHits = Map<(Int, Int), List<(Size, Hit)>>
+type ClaimHits = Map<(Int, Int), List<LayerHit>>
 
 // Playing a year doesn't keep these, as only this report needs them.
 fn claim_hits(year: Year, indexed: IndexedPlan) -> ClaimHits {
-  var tower = Tower.new(indexed), by_claim = ClaimHits()
+  var ledger = Ledger.new(indexed), by_claim = ClaimHits()
   if not indexed.plan.has_per_claim_layers() { return by_claim }
   for single in losses.claims_above(year.sources, indexed.floors(year.sources, per_claim: true)) {
-    by_claim[(single.source, single.start)] = tower.divide(single).hits
+    by_claim[(single.source, single.start)] = ledger.settle(single).hits
   }
 
   by_claim
@@ -98,10 +100,10 @@ fn claim_hits(year: Year, indexed: IndexedPlan) -> ClaimHits {
 // claim.
 fn whole_hits(plan: Plan, loss: Loss, split: Split, by_claim: ClaimHits) -> List<Hit> {
   var totals = List.filled(plan.layers.size, no_hit)
-  for (at, hit) in split.hits { totals[at] = hit }
+  for LayerHit { at, hit } in split.hits { totals[at] = hit }
   for position in loss.start..loss.start + loss.claims.size {
     hits = by_claim.get((loss.source, position)) else continue
-    for (at, hit) in hits {
+    for LayerHit { at, hit } in hits {
       edit total = totals[at]
       total.deducted += hit.deducted
       total.used += hit.used

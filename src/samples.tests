@@ -1,4 +1,4 @@
-// A small study for tests to share.
+// Small studies for tests to share.
 pub const small_study = `
   {
     "seed": 5,
@@ -23,4 +23,13 @@ pub const small_study = `
       ]}
     ]
   }
+  `
+
+// With no perils, nothing is left to chance. The premium leaves on the first day, when the first 1
+// of income arrives.
+pub const calm_study = `
+  {"years": 10, "perils": [],
+   "insurer": {"opening_funds": 100, "yearly_income": 365, "minimum_funds": 50},
+   "plans": [{"name": "Dear", "layers": [{"name": "Cat", "attachment": 5, "limit": 9, "premium": 60}]},
+             {"name": "Bare", "layers": []}]}
   `

@@ -1,0 +1,138 @@
+// Studies that are refused, and those that only just aren't. study.tests tries many more messages.
+import server/scenarios { CommandResult, run_command }
+import /src/main { expect_output, with_study }
+import /src/samples { small_study }
+
+test "a misspelled peril is refused by name" with scenarios {
+  text = `
+    {"insurer": {"opening_funds": 100, "yearly_income": 100},
+     "perils": [
+       {"name": "Hurricane", "per_year": 1, "size": {"kind": "fixed", "value": 10},
+        "delay_days": {"kind": "fixed", "value": 0}},
+       {"name": "Fire", "per_year": 1, "size": {"kind": "fixed", "value": 10},
+        "delay_days": {"kind": "fixed", "value": 0}}],
+     "plans": [
+       {"name": "Typo", "layers": [
+         {"name": "Cat", "perils": ["Fire", "Huricane"], "attachment": 5, "limit": 10,
+          "premium": 1}]}]}
+    `
+  with_study(text, () => {
+    expect run_command("compare study.json") == CommandResult {
+      exit_code: 2,
+      stderr: "stormyears: study.json: \"plans[0].layers[0].perils\": no peril is named Huricane\n",
+    }
+  })
+}
+
+test "an overlap is refused even with other layers between" with scenarios {
+  text = `
+    {"insurer": {"opening_funds": 100, "yearly_income": 100},
+     "perils": [
+       {"name": "Hurricane", "per_year": 1, "size": {"kind": "fixed", "value": 10},
+        "delay_days": {"kind": "fixed", "value": 0}},
+       {"name": "Fire", "per_year": 1, "size": {"kind": "fixed", "value": 10},
+        "delay_days": {"kind": "fixed", "value": 0}}],
+     "plans": [
+       {"name": "Twice", "layers": [
+         {"name": "A", "perils": ["Fire"], "attachment": 5, "limit": 10, "premium": 1},
+         {"name": "B", "perils": ["Hurricane"], "attachment": 0, "limit": 5, "premium": 1},
+         {"name": "C", "per_claim": true, "attachment": 0, "limit": 5, "premium": 1},
+         {"name": "D", "attachment": 14.99, "limit": 10, "premium": 1}]}]}
+    `
+  with_study(text, () => {
+    refused = run_command("compare study.json")
+    expect refused.exit_code == 2 and refused.stdout == ""
+    expect refused.stderr.contains("each layer must attach at or above")
+  })
+
+  with_study(text.replace("14.99", "15"), () => {
+    expect run_command("compare study.json").exit_code == 0
+  })
+}
+
+test "a bad deadline exits with 2, and names the field" with scenarios {
+  text = `
+    {"years": 1, "insurer": {"opening_funds": 100, "yearly_income": 0},
+     "perils": [
+       {"name": "Fire", "per_year": 1, "size": {"kind": "fixed", "value": 50},
+        "delay_days": {"kind": "fixed", "value": 0}}],
+     "plans": [
+       {"name": "Plan", "layers": [
+         {"name": "Cat", "attachment": 10, "limit": 40, "premium": 5, "settle_within_days": -1}]}]}
+    `
+  with_study(text.replace("-1", each("-1", "1.5", "null")), () => {
+    refused = run_command("compare study.json")
+    expect refused.exit_code == 2 and refused.stdout == ""
+    expect refused.stderr.contains("settle_within_days")
+  })
+}
+
+test "a Pareto's cap below its min is refused" with scenarios {
+  text = `
+    {"seed": 1, "years": 1, "insurer": {"opening_funds": 1000, "yearly_income": 730},
+     "perils": [
+       {"name": "Large fire", "per_year": 3,
+        "size": {"kind": "pareto", "min": 500000, "shape": 1.6, "cap": 15},
+        "delay_days": {"kind": "fixed", "value": 10}}],
+     "plans": [{"name": "Bare", "layers": []}]}
+    `
+  with_study(text, () => {
+    expect run_command("compare study.json") == CommandResult {
+      exit_code: 2,
+      stderr: "stormyears: study.json: \"perils[0].size\": cap is below min\n",
+    }
+  })
+}
+
+test "such a cap is refused even in a peril that never happens" with scenarios {
+  text = `
+    {"seed": 1, "years": 1, "insurer": {"opening_funds": 1000, "yearly_income": 730},
+     "perils": [
+       {"name": "Gale", "per_year": 0, "size": {"kind": "fixed", "value": 10},
+        "delay_days": {"kind": "fixed", "value": 10},
+        "storm": {"claims": {"kind": "pareto", "min": 100, "shape": 1.4, "cap": 99.99},
+                  "hours": {"kind": "fixed", "value": 12}}}],
+     "plans": [{"name": "Bare", "layers": []}]}
+    `
+  with_study(text, () => {
+    expect run_command("claims study.json 1") == CommandResult {
+      exit_code: 2,
+      stderr: "stormyears: study.json: \"perils[0].storm.claims\": cap is below min\n",
+    }
+  })
+}
+
+test "a cap may equal a Pareto's min, or be below another curve's mean" with scenarios {
+  text = `
+    {"seed": 1, "years": 4, "insurer": {"opening_funds": 1000, "yearly_income": 730},
+     "perils": [
+       {"name": "Fire", "per_year": 2,
+        "size": {"kind": "pareto", "min": 300, "shape": 1.6, "cap": 300},
+        "delay_days": {"kind": "fixed", "value": 10}},
+       {"name": "Theft", "per_year": 3,
+        "size": {"kind": "lognormal", "mean": 200, "sd": 50, "cap": 40},
+        "delay_days": {"kind": "exponential", "mean": 30, "cap": 5}}],
+     "plans": [
+       {"name": "Cover", "layers": [
+         {"name": "First", "attachment": 100, "limit": 150, "premium": 60,
+          "reinstatement_percents": [100], "recovery_days": 30}]}]}
+    `
+  expected = """
+    year,plan,claims,kept,recovered,premium,reinstatements,lowest_funds,lowest_day,closing_funds,runs_short,layers_used_up
+    1,Cover,680.00,380.00,300.00,60.00,60.00,942.00,1,1230.00,0,1
+    2,Cover,680.00,380.00,300.00,60.00,60.00,874.00,262,1230.00,0,1
+    3,Cover,680.00,380.00,300.00,60.00,60.00,926.00,333,1230.00,0,1
+    4,Cover,600.00,300.00,300.00,60.00,60.00,726.00,43,1310.00,0,1
+
+    """
+  expect_output(text, "years study.json", expected)
+}
+
+test "a name that ends in a right-to-left mark is told that it has one" with scenarios {
+  with_study(small_study.replace("Leak", `\u05e1\u05e2\u05e8\u05d4\u200f`), () => {
+    expect run_command("compare study.json") == CommandResult {
+      exit_code: 2,
+      stderr: "stormyears: study.json: \"perils[1].name\": has an invisible or control character\n",
+    }
+  })
+}

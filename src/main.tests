@@ -17,6 +17,21 @@ pub fn expect_comparison(text: Str, expected: Str) {
   expect_output(text, "compare study.json", expected)
 }
 
+// Expects the command to print nothing but this message.
+pub fn expect_error(text: Str, command: Str, exit_code: u8, message: Str) {
+  with_study(text, () => {
+    expect run_command(command) == CommandResult { exit_code, stderr: "stormyears: {message}\n" }
+  })
+}
+
+pub fn expect_refusal(text: Str, reason: Str, command: Str = "compare study.json") {
+  expect_error(text, command, 2, "study.json: {reason}")
+}
+
+fn expect_too_large(text: Str, excess: Str) {
+  expect_error(text, "compare study.json", 1, "{excess}. Lower its figures, or set a cap")
+}
+
 test "options replace the study's seed and number of years" with scenarios {
   with_study(small_study, () => {
     first = run_command("compare study.json --years 20").stdout
@@ -28,27 +43,20 @@ test "options replace the study's seed and number of years" with scenarios {
 }
 
 test "a missing file, a bad study or a bad option exits with 2" with scenarios {
-  with_study(small_study.replace("Bare", "Covered"), () => {
-    expect run_command("compare x")
-      == CommandResult { exit_code: 2, stderr: "stormyears: \"x\": no such file or folder\n" }
-    expect run_command("compare study.json") == CommandResult {
-      exit_code: 2,
-      stderr: "stormyears: study.json: two plans have the same name\n",
-    }
-
+  text = small_study.replace("Bare", "Covered")
+  expect_error(text, "compare x", 2, `"x": no such file or folder`)
+  expect_refusal(text, "two plans have the same name")
+  with_study(text, () => {
     expect run_command("compare study.json --years 0").stderr.contains("--years")
     expect run_command("").exit_code == 2
   })
 }
 
 test "a year that's too large to count exits with 1, and prints no figures" with scenarios {
-  with_study(small_study.replace("12.34", "1e15"), () => {
-    expect run_command("compare study.json") == CommandResult {
-      exit_code: 1,
-      stderr: "stormyears: year 1, Leak: the year's claims come to more than 1e15. "
-        + "Lower its figures, or set a cap\n",
-    }
-  })
+  expect_too_large(
+    small_study.replace("12.34", "1e15"),
+    "year 1, Leak: the year's claims come to more than 1e15",
+  )
 }
 
 test "a delay of more than 1e9 days exits with 1" with scenarios {
@@ -59,13 +67,7 @@ test "a delay of more than 1e9 days exits with 1" with scenarios {
         "delay_days": {"kind": "fixed", "value": 1000000001}}],
      "plans": [{"name": "Bare", "layers": []}]}
     `
-  with_study(text, () => {
-    expect run_command("compare study.json") == CommandResult {
-      exit_code: 1,
-      stderr: "stormyears: year 1, Fire: a delay or a storm of more than 1e9 days. "
-        + "Lower its figures, or set a cap\n",
-    }
-  })
+  expect_too_large(text, "year 1, Fire: a delay or a storm of more than 1e9 days")
 }
 
 test "a reader that goes away ends the tool with 141" with scenarios {

@@ -1,6 +1,6 @@
 // Studies that are refused, and those that only just aren't. study.tests tries many more messages.
-import server/scenarios { CommandResult, run_command }
-import /src/main { expect_output, with_study }
+import server/scenarios { run_command }
+import /src/main { expect_output, expect_refusal, with_study }
 import /src/samples { small_study }
 
 test "a misspelled peril is refused by name" with scenarios {
@@ -16,12 +16,7 @@ test "a misspelled peril is refused by name" with scenarios {
          {"name": "Cat", "perils": ["Fire", "Huricane"], "attachment": 5, "limit": 10,
           "premium": 1}]}]}
     `
-  with_study(text, () => {
-    expect run_command("compare study.json") == CommandResult {
-      exit_code: 2,
-      stderr: "stormyears: study.json: \"plans[0].layers[0].perils\": no peril is named Huricane\n",
-    }
-  })
+  expect_refusal(text, `"plans[0].layers[0].perils": no peril is named Huricane`)
 }
 
 test "an overlap is refused even with other layers between" with scenarios {
@@ -39,11 +34,11 @@ test "an overlap is refused even with other layers between" with scenarios {
          {"name": "C", "per_claim": true, "attachment": 0, "limit": 5, "premium": 1},
          {"name": "D", "attachment": 14.99, "limit": 10, "premium": 1}]}]}
     `
-  with_study(text, () => {
-    refused = run_command("compare study.json")
-    expect refused.exit_code == 2 and refused.stdout == ""
-    expect refused.stderr.contains("each layer must attach at or above")
-  })
+  expect_refusal(
+    text,
+    `"plans[0]": each layer must attach at or above the top of the one before it, `
+      + `among those of its kind (per claim or per loss) that share a peril`,
+  )
 
   with_study(text.replace("14.99", "15"), () => {
     expect run_command("compare study.json").exit_code == 0
@@ -60,11 +55,9 @@ test "a bad deadline exits with 2, and names the field" with scenarios {
        {"name": "Plan", "layers": [
          {"name": "Cat", "attachment": 10, "limit": 40, "premium": 5, "settle_within_days": -1}]}]}
     `
-  with_study(text.replace("-1", each("-1", "1.5", "null")), () => {
-    refused = run_command("compare study.json")
-    expect refused.exit_code == 2 and refused.stdout == ""
-    expect refused.stderr.contains("settle_within_days")
-  })
+  (days, reason) =
+    each(("-1", "must be 0 to 1000000000"), ("1.5", "must be a whole number"), ("null", "is null"))
+  expect_refusal(text.replace("-1", days), `"plans[0].layers[0].settle_within_days": ` + reason)
 }
 
 test "a Pareto's cap below its min is refused" with scenarios {
@@ -76,12 +69,7 @@ test "a Pareto's cap below its min is refused" with scenarios {
         "delay_days": {"kind": "fixed", "value": 10}}],
      "plans": [{"name": "Bare", "layers": []}]}
     `
-  with_study(text, () => {
-    expect run_command("compare study.json") == CommandResult {
-      exit_code: 2,
-      stderr: "stormyears: study.json: \"perils[0].size\": cap is below min\n",
-    }
-  })
+  expect_refusal(text, `"perils[0].size": cap is below min`)
 }
 
 test "such a cap is refused even in a peril that never happens" with scenarios {
@@ -94,12 +82,7 @@ test "such a cap is refused even in a peril that never happens" with scenarios {
                   "hours": {"kind": "fixed", "value": 12}}}],
      "plans": [{"name": "Bare", "layers": []}]}
     `
-  with_study(text, () => {
-    expect run_command("claims study.json 1") == CommandResult {
-      exit_code: 2,
-      stderr: "stormyears: study.json: \"perils[0].storm.claims\": cap is below min\n",
-    }
-  })
+  expect_refusal(text, `"perils[0].storm.claims": cap is below min`, "claims study.json 1")
 }
 
 test "a cap may equal a Pareto's min, or be below another curve's mean" with scenarios {
@@ -129,10 +112,6 @@ test "a cap may equal a Pareto's min, or be below another curve's mean" with sce
 }
 
 test "a name that ends in a right-to-left mark is told that it has one" with scenarios {
-  with_study(small_study.replace("Leak", `\u05e1\u05e2\u05e8\u05d4\u200f`), () => {
-    expect run_command("compare study.json") == CommandResult {
-      exit_code: 2,
-      stderr: "stormyears: study.json: \"perils[1].name\": has an invisible or control character\n",
-    }
-  })
+  text = small_study.replace("Leak", `\u05e1\u05e2\u05e8\u05d4\u200f`)
+  expect_refusal(text, `"perils[1].name": has an invisible or control character`)
 }

@@ -1,6 +1,6 @@
 // What `replay` prints, and which year and plans it shows.
 import server/scenarios { CommandResult, run_command }
-import /src/main { expect_output, with_study }
+import /src/main { expect_error, expect_output, with_study }
 import /src/samples { small_study }
 
 test "replay shows every plan, or the one that's named" with scenarios {
@@ -11,10 +11,6 @@ test "replay shows every plan, or the one that's named" with scenarios {
     expect run_command("replay study.json 7") == CommandResult { stdout: "{bare}\n{covered}" }
     expect run_command("replay study.json 7 --seed 6").stdout.starts_with("== Year 7 from seed 6")
     expect run_command("replay study.json 0").exit_code == 2
-    expect run_command("replay study.json 7 --plan Other") == CommandResult {
-      exit_code: 2,
-      stderr: "stormyears: no plan is named Other. The study has Bare, Covered\n",
-    }
   })
 }
 
@@ -72,12 +68,18 @@ test "replay shows a year past the study's last, from another seed" with scenari
 }
 
 test "replay refuses a plan that the study doesn't have" with scenarios {
-  with_study(fire_study, () => {
-    expect run_command("replay study.json 1 --plan Tower") == CommandResult {
-      exit_code: 2,
-      stderr: "stormyears: no plan is named Tower. The study has Bare, With cover\n",
-    }
-  })
+  expect_error(
+    small_study,
+    "replay study.json 7 --plan Other",
+    2,
+    "no plan is named Other. The study has Bare, Covered",
+  )
+  expect_error(
+    fire_study,
+    "replay study.json 1 --plan Tower",
+    2,
+    "no plan is named Tower. The study has Bare, With cover",
+  )
 }
 
 test "replay shows a year with no claims that's short from the start" with scenarios {

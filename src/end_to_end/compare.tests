@@ -1,7 +1,9 @@
 // What `compare` prints: its sections, the kinds of short, and close calls.
 import server/scenarios { CommandResult, run_command }
 import /src/main { expect_comparison, expect_output, with_study }
+import /src/money { Money }
 import /src/samples { calm_study }
+import ./studies { field, fixed, insurer, layer, only_on, peril, plan, study_of, uniform }
 
 test "compare prints every section" with scenarios {
   expected = """
@@ -39,13 +41,13 @@ test "compare shows the minimum that years are judged by" with scenarios {
 }
 
 test "with 199 years, 1 in 100 is the worst year, and there's no 1 in 200" with scenarios {
-  text = `
-    {"seed": 1, "years": 5, "insurer": {"opening_funds": 300, "yearly_income": 365},
-     "perils": [
-       {"name": "Fire", "per_year": 3, "size": {"kind": "uniform", "min": 20, "max": 300},
-        "delay_days": {"kind": "fixed", "value": 10}}],
-     "plans": [{"name": "Bare", "layers": []}]}
-    `
+  text = study_of(
+    seed: 1,
+    years: 5,
+    insurer: insurer(opening_funds: 300, yearly_income: 365),
+    perils: [peril("Fire", per_year: 3.0, size: uniform(20, 300), delay_days: 10)],
+    plans: [plan("Bare", [])],
+  )
   expected = """
     199 years from seed 1. Claims average 468 a year.
 
@@ -61,17 +63,31 @@ test "with 199 years, 1 in 100 is the worst year, and there's no 1 in 200" with 
   expect_output(text, "compare study.json --years 199", expected)
 }
 
+// A plan that pays the top of a fire of 150, up to four times a year.
+fn cover(name: Str, above: Int, cost: Money, more: [Text] = []) -> Text {
+  terms: List<Text> = [
+    field("attachment", above),
+    field("limit", 150 - above),
+    field("premium", cost),
+    `"reinstatement_percents": [0, 0, 0]`,
+  ]
+
+  plan(name, [layer("Main", terms + more)])
+}
+
+const month_later = `"recovery_days": 30`
+
 // Every fire is on 31 December, and the reinsurer pays 30 days after the insurer.
 fn year_end_study(delay_days: Int) -> Text {
-  `
-    {"seed": 1, "years": 10, "insurer": {"opening_funds": 100, "yearly_income": 0},
-     "perils": [{"name": "Fire", "per_year": 0.5, "season": {"from": "31 Dec", "to": "31 Dec"},
-                 "size": {"kind": "fixed", "value": 150},
-                 "delay_days": {"kind": "fixed", "value": DELAY}}],
-     "plans": [{"name": "No cover", "layers": []},
-               {"name": "Cover", "layers": [{"name": "Main", "attachment": 20, "limit": 130,
-                 "premium": 70, "reinstatement_percents": [0, 0, 0], "recovery_days": 30}]}]}
-    `.replace("DELAY", "{delay_days}")
+  season = only_on("31 Dec")
+  fire = peril("Fire", per_year: 0.5, size: fixed(150), delay_days: delay_days, more: [season])
+  study_of(
+    seed: 1,
+    years: 10,
+    insurer: insurer(opening_funds: 100, yearly_income: 0),
+    perils: [fire],
+    plans: [plan("No cover", []), cover("Cover", above: 20, cost: 70, more: [month_later])],
+  )
 }
 
 test "a claim that's paid on 31 December is short by then" with scenarios {
@@ -127,14 +143,13 @@ test "a claim that's paid on the next 1 January isn't short by 31 December" with
 }
 
 test "a year that closes exactly at the minimum doesn't end short" with scenarios {
-  text = `
-    {"seed": 1, "years": 1, "perils": [],
-     "insurer": {"opening_funds": 10, "yearly_income": 365, "minimum_funds": 300.5},
-     "plans": [{"name": "Exact", "layers": [{"name": "Main", "attachment": 20, "limit": 130,
-                 "premium": 74.5, "reinstatement_percents": [0, 0, 0]}]},
-               {"name": "Cent more", "layers": [{"name": "Main", "attachment": 20, "limit": 130,
-                 "premium": 74.51, "reinstatement_percents": [0, 0, 0]}]}]}
-    `
+  text = study_of(
+    seed: 1,
+    years: 1,
+    insurer: insurer(opening_funds: 10, yearly_income: 365, more: [`"minimum_funds": 300.5`]),
+    perils: [],
+    plans: [cover("Exact", above: 20, cost: 74.5), cover("Cent more", above: 20, cost: 74.51)],
+  )
   expected = """
     1 year from seed 1. Claims average 0 a year.
 
@@ -161,16 +176,23 @@ test "a year that closes exactly at the minimum doesn't end short" with scenario
   expect_comparison(text, expected)
 }
 
-// Any fire leaves the insurer short, unless it has cover.
+fn fires(per_year: F64) -> Text { peril("Fire", per_year, size: fixed(150), delay_days: 0) }
+
+// Sets these plans against having no cover, with which any fire leaves the insurer short.
+fn against_no_cover(seed: Int, years: Int, perils: [Text], plans: [Text]) -> Text {
+  study_of(
+    seed,
+    years,
+    insurer(opening_funds: 100, yearly_income: 0),
+    perils,
+    [plan("No cover", [])] + plans,
+  )
+}
+
 fn rare_fire_study(years: Int) -> Text {
-  `
-    {"seed": 1, "years": YEARS, "insurer": {"opening_funds": 100, "yearly_income": 0},
-     "perils": [{"name": "Fire", "per_year": 0.2, "size": {"kind": "fixed", "value": 150},
-                 "delay_days": {"kind": "fixed", "value": 0}}],
-     "plans": [{"name": "No cover", "layers": []},
-               {"name": "Cover", "layers": [{"name": "Main", "attachment": 0, "limit": 150,
-                 "premium": 60, "reinstatement_percents": [0, 0, 0]}]}]}
-    `.replace("YEARS", "{years}")
+  against_no_cover(seed: 1, years: years, perils: [fires(0.2)], plans: [
+    cover("Cover", above: 0, cost: 60),
+  ])
 }
 
 test "4 short years against 0 are too close to call" with scenarios {
@@ -226,16 +248,11 @@ test "5 short years against 0 aren't too close to call" with scenarios {
 }
 
 test "12 short years against 4 are too close to call" with scenarios {
-  text = `
-    {"seed": 1, "years": 40, "insurer": {"opening_funds": 100, "yearly_income": 0},
-     "perils": [{"name": "Fire", "per_year": 0.6, "size": {"kind": "fixed", "value": 150},
-                 "delay_days": {"kind": "fixed", "value": 0}},
-                {"name": "Theft", "per_year": 0.7, "size": {"kind": "fixed", "value": 40},
-                 "delay_days": {"kind": "fixed", "value": 0}}],
-     "plans": [{"name": "No cover", "layers": []},
-               {"name": "Cover", "layers": [{"name": "Main", "attachment": 60, "limit": 90,
-                 "premium": 40, "reinstatement_percents": [0]}]}]}
-    `
+  thefts = peril("Theft", per_year: 0.7, size: fixed(40), delay_days: 0)
+  terms = `"attachment": 60, "limit": 90, "premium": 40, "reinstatement_percents": [0]`
+  text = against_no_cover(seed: 1, years: 40, perils: [fires(0.6), thefts], plans: [
+    plan("Cover", [layer("Main", [terms])]),
+  ])
   expected = """
     40 years from seed 1. Claims average 116 a year.
 
@@ -262,18 +279,11 @@ test "12 short years against 4 are too close to call" with scenarios {
 }
 
 test "a close call is with the plan's rival, and not with the line above" with scenarios {
-  text = `
-    {"seed": 3, "years": 40, "insurer": {"opening_funds": 100, "yearly_income": 0},
-     "perils": [{"name": "Fire", "per_year": 0.3, "size": {"kind": "fixed", "value": 150},
-                 "delay_days": {"kind": "fixed", "value": 0}}],
-     "plans": [{"name": "No cover", "layers": []},
-               {"name": "Prompt", "layers": [{"name": "Main", "attachment": 0, "limit": 150,
-                 "premium": 70, "reinstatement_percents": [0, 0, 0]}]},
-               {"name": "Slow", "layers": [{"name": "Main", "attachment": 0, "limit": 150,
-                 "premium": 80, "reinstatement_percents": [0, 0, 0], "recovery_days": 30}]},
-               {"name": "Dear", "layers": [{"name": "Main", "attachment": 0, "limit": 150,
-                 "premium": 90, "reinstatement_percents": [0, 0, 0]}]}]}
-    `
+  text = against_no_cover(seed: 3, years: 40, perils: [fires(0.3)], plans: [
+    cover("Prompt", above: 0, cost: 70),
+    cover("Slow", above: 0, cost: 80, more: [month_later]),
+    cover("Dear", above: 0, cost: 90),
+  ])
   expected = """
     40 years from seed 3. Claims average 71 a year.
 

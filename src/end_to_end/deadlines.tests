@@ -1,20 +1,19 @@
 // A layer's deadline for settling, as each command shows it.
 import server/scenarios
 import /src/main { expect_output }
+import ./studies { deadline, fixed, insurer, layer, only_on, peril, plan, study_of }
+
+fn with_cat(name: Str, terms: [Text]) -> Text { plan(name, [layer("Cat", terms)]) }
 
 test "a deadline keeps a year from running short while it waits" with scenarios {
-  text = `
-    {"seed": 60, "years": 1, "insurer": {"opening_funds": 500, "yearly_income": 0},
-     "perils": [
-       {"name": "Fire", "per_year": 2, "size": {"kind": "fixed", "value": 400},
-        "delay_days": {"kind": "fixed", "value": 10}}],
-     "plans": [
-       {"name": "Waits", "layers": [
-         {"name": "Cat", "attachment": 50, "limit": 1000, "premium": 0, "recovery_days": 60}]},
-       {"name": "Deadline", "layers": [
-         {"name": "Cat", "attachment": 50, "limit": 1000, "premium": 0, "recovery_days": 60,
-          "settle_within_days": 20}]}]}
-    `
+  terms = `"attachment": 50, "limit": 1000, "premium": 0, "recovery_days": 60`
+  text = study_of(
+    seed: 60,
+    years: 1,
+    insurer: insurer(opening_funds: 500, yearly_income: 0),
+    perils: [peril("Fire", per_year: 2.0, size: fixed(400), delay_days: 10)],
+    plans: [with_cat("Waits", [terms]), with_cat("Deadline", [terms, deadline(20)])],
+  )
   expected = """
     == Year 1 from seed 60, under Waits ==
 
@@ -194,19 +193,15 @@ test "a per-claim layer's deadline counts from each claim, and moves no other la
 }
 
 test "a deadline may fall on 31 December, or after it" with scenarios {
-  text = `
-    {"seed": 3, "years": 1, "insurer": {"opening_funds": 1000, "yearly_income": 0},
-     "perils": [
-       {"name": "Fire", "per_year": 1, "season": {"from": "1 Dec", "to": "1 Dec"},
-        "size": {"kind": "fixed", "value": 600}, "delay_days": {"kind": "fixed", "value": 7}}],
-     "plans": [
-       {"name": "Day 30", "layers": [
-         {"name": "Cat", "attachment": 100, "limit": 900, "premium": 10, "recovery_days": 90,
-          "settle_within_days": 30}]},
-       {"name": "Day 31", "layers": [
-         {"name": "Cat", "attachment": 100, "limit": 900, "premium": 10, "recovery_days": 90,
-          "settle_within_days": 31}]}]}
-    `
+  terms = `"attachment": 100, "limit": 900, "premium": 10, "recovery_days": 90`
+  fire = peril("Fire", per_year: 1.0, size: fixed(600), delay_days: 7, more: [only_on("1 Dec")])
+  text = study_of(
+    seed: 3,
+    years: 1,
+    insurer: insurer(opening_funds: 1000, yearly_income: 0),
+    perils: [fire],
+    plans: [with_cat("Day 30", [terms, deadline(30)]), with_cat("Day 31", [terms, deadline(31)])],
+  )
   expected = """
     == Year 1 from seed 3, under Day 30 ==
 
@@ -280,24 +275,21 @@ test "a deadline may fall on 31 December, or after it" with scenarios {
 }
 
 test "years shows that a deadline changes only when money moves" with scenarios {
-  text = `
-    {"seed": 1714, "years": 3, "insurer": {"opening_funds": 400, "yearly_income": 365},
-     "perils": [
-       {"name": "Fire", "per_year": 3, "size": {"kind": "fixed", "value": 300},
-        "delay_days": {"kind": "fixed", "value": 0}}],
-     "plans": [
-       {"name": "Waits", "layers": [
-         {"name": "Cat", "attachment": 50, "limit": 200, "premium": 30, "share_percent": 75,
-          "yearly_deductible": 120, "reinstatement_percents": [100], "recovery_days": 45}]},
-       {"name": "Day 0", "layers": [
-         {"name": "Cat", "attachment": 50, "limit": 200, "premium": 30, "share_percent": 75,
-          "yearly_deductible": 120, "reinstatement_percents": [100], "recovery_days": 45,
-          "settle_within_days": 0}]},
-       {"name": "Day 45", "layers": [
-         {"name": "Cat", "attachment": 50, "limit": 200, "premium": 30, "share_percent": 75,
-          "yearly_deductible": 120, "reinstatement_percents": [100], "recovery_days": 45,
-          "settle_within_days": 45}]}]}
+  terms = `
+    "attachment": 50, "limit": 200, "premium": 30, "share_percent": 75,
+    "yearly_deductible": 120, "reinstatement_percents": [100], "recovery_days": 45
     `
+  text = study_of(
+    seed: 1714,
+    years: 3,
+    insurer: insurer(opening_funds: 400, yearly_income: 365),
+    perils: [peril("Fire", per_year: 3.0, size: fixed(300), delay_days: 0)],
+    plans: [
+      with_cat("Waits", [terms]),
+      with_cat("Day 0", [terms, deadline(0)]),
+      with_cat("Day 45", [terms, deadline(45)]),
+    ],
+  )
   expected = """
     year,plan,claims,kept,recovered,premium,reinstatements,lowest_funds,lowest_day,closing_funds,runs_short,layers_used_up
     1,Waits,300.00,240.00,60.00,30.00,12.00,175.00,105,483.00,0,0
@@ -317,21 +309,17 @@ test "years shows that a deadline changes only when money moves" with scenarios 
 // The deadline is 10 April, but the fire isn't paid until 20 April. So the theft of 15 April finds
 // no money from the reinsurer.
 test "a deadline is no advance" with scenarios {
-  text = `
-    {"seed": 12, "years": 1, "insurer": {"opening_funds": 0, "yearly_income": 365},
-     "perils": [
-       {"name": "Fire", "per_year": 1, "season": {"from": "1 Mar", "to": "1 Mar"},
-        "size": {"kind": "fixed", "value": 100}, "delay_days": {"kind": "fixed", "value": 50}},
-       {"name": "Theft", "per_year": 1, "season": {"from": "15 Apr", "to": "15 Apr"},
-        "size": {"kind": "fixed", "value": 150}, "delay_days": {"kind": "fixed", "value": 0}}],
-     "plans": [
-       {"name": "Waits", "layers": [
-         {"name": "Cat", "perils": ["Fire"], "attachment": 0, "limit": 100, "premium": 0,
-          "recovery_days": 30}]},
-       {"name": "Deadline", "layers": [
-         {"name": "Cat", "perils": ["Fire"], "attachment": 0, "limit": 100, "premium": 0,
-          "recovery_days": 30, "settle_within_days": 40}]}]}
-    `
+  terms = `"perils": ["Fire"], "attachment": 0, "limit": 100, "premium": 0, "recovery_days": 30`
+  text = study_of(
+    seed: 12,
+    years: 1,
+    insurer: insurer(opening_funds: 0, yearly_income: 365),
+    perils: [
+      peril("Fire", per_year: 1.0, size: fixed(100), delay_days: 50, more: [only_on("1 Mar")]),
+      peril("Theft", per_year: 1.0, size: fixed(150), delay_days: 0, more: [only_on("15 Apr")]),
+    ],
+    plans: [with_cat("Waits", [terms]), with_cat("Deadline", [terms, deadline(40)])],
+  )
   expected = """
     year,plan,claims,kept,recovered,premium,reinstatements,lowest_funds,lowest_day,closing_funds,runs_short,layers_used_up
     1,Waits,250.00,150.00,100.00,0.00,0.00,-140.00,110,215.00,1,1
@@ -343,21 +331,22 @@ test "a deadline is no advance" with scenarios {
 
 test "a deadline can make a year run short, if a reinstatement costs more than the recovery"
     with scenarios {
-  text = `
-    {"seed": 3, "years": 1, "insurer": {"opening_funds": 270, "yearly_income": 0},
-     "perils": [
-       {"name": "Fire", "per_year": 1, "season": {"from": "1 Mar", "to": "1 Mar"},
-        "size": {"kind": "fixed", "value": 200}, "delay_days": {"kind": "fixed", "value": 0}}],
-     "plans": [
-       {"name": "Dear, slow", "layers": [
-         {"name": "Low", "attachment": 0, "limit": 100, "premium": 60,
-          "reinstatement_percents": [200], "recovery_days": 90},
-         {"name": "High", "attachment": 100, "limit": 100, "premium": 0, "recovery_days": 30}]},
-       {"name": "Dear, \"at once\"", "layers": [
-         {"name": "Low", "attachment": 0, "limit": 100, "premium": 60,
-          "reinstatement_percents": [200], "recovery_days": 90, "settle_within_days": 0},
-         {"name": "High", "attachment": 100, "limit": 100, "premium": 0, "recovery_days": 30}]}]}
+  low = `
+    "attachment": 0, "limit": 100, "premium": 60, "reinstatement_percents": [200],
+    "recovery_days": 90
     `
+  high = layer("High", [`"attachment": 100, "limit": 100, "premium": 0, "recovery_days": 30`])
+  fire = peril("Fire", per_year: 1.0, size: fixed(200), delay_days: 0, more: [only_on("1 Mar")])
+  text = study_of(
+    seed: 3,
+    years: 1,
+    insurer: insurer(opening_funds: 270, yearly_income: 0),
+    perils: [fire],
+    plans: [
+      plan("Dear, slow", [layer("Low", [low]), high]),
+      plan(`Dear, "at once"`, [layer("Low", [low, deadline(0)]), high]),
+    ],
+  )
   expected = """
     year,plan,claims,kept,recovered,premium,reinstatements,lowest_funds,lowest_day,closing_funds,runs_short,layers_used_up
     1,"Dear, slow",200.00,0.00,200.00,60.00,120.00,10.00,60,90.00,0,1
@@ -368,20 +357,17 @@ test "a deadline can make a year run short, if a reinstatement costs more than t
 }
 
 test "compare counts the short years that a deadline saves" with scenarios {
-  text = `
-    {"seed": 1, "years": 20, "insurer": {"opening_funds": 700, "yearly_income": 365},
-     "perils": [
-       {"name": "Fire", "per_year": 4, "size": {"kind": "fixed", "value": 500},
-        "delay_days": {"kind": "fixed", "value": 5}}],
-     "plans": [
-       {"name": "Waits", "layers": [
-         {"name": "Cat", "attachment": 100, "limit": 400, "premium": 50,
-          "reinstatement_percents": [0, 0, 0, 0, 0, 0, 0, 0, 0], "recovery_days": 90}]},
-       {"name": "Deadline", "layers": [
-         {"name": "Cat", "attachment": 100, "limit": 400, "premium": 50,
-          "reinstatement_percents": [0, 0, 0, 0, 0, 0, 0, 0, 0], "recovery_days": 90,
-          "settle_within_days": 10}]}]}
+  terms = `
+    "attachment": 100, "limit": 400, "premium": 50,
+    "reinstatement_percents": [0, 0, 0, 0, 0, 0, 0, 0, 0], "recovery_days": 90
     `
+  text = study_of(
+    seed: 1,
+    years: 20,
+    insurer: insurer(opening_funds: 700, yearly_income: 365),
+    perils: [peril("Fire", per_year: 4.0, size: fixed(500), delay_days: 5)],
+    plans: [with_cat("Waits", [terms]), with_cat("Deadline", [terms, deadline(10)])],
+  )
   expected = """
     20 years from seed 1. Claims average 1,800 a year.
 

@@ -1,6 +1,9 @@
 // Layers that cover only the perils that they name.
 import server/scenarios
 import /src/main { expect_comparison, expect_output }
+import ./studies {
+  covering, deadline, field, fixed, insurer, layer, peril, plan, study_of, uniform,
+}
 
 test "layers for different perils stand side by side" with scenarios {
   text = `
@@ -62,39 +65,32 @@ test "layers for different perils stand side by side" with scenarios {
   expect_output(text, "replay study.json 1", expected)
 }
 
-// Makes a JSON list's items, with each of the words in place of X.
-fn for_each_name(item: Str, names: Str) -> Text {
-  names.words().map(name => item.replace("X", name)).join(", ")
+fn site(letter: Str, per_year: F64) -> Text {
+  peril("Site {letter}", per_year, size: uniform(100, 900), delay_days: 40)
+}
+
+fn site_layer(letter: Str, more: Str) -> Text {
+  terms = `"per_claim": true, "attachment": 100, "limit": 300, "premium": 20`
+  layer("Site {letter}", [covering(["Site {letter}"]), terms, more])
 }
 
 test "compare sums up a layer for each site, among claims that none of them covers" with scenarios {
-  site = `
-    {"name": "Site X", "per_year": 0.4, "size": {"kind": "uniform", "min": 100, "max": 900},
-     "delay_days": {"kind": "fixed", "value": 40}}
-    `
-  cover = `
-    "name": "Site X", "attachment": 100, "limit": 300, "premium": 20, "perils": ["Site X"],
-    "per_claim": true
-    `
-  shared = "\{{cover}, \"share_percent\": 80, \"recovery_days\": 30}"
-  restored = "\{{cover}, \"reinstatement_percents\": [50], \"yearly_deductible\": 50}"
-  text = `
-    {"seed": 3, "years": 12, "insurer": {"opening_funds": 700, "yearly_income": 1500},
-     "perils": [
-       {"name": "Everyday", "per_year": 20, "size": {"kind": "uniform", "min": 1, "max": 60},
-        "delay_days": {"kind": "fixed", "value": 10}},
-       SITES, UNUSED],
-     "plans": [{"name": "Plain", "layers": [ANY]},
-               {"name": "Sites", "layers": [SHARED, ANY, RESTORED]}]}
-    `
-    .replace("SITES", for_each_name(site, "A B C D E F G"))
-    .replace("UNUSED", for_each_name(site.replace("0.4", "0"), "H"))
-    .replace("SHARED", for_each_name(shared, "A B C D"))
-    .replace("RESTORED", for_each_name(restored, "E F G H"))
-    .replace(
-      "ANY",
-      `{"name": "Any", "attachment": 250, "limit": 400, "premium": 50, "recovery_days": 20}`,
-    )
+  everyday = peril("Everyday", per_year: 20.0, size: uniform(1, 60), delay_days: 10)
+  sites = ["A", "B", "C", "D", "E", "F", "G"].map(letter => site(letter, per_year: 0.4))
+  shared = ["A", "B", "C", "D"].map(
+    letter => site_layer(letter, `"share_percent": 80, "recovery_days": 30`)
+  )
+  restored = ["E", "F", "G", "H"].map(
+    letter => site_layer(letter, `"reinstatement_percents": [50], "yearly_deductible": 50`)
+  )
+  for_all = layer("Any", [`"attachment": 250, "limit": 400, "premium": 50, "recovery_days": 20`])
+  text = study_of(
+    seed: 3,
+    years: 12,
+    insurer: insurer(opening_funds: 700, yearly_income: 1500),
+    perils: [everyday] + sites + [site("H", per_year: 0.0)],
+    plans: [plan("Plain", [for_all]), plan("Sites", shared + [for_all] + restored)],
+  )
   expected = """
     12 years from seed 3. Claims average 2,020 a year.
 
@@ -129,34 +125,36 @@ test "compare sums up a layer for each site, among claims that none of them cove
   expect_comparison(text, expected)
 }
 
+fn scenario_names(numbers: [Int]) -> List<Text> { numbers.map(number => "Scenario {number}") }
+
 test "years lists layers that name many scenarios, in any order" with scenarios {
+  names = scenario_names([1, 2, 3, 4, 5, 6, 7, 8, 9, 10, 11, 12])
   storm = `
-    "delay_days": {"kind": "fixed", "value": 10},
     "storm": {"claims": {"kind": "fixed", "value": 6}, "hours": {"kind": "fixed", "value": 100}}
     `
-  scenario = `
-    {"name": "Scenario X", "per_year": 0.15,
-     "size": {"kind": "uniform", "min": 20, "max": 200}, STORM}
-    `
-  layers = `
-    {"name": "First", "attachment": 100, "limit": 200, "premium": 80, "perils": [ALL],
-     "reinstatement_percents": [100], "recovery_days": 30},
-    {"name": "Second", "attachment": 300, "limit": 400, "premium": 40, "perils": [MOST],
-     "recovery_days": 30, "settle_within_days": 20}
-    `
-  numbers = "1 2 3 4 5 6 7 8 9 10 11 12"
-  text = `
-    {"seed": 5, "years": 4, "insurer": {"opening_funds": 1000, "yearly_income": 730},
-     "perils": [SCENARIOS,
-                {"name": "Gale", "per_year": 1, "size": {"kind": "fixed", "value": 90}, STORM}],
-     "plans": [{"name": "24 hours", "hours_clause": 24, "layers": [LAYERS]},
-               {"name": "96 hours", "hours_clause": 96, "layers": [LAYERS]}]}
-    `
-    .replace("SCENARIOS", for_each_name(scenario, numbers))
-    .replace("STORM", storm)
-    .replace("LAYERS", layers)
-    .replace("ALL", for_each_name(`"Scenario X"`, numbers))
-    .replace("MOST", for_each_name(`"Scenario X"`, "12 11 10 9 8 7 6 5 4"))
+  rare = names.map(
+    name => peril(name, per_year: 0.15, size: uniform(20, 200), delay_days: 10, more: [storm])
+  )
+  gale = peril("Gale", per_year: 1.0, size: fixed(90), delay_days: 10, more: [storm])
+  first = layer("First", [
+    `"attachment": 100, "limit": 200, "premium": 80, "recovery_days": 30`,
+    `"reinstatement_percents": [100]`,
+    covering(names),
+  ])
+  second = layer("Second", [
+    `"attachment": 300, "limit": 400, "premium": 40, "recovery_days": 30`,
+    deadline(20),
+    covering(scenario_names([12, 11, 10, 9, 8, 7, 6, 5, 4])),
+  ])
+  text = study_of(
+    seed: 5,
+    years: 4,
+    insurer: insurer(opening_funds: 1000, yearly_income: 730),
+    perils: rare + [gale],
+    plans: [24, 96].map(
+      hours => plan("{hours} hours", [first, second], [field("hours_clause", hours)])
+    ),
+  )
   expected = """
     year,plan,claims,kept,recovered,premium,reinstatements,lowest_funds,lowest_day,closing_funds,runs_short,layers_used_up
     1,24 hours,1154.62,628.29,526.33,120.00,80.00,515.67,181,901.71,0,1

@@ -1,34 +1,20 @@
-import ./names { Name }
-import ./years { Claim }
-
-fn layer(attachment: Amount, perils: [Name], per_claim: Bool = false) -> Layer {
-  names = layers.PerilNames.of(Set.of(perils))
-  Layer {
-    name: "{perils} {attachment}",
-    perils: names,
-    per_claim,
-    attachment,
-    limit: 10,
-    premium: 0,
-  }
-}
+import ./samples { claims_paid, layer_for, storm }
 
 fn mixed_plan() -> Plan {
   Plan {
     name: "Mixed",
     layers: [
-      layer(10, ["Gale"]),
-      layer(5, ["Fire"], per_claim: true),
-      layer(0, ["Fire"]),
-      layer(20, []),
-      layer(30, ["Fire", "Gale"]),
+      layer_for(["Gale"], 10),
+      layer_for(["Fire"], 5, per_claim: true),
+      layer_for(["Fire"], 0),
+      layer_for([], 20),
+      layer_for(["Fire", "Gale"], 30),
     ],
   }
 }
 
 fn reached(peril: Str, amount: Amount) -> List<Size> {
-  claims: List<Claim> = [Claim { minute: 0, amount, paid_on: 0 }]
-  sources = [Source { name: "Storm", peril, kind: :storm, claims }]
+  sources = [storm("Storm", peril, claims_paid([(0, amount)]))]
   plan = mixed_plan()
   indexed = IndexedPlan(plan)
   found = indexed.reached_by(losses.in_date_order(sources, 72)[0])
@@ -48,7 +34,7 @@ test "a loss reaches a layer only from a cent above its attachment" {
 
 test "a source's floor is the lowest attachment for its peril, among layers of one kind" {
   perils: List<Text> = ["Gale", "Fire", "Theft"]
-  sources = perils.map(peril => Source { name: "Storm", peril, kind: :storm, claims: [] })
+  sources = perils.map(peril => storm("Storm", peril, []))
   expect IndexedPlan(mixed_plan()).floors(sources, per_claim: false) == [10, 0, 20]
   expect IndexedPlan(mixed_plan()).floors(sources, per_claim: true) == [max_amount, 5, max_amount]
 }

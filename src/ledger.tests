@@ -1,6 +1,6 @@
 import ./money { max_amount }
-import ./plans { Plan, layer_for }
-import ./years { Claim, Source }
+import ./plans { Plan }
+import ./samples { claims_paid, layer_for, storm }
 
 const two_layers = Plan {
   name: "two layers",
@@ -12,8 +12,7 @@ const two_layers = Plan {
 
 // Divides a loss, and returns the insurer's part and then each layer's.
 fn Ledger.parts(edit self, amount: Amount, peril: Str = "Gale") -> List<Money> {
-  claims: List<Claim> = [Claim { minute: 0, amount, paid_on: 0 }]
-  sources = [Source { name: "Storm", peril, kind: :storm, claims }]
+  sources = [storm("Storm", peril, claims_paid([(0, amount)]))]
   split = @settle(losses.in_date_order(sources, 72)[0])
   var paid = List.filled(@covers.size, Money(0))
   for LayerHit { at, hit } in split.hits { paid[at] = hit.paid }

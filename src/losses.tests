@@ -1,47 +1,37 @@
-import ./years { Kind }
-
-// Each claim is for 1, so a loss's amount is the number of its claims.
-fn source(name: Str, kind: Kind, minutes: [Minute]) -> Source {
-  Source {
-    name,
-    peril: name,
-    kind,
-    claims: minutes.map(minute => Claim { minute, amount: 1, paid_on: 0 }),
-  }
-}
+import ./samples { claims_at, storm, unrelated }
 
 fn described(sources: [Source], hours: Hours) -> List<Text> {
   in_date_order(sources, hours).map(loss => "{loss.name} at {loss.minute}: {loss.amount}")
 }
 
 test "a storm is one loss until its hours have passed" {
-  storm = source("a", :storm, [10, 11, 69, 70, 129, 500])
+  storm = storm("a", "a", claims_at([10, 11, 69, 70, 129, 500]))
   expect described([storm], 1) == ["a at 10: 3.00", "a at 70: 2.00", "a at 500: 1.00"]
   expect described([storm], 72) == ["a at 10: 6.00"]
 }
 
 test "storms that overlap don't share claims, or take in unrelated ones" {
   sources = [
-    source("a", :storm, [20, 40]),
-    source("b", :storm, [10, 30]),
-    source("fire", :unrelated, [20, 20]),
+    storm("a", "a", claims_at([20, 40])),
+    storm("b", "b", claims_at([10, 30])),
+    unrelated("fire", claims_at([20, 20])),
   ]
   expect described(sources, 72)
     == ["b at 10: 2.00", "a at 20: 2.00", "fire at 20: 1.00", "fire at 20: 1.00"]
 }
 
 test "a year with no claims has no losses" {
-  expect described([source("fire", :unrelated, [])], 72).is_empty()
+  expect described([unrelated("fire", claims_at([]))], 72).is_empty()
 }
 
 test "single claims go by their own minutes, with ties as they're listed" {
-  sources = [source("a", :storm, [10, 30, 30]), source("fire", :unrelated, [10, 20, 30])]
+  sources = [storm("a", "a", claims_at([10, 30, 30])), unrelated("fire", claims_at([10, 20, 30]))]
   expect claims_above(sources, [0, 0]).map(single => "{single.name} {single.start}")
     == ["a 0", "fire 0", "fire 1", "a 1", "a 2", "fire 2"]
 }
 
 test "a claim is left out unless it's above its own source's floor" {
-  sources = [source("a", :storm, [10, 30]), source("fire", :unrelated, [20])]
+  sources = [storm("a", "a", claims_at([10, 30])), unrelated("fire", claims_at([20]))]
   expect claims_above(sources, [1, 0.99]).map(single => single.minute) == [20]
   expect claims_above(sources, [0.99, 1]).map(single => single.minute) == [10, 30]
 }

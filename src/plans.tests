@@ -1,13 +1,10 @@
+import ./samples { layer_for }
+
 test "layers may touch, but not overlap or be out of order" {
   low = Layer { name: "low", attachment: 10, limit: 20, premium: 5 }
   expect is_stacked([low, Layer { ..low, attachment: 30 }])
   expect not is_stacked([low, Layer { ..low, attachment: 29.99 }])
   expect not is_stacked([Layer { ..low, attachment: 30 }, low])
-}
-
-pub fn layer_for(perils: [Name], attachment: Amount, limit: Amount = 10) -> Layer {
-  names = layers.PerilNames.of(Set.of(perils))
-  Layer { name: "{perils} {attachment}", perils: names, attachment, limit, premium: 1 }
 }
 
 test "layers that share a peril can't overlap, even with others between them" {

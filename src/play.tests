@@ -1,11 +1,9 @@
 import ./layers { Layer }
-import ./years { Claim }
 import ./names
+import ./samples { claim_on, storm, unrelated }
+import ./years { Claim }
 
-fn storm_on(day: Day, amount: Amount) -> Source {
-  claims: List<Claim> = [Claim { minute: day * 1440, amount, paid_on: day + 10 }]
-  Source { name: "storm", peril: "storm", kind: :storm, claims }
-}
+fn storm_on(day: Day, amount: Amount) -> Source { storm("storm", "storm", [claim_on(day, amount)]) }
 
 // The first storm costs 30 to keep and 20 to reinstate. The second finds the restored limit, and
 // the third finds nothing. It's paid on day 130, while the second's 100 is still to come.
@@ -214,18 +212,18 @@ fn sample_plan(samples: [SampleLayer], hours_clause: Int) -> Plan {
 }
 
 fn sample_sources(claims: [SampleClaim]) -> List<Source> {
-  List.filled_by(4, storm => Source {
-    name: "{storm}",
-    peril: peril_of(storm).name,
-    kind: if storm == 0 { :unrelated } else { :storm },
-    claims: claims
-      .filter(item => item.storm == storm)
+  List.filled_by(4, number => {
+    own = claims
+      .filter(item => item.storm == number)
       .sorted_by(item => item.hour)
       .map(item => Claim {
         minute: item.hour * 60,
         amount: Money.units(item.cents),
         paid_on: item.hour / 24 + item.delay,
-      }),
+      })
+
+    peril = peril_of(number).name
+    if number == 0 { unrelated(peril, own) } else { storm("{number}", peril, own) }
   })
 }
 

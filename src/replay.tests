@@ -1,11 +1,6 @@
 import ./distributions
 import ./layers { Layer }
-import ./money { Amount }
-import ./years { Claim }
-
-fn claim_on(day: Size, amount: Amount) -> Claim {
-  Claim { minute: day * 1440, amount, paid_on: day + 10 }
-}
+import ./samples { claim_on, storm, unrelated }
 
 // Worked by hand. The gale's second claim is past the hours clause, and the late fire finds no
 // cover.
@@ -20,18 +15,8 @@ test "a year is told loss by loss" {
   }
 
   year = Year.new(Insurer { opening_funds: 200, yearly_income: 0 }, [
-    Source {
-      name: "Gale 1",
-      peril: "Gale",
-      kind: :storm,
-      claims: [claim_on(31, 130), claim_on(34, 150)],
-    },
-    Source {
-      name: "Fire",
-      peril: "Fire",
-      kind: :unrelated,
-      claims: [claim_on(0, 10), claim_on(1, 30), claim_on(360, 40)],
-    },
+    storm("Gale 1", "Gale", [claim_on(31, 130), claim_on(34, 150)]),
+    unrelated("Fire", [claim_on(0, 10), claim_on(1, 30), claim_on(360, 40)]),
   ])
 
   expect report(year, Plan { name: "Plan", layers: [layer] }) == """
@@ -86,10 +71,10 @@ test "an unrelated claim has a row just if it has a slice in a layer of its peri
     yearly_deductible: 10,
   }
 
-  fires: List<Claim> = [claim_on(0, 0.5), claim_on(1, 20), claim_on(2, 10.5), claim_on(3, 20)]
+  fires = [claim_on(0, 0.5), claim_on(1, 20), claim_on(2, 10.5), claim_on(3, 20)]
   year = Year.new(Insurer { opening_funds: 0, yearly_income: 0 }, [
-    Source { name: "Fire", peril: "Fire", kind: :unrelated, claims: fires },
-    Source { name: "Theft", peril: "Theft", kind: :unrelated, claims: [claim_on(1, 70)] },
+    unrelated("Fire", fires),
+    unrelated("Theft", [claim_on(1, 70)]),
   ])
 
   expect report(year, Plan { name: "Plan", layers: [risk] }).starts_with("""
@@ -104,9 +89,9 @@ test "an unrelated claim has a row just if it has a slice in a layer of its peri
 
 test "a per-claim layer's cell counts only the claims in that stretch of a storm" {
   risk = Layer { name: "Risk", per_claim: true, attachment: 0, limit: 50, premium: 0 }
-  claims: List<Claim> = [claim_on(0, 1), claim_on(1, 2), claim_on(5, 4), claim_on(6, 8)]
-  storm = Source { name: "Gale 1", peril: "Gale", kind: :storm, claims }
-  year = Year.new(Insurer { opening_funds: 0, yearly_income: 0 }, [storm])
+  claims = [claim_on(0, 1), claim_on(1, 2), claim_on(5, 4), claim_on(6, 8)]
+  gale = storm("Gale 1", "Gale", claims)
+  year = Year.new(Insurer { opening_funds: 0, yearly_income: 0 }, [gale])
   expect report(year, Plan { name: "Plan", layers: [risk] }).starts_with("""
     Date   Loss    Claims  Amount  Insurer keeps   Risk
     1 Jan  Gale 1       2    3.00           0.00   3.00
@@ -150,7 +135,7 @@ fn paying_after(recovery_days: Int) -> Plan {
 }
 
 test "funds that wait into the next year for a reinsurer are still low then" {
-  fire = Source { name: "Fire", peril: "Fire", kind: :unrelated, claims: [claim_on(354, 100)] }
+  fire = unrelated("Fire", [claim_on(354, 100)])
   year = Year.new(Insurer { opening_funds: 50, yearly_income: 0 }, [fire])
   expect chart_rows(report(year, paying_after(2)))[11..] == ["Dec -50.00", "Later -50.00"]
   expect chart_rows(report(year, paying_after(1)))[11..] == ["Dec -50.00", "Later 40.00"]
@@ -172,7 +157,7 @@ test "the chart and the low point agree with the funds on every day" (
     minimum_funds: Money(minimum),
   }
 
-  year = Year.new(insurer, [Source { name: "Fire", peril: "Fire", kind: :unrelated, claims }])
+  year = Year.new(insurer, [unrelated("Fire", claims)])
   text = report(year, paying_after(wait))
 
   last_payments = claims.map(item => item.paid_on + if item.amount > 10 { wait } else { 0 })
@@ -203,8 +188,8 @@ const peril_names: List<Text> = ["Gale", "Gale 1", "Gale 2", "Gale 1 1", "Gale 1
 
 fn sample_peril(name: Text, has_storms: Bool) -> years.Peril {
   one = distributions.Distribution.fixed(distributions.Fixed { value: 1.0 })
-  storm = if has_storms { some(years.StormShape { claims: one, hours: one }) } else { none }
-  years.Peril { name, per_year: 1.5, storm, size: one, delay_days: one }
+  shape = if has_storms { some(years.StormShape { claims: one, hours: one }) } else { none }
+  years.Peril { name, per_year: 1.5, storm: shape, size: one, delay_days: one }
 }
 
 // The layer gives every claim a row.

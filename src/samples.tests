@@ -1,4 +1,46 @@
-// Small studies for tests to share.
+// Small studies, and parts of years and plans, for tests to share.
+import ./calendar { Day, Minute }
+import ./layers { Layer, PerilNames }
+import ./money { Amount }
+import ./names { Name }
+import ./years { Claim, Source }
+
+pub fn storm(name: Str, peril: Str, claims: [Claim]) -> Source {
+  Source { name, peril, kind: :storm, claims }
+}
+
+pub fn unrelated(peril: Str, claims: [Claim]) -> Source {
+  Source { name: peril, peril, kind: :unrelated, claims }
+}
+
+// A claim that's paid ten days later.
+pub fn claim_on(day: Day, amount: Amount) -> Claim {
+  Claim { minute: day * 1440, amount, paid_on: day + 10 }
+}
+
+// Claims of the year's first minute, which are paid on these days.
+pub fn claims_paid(payments: [(Day, Amount)]) -> List<Claim> {
+  payments.map(((paid_on, amount)) => Claim { minute: 0, amount, paid_on })
+}
+
+// Each claim is for 1, so a loss's amount is the number of its claims.
+pub fn claims_at(minutes: [Minute]) -> List<Claim> {
+  minutes.map(minute => Claim { minute, amount: 1, paid_on: 0 })
+}
+
+// A layer of 10. With no perils, it covers them all.
+pub fn layer_for(perils: [Name], attachment: Amount, per_claim: Bool = false) -> Layer {
+  names = PerilNames.of(Set.of(perils))
+  Layer {
+    name: "{perils} {attachment}",
+    perils: names,
+    per_claim,
+    attachment,
+    limit: 10,
+    premium: 1,
+  }
+}
+
 pub const small_study = `
   {
     "seed": 5,

@@ -2,8 +2,7 @@ import ./index { IndexedPlan }
 import ./layers { Layer }
 import ./money { Amount }
 import ./play { Year }
-import ./samples { small_study }
-import ./years { Claim, Source }
+import ./samples { claims_paid, small_study, unrelated }
 
 test "a summary agrees with playing each year by itself" {
   sample = study.read(small_study)
@@ -41,8 +40,8 @@ fn kinds_of_short(payments: [(Day, Amount)]) -> (Int, Int, Int) {
   insurer = Insurer { opening_funds: 100, yearly_income: 0, minimum_funds: 50 }
   layer = Layer { name: "Cat", attachment: 30, limit: 100, premium: 0, recovery_days: 10 }
   plan = Plan { name: "Plan", layers: [layer] }
-  claims = payments.map(((paid_on, amount)) => Claim { minute: 0, amount, paid_on })
-  year = Year.new(insurer, [Source { name: "Fire", peril: "Fire", kind: :unrelated, claims }])
+  claims = claims_paid(payments)
+  year = Year.new(insurer, [unrelated("Fire", claims)])
   var summary = Summary { plan, layers: [LayerSummary {}] }
   summary.add(insurer, 1, year.play(IndexedPlan(plan)))
   (summary.years_short(), summary.years_short_by_31_dec, summary.years_ending_short)
@@ -68,8 +67,8 @@ test "a year in which a layer only deducts isn't a hit" {
   layer = Layer { name: "Run", attachment: 30, limit: 100, premium: 0, yearly_deductible: 20 }
   plan = Plan { name: "Plan", layers: [layer] }
   amount: Amount = each(50, 50.01)
-  claims: List<Claim> = [Claim { minute: 0, amount, paid_on: 0 }]
-  year = Year.new(insurer, [Source { name: "Fire", peril: "Fire", kind: :unrelated, claims }])
+  claims = claims_paid([(0, amount)])
+  year = Year.new(insurer, [unrelated("Fire", claims)])
   var summary = Summary { plan, layers: [LayerSummary {}] }
   summary.add(insurer, 1, year.play(IndexedPlan(plan)))
   expect summary.layers[0].years_hit == if amount == 50 { 0 } else { 1 }

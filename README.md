@@ -227,7 +227,7 @@ test/audit.py takes the claims that the built program lists for 300 years of thr
 it works out again the figures in `years` and `compare`, and in `replay` for some years, including all
 that run short. Playing a year is also compared with a slow model that hands out cover a cent at a time.
 
-test/growth.py and test/growth_layers.py check that each command takes under a minute on a study that's
+test/growth.py checks that each command takes under a minute on a study that's
 very large in one way and tiny in the others. test/cost_of_layers.py checks that layers add little time for
 the claims that they don't cover, whether those are of another peril or below the attachment.
 test/cost_of_terms.py checks that a long list of perils or reinstatements adds little time, and takes no

@@ -2,7 +2,8 @@
 """Checks that layers add little time for the claims that they don't cover."""
 from itertools import product
 
-from large_studies import cost, expect_little_more_time, layer, peril, plan, second_example, storm
+from large_studies import (bare_study, cost, expect_little_more_time, fixed, layer, peril, plan,
+                           second_example, storm)
 
 
 def sites(is_covered):
@@ -44,9 +45,8 @@ MISSES = {"are for another peril": {"perils": ["Fire"]}, "attach too high": {}}
 
 
 def crowded(years, crowd, layers):
-    return {"years": years, "insurer": {"opening_funds": 0, "yearly_income": 0},
-            "perils": [peril(per_year=3, size={"kind": "fixed", "value": 2e6}), *crowd],
-            "plans": [plan(str(i), layers) for i in range(30)]}
+    fire = peril(per_year=3, size=fixed(2e6))
+    return bare_study(years, [fire, *crowd], [plan(str(i), layers) for i in range(30)])
 
 
 for (what, (years, crowd)), command in product(CROWDS.items(), [["compare"], ["replay", "1"]]):

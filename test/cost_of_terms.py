@@ -1,6 +1,6 @@
 #!/usr/bin/env python3
 """Checks that a layer's terms cost time and memory as they're read, and not again for each year."""
-from large_studies import cost, expect_little_more_time, layer, peril, plan, second_example, storm
+from large_studies import bare_study, cost, expect_little_more_time, layer, peril, plan, second_example, storm
 
 
 def scenarios(is_named):
@@ -22,8 +22,8 @@ assert named.megabytes < 300, named
 
 def with_terms(years, plan_name="Plan", **terms):
     perils = [peril(per_year=9)] + [peril(name, per_year=0, storm=storm(1, 1)) for name in RARE]
-    return {"years": years, "insurer": {"opening_funds": 0, "yearly_income": 0}, "perils": perils,
-            "plans": [plan(f"{plan_name} {i}", [layer(per_claim=i == 0, **terms)]) for i in range(2)]}
+    plans = [plan(f"{plan_name} {i}", [layer(per_claim=i == 0, **terms)]) for i in range(2)]
+    return bare_study(years, perils, plans)
 
 
 # These are all the parts of a plan that can be of any length, apart from its list of layers.

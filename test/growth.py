@@ -19,3 +19,11 @@ row = play("reinstatements", [peril(per_year=MANY)],
            [plan(layers=[layer(reinstatement_percents=[100] * 2 * MANY)])])
 assert Decimal(row["claims"]) > MANY * 0.99
 assert row["claims"] == row["recovered"] == row["reinstatements"], row
+
+# Layers that name their perils, or are per claim.
+play("perils in a layer", [peril(str(i)) for i in range(MANY)],
+     [plan(layers=[layer(perils=[str(i) for i in range(MANY)])])])
+play("layers side by side", [peril(str(i), per_year=0 if i else 9) for i in range(MANY)],
+     [plan(layers=[layer(str(i), perils=[str(i)], per_claim=i % 2 == 0) for i in range(MANY)])])
+play("claims that a per-claim layer pays", [peril(per_year=3, storm=storm(MANY // 3, 1e4))],
+     [plan(layers=[layer(per_claim=True, yearly_deductible=9, reinstatement_percents=[100] * MANY)])])

@@ -34,6 +34,17 @@ def plan(name="Plan", layers=(layer(),)):
     return {"name": name, "layers": layers, "hours_clause": 1}
 
 
+def bare_study(years, perils, plans):
+    """Its insurer has no funds and no income."""
+    return {"years": years, "insurer": {"opening_funds": 0, "yearly_income": 0},
+            "perils": perils, "plans": plans}
+
+
+def save(study):
+    with open("study.json", "w") as file:
+        json.dump(study, file)
+
+
 def run(command, *arguments):
     return subprocess.check_output([os.environ["PROGRAM"], command, "study.json", *arguments],
                                    text=True, timeout=SECONDS)
@@ -42,9 +53,7 @@ def run(command, *arguments):
 def play(what, perils=(peril(per_year=9),), plans=(plan(),), years=1):
     """Runs every command, and returns the first row of `years`."""
     print("many", what, flush=True)
-    with open("study.json", "w") as file:
-        json.dump({"years": years, "insurer": {"opening_funds": 0, "yearly_income": 0},
-                   "perils": perils, "plans": plans}, file)
+    save(bare_study(years, perils, plans))
     run("compare")
     run("replay", "1", "--plan", plans[0]["name"])
     run("claims", "1")
@@ -59,8 +68,7 @@ def second_example(**fields):
 
 
 def cost(study, command="compare", *arguments):
-    with open("study.json", "w") as file:
-        json.dump(study, file)
+    save(study)
     child = subprocess.Popen([os.environ["PROGRAM"], command, "study.json", *arguments],
                              stdout=subprocess.DEVNULL)
     _, status, usage = os.wait4(child.pid, 0)

@@ -7,6 +7,7 @@ import ./owed { charged_for, paid_for, paid_on, used_by }
 import ./per_claim
 import ./play { Year }
 import ./years { Source }
+import ./single_claims { each_claim }
 
 spec fn differ_only_in_deadline(a: Layer, b: Layer) -> Bool {
   identical(a, Layer { ..b, settle_within_days: a.settle_within_days })
@@ -48,7 +49,7 @@ pub proof fn only_dates_change(year: Year, a: IndexedPlan, b: IndexedPlan) {
         a.plan.hours_clause,
       ) returns in_order {
     same_losses_are_met(year.sources, a, b)
-    all_owe_alike(a, b, losses.each_claim(year.sources))
+    all_owe_alike(a, b, each_claim(year.sources))
     all_owe_alike(a, b, in_order)
     all_owe_alike(a, b, first.ledger.met + in_order)
     prove one.reinstatements == other.reinstatements
@@ -72,7 +73,7 @@ pub proof fn same_losses_are_met(sources: [Source], a: IndexedPlan, b: IndexedPl
       and per_claim.settle(b, sources) returns other
       and one.remainders is some(left)
       and other.remainders is some(right) {
-    singles = losses.each_claim(sources)
+    singles = each_claim(sources)
     prove every k, single in singles {
       a.plan.layers.sum(layer => paid_on(layer, singles[..k], single))
         == b.plan.layers.sum(layer => paid_on(layer, singles[..k], single))

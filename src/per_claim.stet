@@ -3,10 +3,13 @@ import ./calendar { Day }
 import ./index { IndexedPlan, is_floor }
 import ./layers { Layer }
 import ./ledger { Ledger }
-import ./losses { Loss, are_single_claims, cents_in, lists_above, lists_every_claim, paid_by }
+import ./losses { Loss, cents_in, paid_by }
 import ./money { Money }
 import ./owed { misses_all, paid_on, recovered_by }
 import ./years { Source }
+import ./single_claims {
+  are_single_claims, claims_above, each_claim, lists_above, lists_every_claim,
+}
 
 pub data Settled {
   ledger: Ledger,
@@ -26,7 +29,7 @@ pub fn settle(indexed: IndexedPlan, sources: [Source]) -> Settled {
 
   // The layers meet every claim. Each then has just what they don't pay on it, and is otherwise the
   // same, so losses are grouped and dated as they would be without them.
-  spec singles = losses.each_claim(sources)
+  spec singles = each_claim(sources)
   claim if result.remainders is some(left) {
     result.ledger.met == singles
       and differ_only_in_amounts(left, sources)
@@ -54,7 +57,7 @@ pub fn settle(indexed: IndexedPlan, sources: [Source]) -> Settled {
 
   var remainders = copy sources
   floors = indexed.floors(sources, per_claim: true)
-  in_order = losses.claims_above(sources, floors)
+  in_order = claims_above(sources, floors)
 
   // Those are some of the singles, in the same order, and the ones between them reach no layer.
   spec places = in_order.map(single => singles.find(single) else 0)

@@ -15,6 +15,7 @@ import ./per_claim
 import ./plans { Plan }
 import ./splits { Split }
 import ./years { Source }
+import ./single_claims { each_claim }
 
 pub data Insurer {
   opening_funds: Amount,
@@ -98,7 +99,7 @@ pub fn Year.play_watched(
 
   // Each layer pays all that it owes, to the earliest losses first, until its cover is gone. For a
   // per-claim layer, that depends on nothing but its own terms and the year's claims.
-  spec claims_met = losses.each_claim(@sources)
+  spec claims_met = each_claim(@sources)
   spec first = per_claim.settle(indexed, @sources)
   spec losses_met = losses.in_date_order(first.remainders else @sources, plan.hours_clause)
   claim every i, layer in plan.layers {

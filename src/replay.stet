@@ -12,6 +12,7 @@ import ./play { Insurer, Outcome, Year }
 import ./splits { LayerHit, Split }
 import ./tables { table_of }
 import ./years { Source }
+import ./single_claims
 
 // A row of the table of losses, which may stand for several of them.
 data Entry { date: Text, name: Text, claims: Int, kept: Money, hits: List<Hit> }
@@ -89,7 +90,10 @@ type ClaimHits = Map<(Int, Int), List<LayerHit>>
 fn claim_hits(year: Year, indexed: IndexedPlan) -> ClaimHits {
   var ledger = Ledger.new(indexed), by_claim = ClaimHits()
   if not indexed.plan.has_per_claim_layers() { return by_claim }
-  for single in losses.claims_above(year.sources, indexed.floors(year.sources, per_claim: true)) {
+  for single in single_claims.claims_above(
+    year.sources,
+    indexed.floors(year.sources, per_claim: true),
+  ) {
     by_claim[(single.source, single.start)] = ledger.settle(single).hits
   }
 

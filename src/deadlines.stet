@@ -4,9 +4,9 @@ import ./index { IndexedPlan }
 import ./layers { Layer, price_of }
 import ./losses { Loss }
 import ./owed { charged_for, paid_for, paid_on, used_by }
-import ./per_claim
 import ./play { Year }
 import ./years { Source }
+import ./remainders { remainder_of, remainders_after }
 import ./single_claims { each_claim }
 
 spec fn differ_only_in_deadline(a: Layer, b: Layer) -> Bool {
@@ -24,12 +24,13 @@ spec fn differ_only_in_deadlines(a: IndexedPlan, b: IndexedPlan) -> Bool {
 pub proof fn only_dates_change(year: Year, a: IndexedPlan, b: IndexedPlan) {
   require differ_only_in_deadlines(a, b)
 
+  spec singles = each_claim(year.sources)
+  spec left = remainders_after(a.plan.layers, year.sources, singles)
+
   // If the year is played to its end under both plans, as all of these calls then are,
   claim if year.play(a) returns one
       and year.play(b) returns other
-      and per_claim.settle(a, year.sources) returns first
-      and per_claim.settle(b, year.sources) returns _
-      and losses.in_date_order(first.remainders else year.sources, a.plan.hours_clause) returns _ {
+      and losses.in_date_order(left, a.plan.hours_clause) returns _ {
     // each layer pays and charges the same, and the funds close the same.
     one.reinstatements == other.reinstatements
       and one.course.closing == other.course.closing
@@ -42,16 +43,11 @@ pub proof fn only_dates_change(year: Year, a: IndexedPlan, b: IndexedPlan) {
 
   if year.play(a) returns one
       and year.play(b) returns other
-      and per_claim.settle(a, year.sources) returns first
-      and per_claim.settle(b, year.sources) returns _
-      and losses.in_date_order(
-        first.remainders else year.sources,
-        a.plan.hours_clause,
-      ) returns in_order {
-    same_losses_are_met(year.sources, a, b)
-    all_owe_alike(a, b, each_claim(year.sources))
-    all_owe_alike(a, b, in_order)
-    all_owe_alike(a, b, first.ledger.met + in_order)
+      and losses.in_date_order(left, a.plan.hours_clause) returns losses_met {
+    same_losses_are_met(year.sources, singles, a, b)
+    all_owe_alike(a, b, singles)
+    all_owe_alike(a, b, losses_met)
+    all_owe_alike(a, b, singles + losses_met)
     prove one.reinstatements == other.reinstatements
     prove one.premium == other.premium
     prove every i in 0..a.plan.layers.size { one.usage[i].paid == other.usage[i].paid }
@@ -61,36 +57,24 @@ pub proof fn only_dates_change(year: Year, a: IndexedPlan, b: IndexedPlan) {
 
 // A layer's recoveries are dated by just its own terms and the losses that the plan meets. Those
 // are the same under both plans, so one layer's deadline never moves another's.
-pub proof fn same_losses_are_met(sources: [Source], a: IndexedPlan, b: IndexedPlan) {
+pub proof fn same_losses_are_met(
+  sources: [Source],
+  singles: [Loss],
+  a: IndexedPlan,
+  b: IndexedPlan,
+) {
   require differ_only_in_deadlines(a, b)
-  claim if per_claim.settle(a, sources) returns one and per_claim.settle(b, sources) returns other {
-    one.ledger.met == other.ledger.met and one.remainders == other.remainders
-  }
+  claim remainders_after(a.plan.layers, sources, singles)
+    == remainders_after(b.plan.layers, sources, singles)
 
-  prove a.plan.has_per_claim_layers() == b.plan.has_per_claim_layers()
-
-  if per_claim.settle(a, sources) returns one
-      and per_claim.settle(b, sources) returns other
-      and one.remainders is some(left)
-      and other.remainders is some(right) {
-    singles = each_claim(sources)
-    prove every k, single in singles {
-      a.plan.layers.sum(layer => paid_on(layer, singles[..k], single))
-        == b.plan.layers.sum(layer => paid_on(layer, singles[..k], single))
-    } by {
-      prove every i in 0..a.plan.layers.size {
-        paid_on(a.plan.layers[i], singles[..k], single)
-          == paid_on(b.plan.layers[i], singles[..k], single)
-      }
+  if singles.last() is some(last) {
+    earlier = singles[..singles.size - 1]
+    same_losses_are_met(sources, earlier, a, b)
+    prove every i in 0..a.plan.layers.size {
+      paid_on(a.plan.layers[i], earlier, last) == paid_on(b.plan.layers[i], earlier, last)
     }
 
-    prove every single in singles {
-      left[single.source].claims[single.start] == right[single.source].claims[single.start]
-    }
-
-    prove every at in 0..sources.size {
-      every i in 0..sources[at].claims.size { left[at].claims[i] == right[at].claims[i] }
-    }
+    prove remainder_of(a.plan.layers, earlier, last) == remainder_of(b.plan.layers, earlier, last)
   }
 }
 

@@ -7,8 +7,8 @@ import ./layers { Cover, Layer, Usage, price_of }
 import ./losses { Loss }
 import ./money { Amount, Money }
 import ./owed {
-  charged_for, deducted_by, fares_alike, misses_all, paid_for, paid_on, reaches, recovered_by,
-  repaid_by, sliced_by, used_by, used_up_day,
+  all_fare_alike, charged_for, deducted_by, fares_alike, misses_all, paid_for, paid_on, reaches,
+  recovered_by, repaid_by, sliced_by, used_by, used_up_day,
 }
 import ./splits { LayerHit, Split, lists_reached, sum_over_hits }
 
@@ -155,4 +155,12 @@ pub fn Ledger.pass_over(edit self, missed: ProofOnly<List<Loss>>) {
 
   proof owed.misses_are_ignored(@indexed.plan.layers, @met, missed)
   @met = proof_only(@met + missed)
+}
+
+// Does the same for misses that lay between the losses that were met. `all` has both, in order.
+pub fn Ledger.count_as_met(edit self, all: ProofOnly<List<Loss>>) {
+  proved require all_fare_alike(@indexed.plan.layers, all, @met)
+  claim identical(@indexed, old @indexed) and @met == all
+
+  @met = all
 }

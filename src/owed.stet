@@ -212,6 +212,19 @@ pub spec fn fares_alike(layer: Layer, a: [Loss], b: [Loss]) -> Bool {
     and used_up_day(layer, a) == used_up_day(layer, b)
 }
 
+// Says that of every layer, and that the reinsurers' money comes on the same days.
+pub spec fn all_fare_alike(layers: [Layer], a: [Loss], b: [Loss]) -> Bool {
+  every layer in layers { fares_alike(layer, a, b) }
+    and every day: Int { recovered_by(layers, a, day) == recovered_by(layers, b, day) }
+}
+
+// Two such runs leave the layers to pay the same for the next loss.
+pub proof fn next_loss_fares_alike(layers: [Layer], a: [Loss], b: [Loss], loss: Loss) {
+  require all_fare_alike(layers, a, b)
+  claim all_fare_alike(layers, a + [loss], b + [loss])
+  claim layers.sum(layer => paid_on(layer, a, loss)) == layers.sum(layer => paid_on(layer, b, loss))
+}
+
 // Losses that a layer isn't for make no difference to it, whether they come after its own,
 pub proof fn later_are_ignored(layer: Layer, own: [Loss], others: [Loss]) {
   require every loss in others { not is_for(layer, loss) }

@@ -5,16 +5,15 @@ import ./cash { earned_by }
 import ./funds { Balance, Course, Flow, net, net_through }
 import ./index { IndexedPlan }
 import ./layers { Usage }
+import ./ledger { is_as_owed }
 import ./losses { Loss, cents_in, paid_by }
 import ./money { Amount, Money }
-import ./owed {
-  charged_for, deducted_by, fares_alike, most_to_reinstate, paid_for, recovered_by, used_by,
-  used_up_day,
-}
+import ./owed { charged_for, fares_alike, most_to_reinstate, paid_for, recovered_by }
 import ./per_claim
 import ./plans { Plan }
 import ./splits { Split }
 import ./years { Source }
+import ./remainders { nothing_is_left_twice, remainders_after }
 import ./single_claims { each_claim }
 
 pub data Insurer {
@@ -81,6 +80,12 @@ pub fn Year.play_watched(
 ) -> Outcome {
   spec plan = indexed.plan
 
+  // The layers first meet every claim by itself, and then the losses that the remainders make up.
+  spec singles = each_claim(@sources)
+  spec losses_met =
+    losses.in_date_order(remainders_after(plan.layers, @sources, singles), plan.hours_clause)
+  spec all_met = singles + losses_met
+
   // The insurer and its reinsurers pay the year's claims between them.
   claim result.kept.units + result.recovered.units == @sources.sum(s => cents_in(s.claims))
   claim result.kept >= 0
@@ -99,18 +104,9 @@ pub fn Year.play_watched(
 
   // Each layer pays all that it owes, to the earliest losses first, until its cover is gone. For a
   // per-claim layer, that depends on nothing but its own terms and the year's claims.
-  spec claims_met = each_claim(@sources)
-  spec first = per_claim.settle(indexed, @sources)
-  spec losses_met = losses.in_date_order(first.remainders else @sources, plan.hours_clause)
   claim every i, layer in plan.layers {
-    met = if layer.per_claim { claims_met } else { losses_met }
-    result.usage[i].deducted.units == deducted_by(layer, met)
-      and result.usage[i].used.units == used_by(layer, met)
-      and result.usage[i].paid.units == paid_for(layer, met)
-      and result.usage[i].used_up_on == used_up_day(layer, met)
+    is_as_owed(result.usage[i], layer, if layer.per_claim { singles } else { losses_met })
   }
-
-  spec all_met = first.ledger.met + losses_met
 
   // The insurer is charged the premiums, and the price of the cover that was restored.
   claim result.premium.units == plan.layers.sum(layer => layer.premium.units)
@@ -165,16 +161,22 @@ pub fn Year.play_watched(
 
   settled = per_claim.settle(indexed, @sources)
   var ledger = take settled.ledger, kept: Money = 0
-  remainders: [Source] = if settled.remainders is some(left) { left } else { @sources }
-  in_order = losses.in_date_order(remainders, indexed.plan.hours_clause)
-  floors = indexed.floors(remainders, per_claim: false)
-  spec singles = ledger.met
-  spec on_claims = ledger.recovered.units
-  for done, loss in in_order {
-    invariant identical(ledger.indexed, indexed) and ledger.met == singles + in_order[..done]
+  left: [Source] = if settled.remainders is some(reduced) { reduced } else { @sources }
+  spec paid_on_singles = ledger.recovered.units
+  prove left == remainders_after(plan.layers, @sources, singles)
+  prove paid_on_singles == plan.layers.sum(layer => paid_for(layer, singles))
+  prove left.sum(s => cents_in(s.claims)) + paid_on_singles
+      == @sources.sum(s => cents_in(s.claims)) by {
+    nothing_is_left_twice(plan, @sources, singles, 0)
+  }
+
+  // Most losses aren't above their source's floor, and so reach no layer.
+  floors = indexed.floors(left, per_claim: false)
+  for done, loss in losses.in_date_order(left, indexed.plan.hours_clause) {
+    invariant identical(ledger.indexed, indexed) and ledger.met == singles + losses_met[..done]
     invariant kept >= 0
-      and kept.units + ledger.recovered.units - on_claims
-        == in_order[..done].sum(l => l.amount.units)
+      and kept.units + ledger.recovered.units - paid_on_singles
+        == losses_met[..done].sum(l => l.amount.units)
 
     split = if loss.amount > floors[loss.source] {
       ledger.settle(loss)
@@ -187,23 +189,24 @@ pub fn Year.play_watched(
     on_loss(loss, split)
   }
 
-  prove ledger.met == singles + in_order and ledger.met == all_met
+  prove ledger.met == all_met
   prove every day: Day {
     recovered_by(plan.layers, all_met, day) <= @sources.sum(s => paid_by(s.claims, day))
   } by {
-    owed.recoveries_never_run_ahead(plan, singles, in_order, day)
+    nothing_is_left_twice(plan, @sources, singles, day)
+    owed.recoveries_never_run_ahead(plan, singles, losses_met, day)
   }
 
   prove every layer in plan.layers {
-    if layer.per_claim { fares_alike(layer, all_met, claims_met) }
+    if layer.per_claim { fares_alike(layer, all_met, singles) }
   } by {
-    if layer.per_claim { owed.later_are_ignored(layer, singles, in_order) }
+    if layer.per_claim { owed.later_are_ignored(layer, singles, losses_met) }
   }
 
   prove every layer in plan.layers {
     if not layer.per_claim { fares_alike(layer, all_met, losses_met) }
   } by {
-    if not layer.per_claim { owed.earlier_are_ignored(layer, singles, in_order) }
+    if not layer.per_claim { owed.earlier_are_ignored(layer, singles, losses_met) }
   }
 
   premium = indexed.plan.premium()

@@ -95,7 +95,7 @@ pub spec fn lists_above(singles: [Loss], sources: [Source], floors: [Money]) -> 
   }
 }
 
-spec fn is_one_claim(single: Loss, sources: [Source]) -> Bool {
+pub spec fn is_one_claim(single: Loss, sources: [Source]) -> Bool {
   single.per_claim
     and is_from(single, sources)
     and sources[single.source].claims.get(single.start) is some(item)

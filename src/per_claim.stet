@@ -9,6 +9,7 @@ import ./remainders { leaves_out_only_misses, misses_change_nothing, remainders_
 import ./single_claims {
   are_single_claims, claims_above, each_claim, lists_above, lists_every_claim,
 }
+import ./splits { Split }
 import ./years { Source }
 
 pub data Settled {
@@ -19,7 +20,8 @@ pub data Settled {
   remainders: List<Source>?,
 }
 
-pub fn settle(indexed: IndexedPlan, sources: [Source]) -> Settled {
+// Passes on each claim that reaches a layer as it's divided, in date order.
+pub fn settle(indexed: IndexedPlan, sources: [Source], on_single: fn(Loss, Split)) -> Settled {
   spec plan = indexed.plan
   spec singles = each_claim(sources)
   claim identical(result.ledger.indexed, indexed)
@@ -45,6 +47,7 @@ pub fn settle(indexed: IndexedPlan, sources: [Source]) -> Settled {
 
     split = ledger.settle(single)
     left[single.source].claims[single.start].amount = split.kept
+    on_single(single, split)
   }
 
   // The other claims reach no layer, so it's as if they had been met too.

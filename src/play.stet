@@ -70,8 +70,9 @@ pub fn Year.play(self, indexed: IndexedPlan) -> Outcome {
   @play_watched(indexed, (_, _) => {}, _ => {})
 }
 
-// Passes on each loss as the per-loss layers see and divide it, and then each day's funds, both in
-// date order. An Outcome doesn't keep these, since a run holds many Outcomes at once.
+// Passes on each loss as it's divided: first the single claims that reach a per-claim layer, and
+// then every loss as the per-loss layers see it. Then it passes on each day's funds. Each of the
+// three is in date order. An Outcome doesn't keep these, since a run holds many Outcomes at once.
 pub fn Year.play_watched(
   self,
   indexed: IndexedPlan,
@@ -159,7 +160,7 @@ pub fn Year.play_watched(
     @insurer.is_short(result.course.lowest.funds)
   }
 
-  settled = per_claim.settle(indexed, @sources)
+  settled = per_claim.settle(indexed, @sources, on_loss)
   var ledger = take settled.ledger, kept: Money = 0
   left: [Source] = if settled.remainders is some(reduced) { reduced } else { @sources }
   spec paid_on_singles = ledger.recovered.units

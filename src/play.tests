@@ -1,6 +1,6 @@
 import ./layers { Layer }
 import ./names
-import ./samples { claim_on, storm, unrelated }
+import ./samples { claim_on, layer_for, storm, unrelated }
 import ./years { Claim }
 
 fn storm_on(day: Day, amount: Amount) -> Source { storm("storm", "storm", [claim_on(day, amount)]) }
@@ -52,6 +52,19 @@ test "only the remainder climbs, even while the per-claim reinsurer hasn't paid"
   )
   changes.dedup_by(change => change.1)
   expect changes == [(0, 100), (10, 0), (11, 30), (210, 85)]
+}
+
+test "a watcher sees the claims that reach a per-claim layer, and then what's left of each loss" {
+  plan = Plan { name: "each", layers: [layer_for([], 40, per_claim: true)] }
+  year =
+    Year.new(Insurer { opening_funds: 0, yearly_income: 0 }, [storm_on(0, 40), storm_on(1, 100)])
+  var seen = List<(Bool, Money, Money)>()
+  _ = year.play_watched(
+    IndexedPlan(plan),
+    (loss, split) => seen.push((loss.per_claim, loss.amount, split.kept)),
+    _ => {},
+  )
+  expect seen == [(true, 100, 90), (false, 40, 40), (false, 90, 90)]
 }
 
 test "funds that are just at the minimum aren't short" {

@@ -4,7 +4,6 @@ import ./chart
 import ./funds { Balance }
 import ./index { IndexedPlan }
 import ./layers { Hit, no_hit }
-import ./ledger { Ledger }
 import ./losses { Loss }
 import ./money { Money, exact }
 import ./plans { Plan }
@@ -12,7 +11,6 @@ import ./play { Insurer, Outcome, Year }
 import ./splits { LayerHit, Split }
 import ./tables { table_of }
 import ./years { Source }
-import ./single_claims
 
 // A row of the table of losses, which may stand for several of them.
 data Entry { date: Text, name: Text, claims: Int, kept: Money, hits: List<Hit> }
@@ -21,12 +19,14 @@ pub fn report(year: Year, plan: Plan) -> Text {
   var entries = List<Entry>(), small_count = 0, small_total: Money = 0
   var balances = List<Balance>()
   indexed = IndexedPlan(plan)
-  by_claim = claim_hits(year, indexed)
+  var by_claim = ClaimHits()
   shared = shared_names(year.sources)
   outcome = year.play_watched(
     indexed,
     (loss, split) => {
-      if is_notable(loss, split, by_claim) {
+      if loss.per_claim {
+        by_claim[(loss.source, loss.start)] = split.hits
+      } else if is_notable(loss, split, by_claim) {
         date = day_text(day_of(loss.minute))
         hits = whole_hits(plan, loss, split, by_claim)
         name = row_name(loss, shared)
@@ -86,20 +86,6 @@ fn row_name(loss: Loss, shared: Set<Text>) -> Text {
 // What each claim that reaches a per-claim layer takes from the layers, by its source and its
 // position there.
 type ClaimHits = Map<(Int, Int), List<LayerHit>>
-
-// Playing a year doesn't keep these, as only this report needs them.
-fn claim_hits(year: Year, indexed: IndexedPlan) -> ClaimHits {
-  var ledger = Ledger.new(indexed), by_claim = ClaimHits()
-  if not indexed.plan.has_per_claim_layers() { return by_claim }
-  for single in single_claims.claims_above(
-    year.sources,
-    indexed.floors(year.sources, per_claim: true),
-  ) {
-    by_claim[(single.source, single.start)] = ledger.settle(single).hits
-  }
-
-  by_claim
-}
 
 // Returns what the whole loss took from each of the plan's layers, including those that are per
 // claim.

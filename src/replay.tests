@@ -1,6 +1,8 @@
 import ./distributions
 import ./layers { Layer }
+import ./losses
 import ./samples { claim_on, storm, unrelated }
+import ./years
 
 // Worked by hand. The gale's second claim is past the hours clause, and the late fire finds no
 // cover.

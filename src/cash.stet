@@ -1,7 +1,8 @@
 // When money moves: income, payments of claims, and what reinsurers pay back.
 import ./calendar { Day, days_in_year }
+import ./covers { Hit }
 import ./funds { Flow, net, net_by_day, net_through }
-import ./layers { Hit, Layer }
+import ./layers { Layer }
 import ./losses { Loss, cents_in, paid_by }
 import ./money { Amount, Money, fraction_of }
 import ./owed { answered_through, cover_for, due_for, is_for, repaid_by }

@@ -1,5 +1,5 @@
 import ./calendar { Day }
-import ./layers { Cover }
+import ./covers { Cover }
 import ./losses { in_date_order }
 import ./samples { claims_paid, storm }
 

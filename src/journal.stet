@@ -1,8 +1,8 @@
 // Plays one year through one plan, and keeps what happened on the way for `replay` to show.
 import ./calendar { day_of, day_text }
+import ./covers { Hit }
 import ./funds { Balance }
 import ./index { IndexedPlan }
-import ./layers { Hit, no_hit }
 import ./losses { Loss }
 import ./money { Money }
 import ./plans { Plan }
@@ -42,6 +42,8 @@ pub fn record(year: Year, plan: Plan) -> Journal {
   if others.claims > 0 { entries.push(others) }
   Journal { entries, balances, outcome }
 }
+
+const no_hit = Hit { deducted: 0, used: 0, paid: 0, is_last: false }
 
 fn no_hits(plan: Plan) -> List<Hit> { List.filled(plan.layers.size, no_hit) }
 

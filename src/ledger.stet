@@ -1,9 +1,10 @@
 // A plan partway through a year: what each layer has left, and the account with its reinsurers.
 import ./calendar { Day }
 import ./cash
+import ./covers { Cover, Usage }
 import ./funds { Flow, net, net_through }
 import ./index { IndexedPlan }
-import ./layers { Cover, Layer, Usage, price_of }
+import ./layers { Layer, price_of }
 import ./losses { Loss }
 import ./money { Amount, Money }
 import ./owed {

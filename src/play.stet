@@ -2,9 +2,9 @@
 import json { Json }
 import ./calendar { Day }
 import ./cash { earned_by }
+import ./covers { Usage }
 import ./funds { Balance, Course, Flow, net, net_through }
 import ./index { IndexedPlan }
-import ./layers { Usage }
 import ./ledger { is_as_owed }
 import ./losses { Loss, cents_in, paid_by }
 import ./money { Amount, Money }

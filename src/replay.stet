@@ -1,9 +1,9 @@
 // The report that follows one year through one plan, to the cent.
 import ./calendar { day_text }
 import ./chart
+import ./covers { Hit }
 import ./funds { Balance }
 import ./journal { Entry, Journal }
-import ./layers { Hit }
 import ./money { exact }
 import ./plans { Plan }
 import ./play { Insurer, Outcome, Year }

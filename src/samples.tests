@@ -28,6 +28,8 @@ pub fn claims_at(minutes: [Minute]) -> List<Claim> {
   minutes.map(minute => Claim { minute, amount: 1, paid_on: 0 })
 }
 
+pub const fifty_over_ten = Layer { name: "first", attachment: 10, limit: 50, premium: 8 }
+
 // A layer of 10. With no perils, it covers them all.
 pub fn layer_for(perils: [Name], attachment: Amount, per_claim: Bool = false) -> Layer {
   names = PerilNames.of(Set.of(perils))

@@ -1,7 +1,8 @@
 // Divides one loss between the insurer and a plan's layers.
 import ./calendar { day_of }
+import ./covers { Cover, Hit }
 import ./index { IndexedPlan }
-import ./layers { Cover, Hit, Layer }
+import ./layers { Layer }
 import ./losses { Loss }
 import ./money { Money }
 import ./owed { reaches, seen_by, slice_of }

@@ -6,6 +6,7 @@ import ./layers { Layer }
 import ./losses { Loss, cents_in, paid_by }
 import ./money { Amount, Money, fraction_of }
 import ./owed { answered_through, cover_for, due_for, is_for, repaid_by }
+import ./reinstatements { cost_to_restore }
 import ./years { Claim, Source }
 
 // The flows that are the same under every plan. Income arrives evenly through the year.
@@ -53,7 +54,7 @@ pub fn recoveries(layer: Layer, used_before: Amount, loss: Loss, hit: Hit) -> Li
   // The loss used cover, so every earlier slice either was deducted or used cover too.
   spec sliced_before = layer.yearly_deductible.units - hit.deducted.units + used_before.units
   proved require hit.used.units == cover_for(layer, sliced_before, loss.amount.units)
-  claim net(result) == hit.paid.units - layer.cost_to_restore(used_before, hit.used).units
+  claim net(result) == hit.paid.units - cost_to_restore(layer, used_before, hit.used).units
   claim every day: Day {
     net_through(result, day) == repaid_by(layer, sliced_before, loss, day)
   }
@@ -65,7 +66,7 @@ pub fn recoveries(layer: Layer, used_before: Amount, loss: Loss, hit: Hit) -> Li
     invariant paid_out.units == -net(daily[..i]) and net(flows) == settled.units
     invariant settled
       == layer.share_of(used_so_far(layer, hit, paid_out))
-        - layer.cost_to_restore(used_before, used_so_far(layer, hit, paid_out))
+        - cost_to_restore(layer, used_before, used_so_far(layer, hit, paid_out))
     invariant settled.units == due_for(layer, sliced_before, paid_out.units)
     invariant every day: Day {
       net_through(flows, day) == due_for(
@@ -85,7 +86,7 @@ pub fn recoveries(layer: Layer, used_before: Amount, loss: Loss, hit: Hit) -> Li
     prove paid_out <= loss.amount
 
     // This rounds the running total, and not each payment, so that no cent goes missing.
-    due = layer.share_of(used) - layer.cost_to_restore(used_before, used)
+    due = layer.share_of(used) - cost_to_restore(layer, used_before, used)
     prove due.units == due_for(layer, sliced_before, paid_out.units)
     if due != settled {
       flows.push(Flow { day: layer.recovery_day(loss, payment.day), amount: due - settled })

@@ -1,11 +1,12 @@
 // Proves that deadlines change only when money moves, by comparing two plans that are otherwise the
 // same. None of this is built.
 import ./index { IndexedPlan }
-import ./layers { Layer, price_of }
+import ./layers { Layer }
 import ./losses { Loss }
 import ./owed { charged_for, paid_for, paid_on, used_by }
 import ./play { Year }
 import ./years { Source }
+import ./reinstatements { price_of }
 import ./remainders { remainder_of, remainders_after }
 import ./single_claims { each_claim }
 

@@ -4,13 +4,14 @@ import ./cash
 import ./covers { Cover, Usage }
 import ./funds { Flow, net, net_through }
 import ./index { IndexedPlan }
-import ./layers { Layer, price_of }
+import ./layers { Layer }
 import ./losses { Loss }
 import ./money { Amount, Money }
 import ./owed {
   all_fare_alike, charged_for, deducted_by, fares_alike, misses_all, paid_for, paid_on, reaches,
   recovered_by, repaid_by, sliced_by, used_by, used_up_day,
 }
+import ./reinstatements { cost_to_restore, price_of }
 import ./splits { LayerHit, Split, lists_reached, sum_over_hits }
 
 pub type Ledger {
@@ -111,7 +112,7 @@ pub fn Ledger.settle(edit self, loss: Loss) -> Split {
     cover = @covers[at]
     used_before: Amount = cover.usage.used - hit.used
     @recovered += hit.paid
-    @reinstatements += cover.layer.cost_to_restore(used_before, hit.used)
+    @reinstatements += cost_to_restore(cover.layer, used_before, hit.used)
     @flows += cash.recoveries(cover.layer, used_before, loss, hit)
   }
 

@@ -1,9 +1,10 @@
 // What a layer owes over a year's losses, in cents and straight from its terms. Claims hold the
 // year that's played to these definitions, so they share no code with it, and none of them is
 // built.
-import ./layers { Layer, price_is_within_terms, price_of, price_only_rises }
+import ./layers { Layer }
 import ./losses { Loss, paid_by }
 import ./plans { Plan }
+import ./reinstatements { price_is_within_terms, price_of, price_only_rises }
 
 pub spec fn is_for(layer: Layer, loss: Loss) -> Bool {
   layer.per_claim == loss.per_claim

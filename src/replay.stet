@@ -7,6 +7,7 @@ import ./journal { Entry, Journal }
 import ./money { exact }
 import ./plans { Plan }
 import ./play { Insurer, Outcome, Year }
+import ./reinstatements { reinstatement_cost }
 import ./tables { table_of }
 
 pub fn report(year: Year, plan: Plan) -> Text {
@@ -62,7 +63,7 @@ fn layer_table(plan: Plan, outcome: Outcome) -> Text {
     cells += [
       exact(taken.used),
       exact(layer.restored(taken.used)),
-      exact(layer.reinstatement_cost(taken.used)),
+      exact(reinstatement_cost(layer, taken.used)),
       taken.used_up_on.map(day => day_text(day)) else "-",
     ]
 

@@ -39,8 +39,7 @@ pub data Date { day: DayOfYear }
 
 pub Date is Shown {
   fn text(self) -> Text {
-    month =
-      Month.all.last_where(month => month.first_day() <= @day) else panic("January starts on day 0")
+    month = Month.of(@day)
     "{@day - month.first_day() + 1} {month.label}"
   }
 }

@@ -11,12 +11,16 @@ pub data Hit {
   is_last: Bool,  // It took the last of the year's cover.
 }
 
+// The day of a loss, which is at most `max_days` after the year. A run holds a Usage for each layer
+// in each of many years, and a whole Day there made a plan of 2,000 layers 15% slower.
+pub type LossDay = u32
+
 // What the year's losses have taken from a layer.
 pub data Usage {
   deducted: Amount = 0,
   used: Amount = 0,
   paid: Amount = 0,
-  used_up_on: Day? = none,  // The date of the loss that took the last of its cover.
+  used_up_on: LossDay? = none,  // The date of the loss that took the last of its cover.
 }
 
 // A layer partway through a year. It borrows the terms, which may be long and are the same each
@@ -75,6 +79,6 @@ pub fn Cover.absorb(edit self, loss: Amount, day: Day) -> Hit {
   @usage.used += used
   @usage.paid += paid
   is_last = used > 0 and @is_used_up()
-  if is_last { @usage.used_up_on = day }
+  if is_last { @usage.used_up_on = LossDay(day) }
   Hit { deducted, used, paid, is_last }
 }

@@ -1,3 +1,4 @@
+import ./calendar { days_in_year, max_days }
 import ./money { max_amount }
 import ./samples { fifty_over_ten }
 
@@ -28,6 +29,12 @@ test "a layer is used up on the day of the loss that takes the last of its cover
   expect not cover.absorb(59.99, day: 3).is_last and cover.usage.used_up_on is none
   expect cover.absorb(10.01, day: 5).is_last and cover.usage.used_up_on == 5
   expect not cover.absorb(60, day: 8).is_last and cover.usage.used_up_on == 5
+}
+
+test "a layer may be used up on the last day of the longest storm" {
+  var cover = Cover.new(fifty_over_ten)
+  last_day = days_in_year + max_days
+  expect cover.absorb(60, last_day).is_last and cover.usage.used_up_on == last_day
 }
 
 test "a share is rounded down, and uses up the whole slice" {

@@ -272,7 +272,7 @@ test "a year matches the slow model" (
 
   expect outcome.usage.map(taken => taken.paid.units) == paid
   expect outcome.usage.map(taken => taken.deducted.units) == expected.map(layer => layer.deducted)
-  expect outcome.usage.map(taken => taken.used_up_on) == expected.map(layer => layer.used_up_on)
+  for i, layer in expected { expect outcome.usage[i].used_up_on == layer.used_up_on }
   expect outcome.recovered.units == paid.sum()
   expect outcome.reinstatements.units == expected.sum(layer => layer.charged)
   expect outcome.kept.units == claims.sum(item => item.cents) - paid.sum()

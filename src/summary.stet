@@ -75,9 +75,10 @@ fn Summary.add(edit self, insurer: Insurer, year: YearNumber, outcome: Outcome) 
   if insurer.is_short(outcome.course.lowest_in_year) { @years_short_by_31_dec += 1 }
   if insurer.is_short(outcome.course.closing) { @years_ending_short += 1 }
   for i, taken in outcome.usage {
+    if taken.used == 0 { continue }
     edit layer = @layers[i]
+    layer.years_hit += 1
     layer.paid += taken.paid.units
-    if taken.used > 0 { layer.years_hit += 1 }
     if taken.used_up_on is some(day) {
       layer.used_up_on.push(day)
       if layer.first_year_used_up is none { layer.first_year_used_up = year }

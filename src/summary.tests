@@ -26,7 +26,7 @@ test "a summary agrees with playing each year by itself" {
   expect summary.low_once_in(300) == lows.min() and summary.low_once_in(301) is none
 
   low_layer = summary.layers[0]
-  days = played.filter_map(outcome => outcome.usage[0].used_up_on)
+  days = played.filter_map(outcome => outcome.usage[0].used_up_on).map(day => Day(day))
   expect low_layer.years_hit == played.count(outcome => outcome.usage[0].paid > 0)
   expect low_layer.used_up_on == days.sorted() and days.size > 0
   expect low_layer.first_year_used_up

@@ -1,16 +1,91 @@
 # stormyears
 
-Plays seeded years of claims through an insurer's layered reinsurance, in date order. It compares
-cover plans by cost and by the chance of running short, and shows when protection runs out and how
-low the funds could fall.
+stormyears is a command that helps an insurer choose its reinsurance. You describe the storms and other
+claims that you expect, and the plans of cover that you could buy. It makes up thousands of possible years,
+and plays each one through every plan. Then it tells you what each plan costs, how often your funds would
+run short under it, and how low they could fall.
 
-## Running it
+## A few terms
+
+A *loss* is the claims that one storm brings within a set number of hours, or one claim that's unrelated
+to any storm. A *peril* is a cause of claims, such as hurricanes or fires. A *plan* is a list of layers.
+
+- A **layer** is a contract in which a reinsurer pays a slice of each large loss.
+- Its **attachment** is where that slice starts, and its *limit* is how large the slice can be. A layer
+  with an attachment of 10 million and a limit of 15 million pays nothing on a loss of 8 million,
+  2 million on a loss of 12 million, and 15 million on a loss of 40 million.
+- Paying uses up the limit for the rest of the year. A **reinstatement** restores it once, usually for
+  a further premium. With one reinstatement, that layer can pay 30 million in a year, and is then
+  *used up*.
+
+## First steps
+
+Run these commands in this folder. The first builds the program, with Stet's compiler.
 
     stet build -o tmp/stormyears
+
+### Compare the plans
+
+A *study* is a file that describes the insurer, its perils and the plans.
+[examples/coast.json](examples/coast.json) has four plans, and playing its 10,000 years takes about a
+second.
+
     tmp/stormyears compare examples/coast.json
+
+The report begins with each plan's cost in an average year. Its next table shows how safe each one is:
+
+    Lowest funds (they open at 35,000,000, and are short below 0)
+    Plan      Runs short       95% range  By 31 Dec  Ends short     1 in 10     1 in 100     1 in 200         Worst  In year
+    No cover       3.23%  2.90% to 3.59%      2.07%       2.96%  23,307,740  -26,254,196  -44,597,288  -143,183,963     8292
+    One shot       1.53%  1.31% to 1.79%      1.29%       0.90%  23,837,619   -3,752,935  -12,450,111  -106,386,407     8292
+    Low only       2.53%  2.24% to 2.86%      1.76%       2.26%  24,097,415  -19,321,914  -34,361,249  -126,383,963     8292
+    Tower          1.19%  1.00% to 1.42%      1.11%       0.21%  23,866,684   -1,449,624   -6,389,684   -81,265,853     8292
+
+With no cover, the funds fall below 0 in 3.23% of the years. The plan named Tower, which has three
+layers, brings that down to 1.19%. The report goes on to say how often each layer is used up, and
+ranks the plans by cost.
+
+### Replay a bad year
+
+The report names years that are worth a look. Year 8292 is the worst, and year 35 is the first that
+uses up Tower's lowest layer. The study's *seed* fixes the random draws, so you can see either again.
+
     tmp/stormyears replay examples/coast.json 35 --plan Tower
-    tmp/stormyears years examples/coast.json --years 1000 > tmp/years.csv
-    tmp/stormyears claims examples/coast.json 35 > tmp/claims.csv
+
+It begins with who paid for each loss. The last three columns are the plan's layers, and "Other claims"
+gathers the unrelated claims that reach none of them.
+
+    Date    Loss           Claims          Amount  Insurer keeps                   First         Second           Top
+    24 Jan  Winter gale 1     134    1,022,006.44   1,022,006.44                       -              -             -
+    6 Aug   Hurricane 1       157    3,415,079.85   3,415,079.85                       -              -             -
+    21 Aug  Hurricane 2     2,768   67,926,676.41  10,792,667.65           15,000,000.00  35,000,000.00  7,134,008.76
+    6 Sep   Hurricane 3     1,164   27,363,777.28  10,000,000.00  used up: 15,000,000.00   2,363,777.28             -
+    8 Oct   Hurricane 4       128    2,869,520.76   2,869,520.76                       -              -             -
+    20 Nov  Winter gale 2     333    2,905,627.03   2,905,627.03                       -              -             -
+            Other claims      607   14,066,014.66  14,066,014.66                       -              -             -
+            Total           5,291  119,568,702.43  45,070,916.39           30,000,000.00  37,363,777.28  7,134,008.76
+
+First is the layer that's described above. Hurricane 2 takes its whole limit, and Hurricane 3 takes its
+one reinstatement. The report then adds up the year, and ends with the low point and a chart of the funds:
+
+    Funds are lowest on 25 Oct, at -3,834,193.55. They first run short on 14 Oct.
+
+The year closes with over 16 million. It runs short because the insurer pays its claims before its
+reinsurers pay it back.
+
+To try your own figures, copy the example, and edit it as [The study file](#the-study-file) describes.
+
+## What's proved, and what's only tested
+
+The rules on money are proved for any plan and any year's claims, unless the run stops with an error.
+Each claim counts in exactly one loss, and each loss divides exactly between the insurer and its
+reinsurers. No layer pays beyond its limit, or is restored more than its terms allow. The funds never
+end a day below the year's low point. In `compare` and `years`, every plan plays the very same years.
+
+Reading the study, drawing the claims, the statistics and all that's printed are only tested.
+[The last section](#the-proofs-and-tests-in-full) has both lists in full.
+
+## The commands
 
 | Command | What it prints |
 |-|-|
@@ -19,15 +94,15 @@ low the funds could fall.
 | `years STUDY` | Each plan's result in each year, as CSV |
 | `claims STUDY YEAR` | Every claim of one year, as CSV |
 
-`--seed N` and `--years N` replace the study's own. The example takes about a second, and part of
-its comparison is:
+`--seed N` replaces the study's seed, and `compare` and `years` also take `--years N`.
 
-    Lowest funds (they open at 35,000,000, and are short below 0)
-    Plan      Runs short       95% range  By 31 Dec  Ends short     1 in 10     1 in 100     1 in 200         Worst  In year
-    No cover       3.23%  2.90% to 3.59%      2.07%       2.96%  23,307,740  -26,254,196  -44,597,288  -143,183,963     8292
-    One shot       1.53%  1.31% to 1.79%      1.29%       0.90%  23,837,619   -3,752,935  -12,450,111  -106,386,407     8292
-    Low only       2.53%  2.24% to 2.86%      1.76%       2.26%  24,097,415  -19,321,914  -34,361,249  -126,383,963     8292
-    Tower          1.19%  1.00% to 1.42%      1.11%       0.21%  23,866,684   -1,449,624   -6,389,684   -81,265,853     8292
+    tmp/stormyears years examples/coast.json --years 1000 > tmp/years.csv
+    tmp/stormyears claims examples/coast.json 35 > tmp/claims.csv
+
+The exit code is 1 if a year is too large to count, 2 for a mistake in the study or the command
+line, and 3 if the output couldn't be written.
+
+## Reading a comparison
 
 "Runs short" is the share of years whose funds are ever below the minimum, even after 31 December.
 Two more columns say what kind of short. Each is a share of all the years played, and a short year
@@ -48,9 +123,6 @@ safest one before it. They faced the same years, so they're judged year by year.
 short in A years and only this plan in B, and (A − B)² is at most 4 × (A + B), the line ends with "(too
 close to call)". So 4 against 0 is too close, and 5 against 0 isn't. The remark speaks only of short
 years, and not of cost. Playing more years, with `--years`, may settle it.
-
-The exit code is 1 if a year is too large to count, 2 for a mistake in the study or the command
-line, and 3 if the output couldn't be written.
 
 ## The study file
 
@@ -152,7 +224,8 @@ it. In the second example, a deadline of 30 days on all of Programme's layers ta
    has cover left for. The reinsurer pays `share_percent` of what's covered, rounded down to a cent, and
    the insurer keeps all the rest.
 4. Used cover is restored at once, while reinstatements last. `[100, 50]` restores two whole limits,
-   the first for 100% of the premium and the second for 50%. A part of one costs that part.
+   the first for 100% of the premium and the second for 50%. Small losses use one a part at a time, and
+   a part of one costs that part of its price.
 5. The insurer pays each claim after its delay. As its payments on a loss climb through a layer, the
    reinsurer pays it back `recovery_days` later, less the price of the reinstatement. If that's after
    the layer's deadline for the loss, it pays on the deadline, or on the day that the insurer pays if
@@ -160,7 +233,7 @@ it. In the second example, a deadline of 30 days on all of Programme's layers ta
 6. The year runs short if the funds are below the minimum at the start or at the end of any day,
    up to its last payment. So a year can run short while it waits for a reinsurer.
 
-## What's proved, and what's tested
+## The proofs and tests in full
 
 These rules are proved for any plan and any year's claims, unless the run stops with an error.
 

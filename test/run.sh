@@ -18,6 +18,13 @@ expect_text() {
   grep -qF -- "$2" "$1" || { echo "expected '$2' in $1, but got: $(cat "$1")"; exit 1; }
 }
 
+# Checks that README.md shows the paragraph of out that starts with $1, and that it has $2.
+expect_shown() {
+  sed -n "/^    $1/,/^\$/s/^    //p" "$(dirname "$0")/../README.md" > shown
+  expect_text shown "$2"
+  sed -n "/^$1/,/^\$/{/./p;}" out | diff shown -
+}
+
 example="$(dirname "$0")/../examples/coast.json"
 
 expect_exit 0 "$PROGRAM" compare "$example"
@@ -27,9 +34,12 @@ expect_exit 0 "$PROGRAM" compare "$example"
 diff first out
 
 # The seed gives the figures that README.md shows, so a change to the draws can't go unnoticed.
-sed -n '/^    Lowest funds/,/^$/s/^    //p' "$(dirname "$0")/../README.md" > shown
-expect_text shown Tower
-sed -n '/^Lowest funds/,/^$/{/./p;}' out | diff shown -
+expect_shown 'Lowest funds' Tower
+
+# So does the year that it replays.
+expect_exit 0 "$PROGRAM" replay "$example" 35 --plan Tower
+expect_shown 'Date  ' 'Hurricane 3'
+expect_shown 'Funds are lowest' 'run short'
 
 # With so few years, the example can't tell any plan from its rival.
 expect_exit 0 "$PROGRAM" compare "$example" --years 200 --seed 1

@@ -139,12 +139,6 @@ proof fn only_hits_repay(hits: [LayerHit], layers: [Layer], earlier: [Loss], los
     == recovered_by(layers, earlier, day)
       + hits.sum(listed => repayments(layers, earlier, loss, day).get(listed.at) else 0)
 
-  prove every layer in layers {
-    if not reaches(layer, loss) { repaid_by(layer, sliced_by(layer, earlier), loss, day) == 0 }
-  } by {
-    owed.miss_takes_nothing(layer, earlier, loss)
-  }
-
   sum_over_hits(hits, repayments(layers, earlier, loss, day))
 }
 

@@ -76,12 +76,4 @@ proof fn only_misses_are_left_out(
       if a.source == b.source and a.start == b.start { a == b }
     }
   }
-
-  prove every single in reaching {
-    any other in singles {
-      other.source == single.source and other.start == single.start
-    }
-  }
-
-  prove every single in singles { misses_all(layers, single) or reaching.has(single) }
 }

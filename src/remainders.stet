@@ -61,7 +61,6 @@ pub proof fn each_divides_exactly(plan: Plan, sources: [Source], met: [Loss]) {
     earlier = met[..met.size - 1]
     each_divides_exactly(plan, sources, earlier)
     remainder_fits(plan, earlier, last)
-    prove every single in earlier { single.source != last.source or single.start != last.start }
   }
 }
 
@@ -130,12 +129,10 @@ pub proof fn misses_change_nothing(
 
   if singles.last() is some(last) {
     earlier = singles[..singles.size - 1]
-    prove singles == earlier + [last]
     if picked.has(last) {
       // Both lists are in date order, so it ends them both.
       picked_earlier = picked[..picked.size - 1]
       prove picked[picked.size - 1] == last
-      prove picked == picked_earlier + [last]
       misses_change_nothing(layers, sources, earlier, picked_earlier)
       owed.next_loss_fares_alike(layers, earlier, picked_earlier, last)
     } else {
@@ -143,7 +140,6 @@ pub proof fn misses_change_nothing(
       owed.misses_are_ignored(layers, earlier, [last])
       is_whole_until_met(layers, sources, earlier, last)
       prove remainder_of(layers, earlier, last) == last.amount.units
-      prove remainders_after(layers, sources, singles) == remainders_after(layers, sources, earlier)
     }
   }
 }
